@@ -1,0 +1,66 @@
+// The case against one peer: who has accused it, and how long it has to refute them. Every time is
+// counted from the start of the run.
+import ./rumor { Accuser, NodeId }
+
+// With this many distinct accusers the wait is at its shortest, so no more are collected.
+pub const enough_accusers = 4
+
+// One accusation, as it reached this node. `source` is the node that passed it on.
+pub data Testimony { accuser: Accuser, source: NodeId, heard_at: Duration }
+
+pub type Wait = Duration where it > 0s
+
+pub type Suspicion {
+  pub readonly since: Duration,
+  pub readonly shortest_wait: Wait,
+  pub readonly evidence: List<Testimony>,
+}
+  claim 1 <= @evidence.size <= enough_accusers
+  // No accuser is counted twice.
+  claim every i in 0..@evidence.size {
+    every j in 0..i { @evidence[i].accuser.id != @evidence[j].accuser.id }
+  }
+
+pub fn Suspicion.new(first: Testimony, shortest_wait: Wait) -> Suspicion {
+  claim result.evidence == [first] and result.since == first.heard_at
+  claim result.wait() == shortest_wait * 8
+
+  Suspicion { since: first.heard_at, shortest_wait, evidence: [first] }
+}
+
+// Each further accuser halves the wait.
+table wait_factor(accusers: Int) -> Int {
+  1    => 8
+  2    => 4
+  3    => 2
+  else => 1
+}
+
+pub fn Suspicion.wait(self) -> Duration {
+  claim result >= @shortest_wait
+
+  @shortest_wait * wait_factor(@evidence.size)
+}
+
+pub fn Suspicion.deadline(self) -> Duration { @since + @wait() }
+
+pub fn Suspicion.has_accuser(self, id: NodeId) -> Bool {
+  claim result == any testimony in @evidence { testimony.accuser.id == id }
+
+  @evidence.any(testimony => testimony.accuser.id == id)
+}
+
+// Returns whether the testimony was added to the evidence.
+pub fn Suspicion.add(edit self, testimony: Testimony) -> Bool {
+  // A repeat changes nothing, whenever it's heard and whoever passes it on.
+  claim if (old self).has_accuser(testimony.accuser.id) { self == old self }
+  claim result
+    == (not (old self).has_accuser(testimony.accuser.id) and old @evidence.size < enough_accusers)
+  claim @evidence == if result { old @evidence + [testimony] } else { old @evidence }
+  claim @since == old @since and @shortest_wait == old @shortest_wait
+  claim (old self).wait() == if result { @wait() * 2 } else { @wait() }
+
+  if @has_accuser(testimony.accuser.id) or @evidence.size == enough_accusers { return false }
+  @evidence.push(testimony)
+  true
+}
