@@ -2,7 +2,7 @@
 import ./health { Health }
 
 // A node's position in the cluster, from 0.
-pub type NodeId = distinct Size
+pub type NodeId = distinct Int
 
 // A node's personal counter. Only the node itself raises it, and only to refute an accusation.
 pub type Counter = Int where it >= 0

@@ -1,0 +1,14 @@
+// What a node tells its operator.
+import ./rumor { Counter, NodeId }
+import ./suspicion { Suspicion }
+
+pub type Event =
+  // A suspicion began, or gained an accuser.
+  | suspected(subject: NodeId, counter: Counter, suspicion: Suspicion)
+  // This node heard that it was accused, and raised its own counter.
+  | refuted(counter: Counter)
+  // A higher counter canceled a suspicion before its deadline.
+  | cleared(subject: NodeId, counter: Counter)
+  | removed(subject: NodeId, counter: Counter, suspicion: Suspicion)
+  // A higher counter brought back a peer that was removed.
+  | restored(subject: NodeId, counter: Counter)

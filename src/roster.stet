@@ -1,0 +1,160 @@
+// What one node believes about its peers, and how rumors and deadlines change that.
+import ./event { Event }
+import ./rumor { Counter, NodeId, Rumor }
+import ./suspicion { Suspicion, Testimony, Wait, enough_accusers }
+
+pub type Standing = trusted | suspected(Suspicion) | removed(Suspicion)
+
+// A standing is always about the counter beside it, which is the highest that was heard.
+pub data Peer { counter: Counter = 0, standing: Standing = :trusted }
+
+pub fn Peer.suspicion(self) -> Suspicion? {
+  match @standing {
+    :trusted => none
+    :suspected(suspicion) | :removed(suspicion) => suspicion
+  }
+}
+
+// A counter never falls. While it stays the same, a suspicion stays too, and its deadline can only
+// come earlier by gaining an accuser.
+pub spec fn may_follow(before: Peer, after: Peer) -> Bool {
+  if after.counter != before.counter { return after.counter > before.counter }
+  earlier = before.suspicion() else return true
+  later = after.suspicion() else return false
+  later.evidence.size > earlier.evidence.size
+    or (later.evidence.size == earlier.evidence.size and later.deadline() >= earlier.deadline())
+}
+
+pub type Roster {
+  pub readonly me: NodeId,
+  pub readonly shortest_wait: Wait,
+  pub readonly counter: Counter = 0,
+  // Every node starts out trusted at counter 0, and isn't stored until there's news of it.
+  peers: Map<NodeId, Peer> = Map(),
+}
+  claim every method {
+    every id: NodeId { may_follow((old self).peer(id), @peer(id)) }
+  }
+
+pub fn Roster.new(me: NodeId, shortest_wait: Wait) -> Roster { Roster { me, shortest_wait } }
+
+pub fn Roster.peer(self, id: NodeId) -> Peer { @peers.get(id) else Peer {} }
+
+pub fn Roster.has_removed(self, id: NodeId) -> Bool { @peer(id).standing is :removed(_) }
+
+// Takes in a rumor that `source` passed on.
+pub fn Roster.hear(
+  edit self,
+  rumor: Rumor,
+  source: NodeId,
+  now: Duration,
+  edit events: List<Event>,
+) {
+  spec before = (old self).peer(rumor.subject)
+
+  // A higher counter cancels whatever was held against the subject.
+  claim if rumor.subject != @me and rumor.counter > before.counter {
+    @peer(rumor.subject).counter == rumor.counter and match @peer(rumor.subject).standing {
+      :trusted => rumor.accuser is none
+      :suspected(fresh) => fresh.since == now and fresh.evidence.size == 1
+      :removed(_) => false
+    }
+  }
+
+  // Old news can't bring a suspicion back, and an accuser can't be counted again.
+  claim if rumor.counter < before.counter { @peer(rumor.subject) == before }
+  claim if rumor.counter == before.counter
+      and rumor.accuser is some(accuser)
+      and before.suspicion() is some(suspicion)
+      and suspicion.has_accuser(accuser.id) {
+    @peer(rumor.subject) == before
+  }
+
+  // This node refutes every accusation against itself.
+  claim if rumor.subject == @me and rumor.accuser is not none { @counter > rumor.counter }
+  claim @counter >= old @counter and @me == old @me
+
+  // No rumor removes anyone, or touches anyone but its subject.
+  claim if @has_removed(rumor.subject) { (old self).has_removed(rumor.subject) }
+  claim every other: NodeId {
+    other == rumor.subject or @peer(other) == (old self).peer(other)
+  }
+
+  Rumor { subject, counter, accuser } = rumor
+  if subject == @me {
+    if accuser is not none and counter >= @counter {
+      @counter = counter + 1
+      events.push(:refuted(@counter))
+    }
+
+    return
+  }
+
+  known = @peer(subject).counter
+  if counter < known { return }
+  if counter > known {
+    @peers.get_or_insert(subject, Peer {}).raise(subject, counter, edit events)
+  }
+
+  if accuser is some(by) {
+    testimony = Testimony { accuser: by, source, heard_at: now }
+    @peers.get_or_insert(subject, Peer {}).accuse(subject, testimony, @shortest_wait, edit events)
+  }
+}
+
+fn Peer.raise(edit self, id: NodeId, counter: Counter, edit events: List<Event>) {
+  match @standing {
+    :trusted => {}
+    :suspected(_) => events.push(:cleared(id, counter))
+    :removed(_) => events.push(:restored(id, counter))
+  }
+
+  self = Peer { counter }
+}
+
+fn Peer.accuse(
+  edit self,
+  id: NodeId,
+  testimony: Testimony,
+  shortest_wait: Wait,
+  edit events: List<Event>,
+) {
+  match edit @standing {
+    :trusted => {
+      suspicion = Suspicion(testimony, shortest_wait)
+      events.push(:suspected(id, @counter, suspicion))
+      @standing = :suspected(suspicion)
+    }
+    :suspected(suspicion) => if suspicion.add(testimony) {
+      events.push(:suspected(id, @counter, suspicion))
+    }
+    :removed(_) => {}
+  }
+}
+
+// What a peer becomes once `now` is reached.
+pub spec fn expired(peer: Peer, now: Duration) -> Peer {
+  if peer.standing is :suspected(suspicion) and suspicion.deadline() <= now {
+    Peer { ..peer, standing: :removed(suspicion) }
+  } else {
+    peer
+  }
+}
+
+// Removes each suspect whose deadline has passed. Nothing else removes a peer.
+pub fn Roster.remove_overdue(edit self, now: Duration, edit events: List<Event>) {
+  claim every id: NodeId { @peer(id) == expired((old self).peer(id), now) }
+
+  for id, edit peer in @peers {
+    if peer.standing is :suspected(suspicion) and suspicion.deadline() <= now {
+      events.push(:removed(id, peer.counter, suspicion))
+      peer.standing = :removed(suspicion)
+    }
+  }
+}
+
+pub fn Roster.next_deadline(self) -> Duration? {
+  @peers
+    .filter_map((_, peer) => if peer.standing is :suspected(open) { open.deadline() } else { none })
+    .min()
+}

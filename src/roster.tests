@@ -1,0 +1,94 @@
+import ./rumor { Accuser }
+
+const me = NodeId(0)
+const peer = NodeId(1)
+
+fn accusation(counter: Counter, accuser: Size, subject: NodeId = peer) -> Rumor {
+  Rumor { subject, counter, accuser: Accuser { id: NodeId(accuser), health: 8 } }
+}
+
+fn refutation(counter: Counter) -> Rumor { Rumor { subject: peer, counter } }
+
+fn Roster.told(edit self, rumor: Rumor, now: Duration = 0s) -> ignorable List<Event> {
+  var events = List<Event>()
+  @hear(rumor, NodeId(9), now, edit events)
+  events
+}
+
+fn Roster.reach(edit self, now: Duration) -> ignorable List<Event> {
+  var events = List<Event>()
+  @remove_overdue(now, edit events)
+  events
+}
+
+test "a suspect is removed at its deadline, once, with the evidence" {
+  var roster = Roster(me, 5s)
+  roster.told(accusation(0, 2), 10s)
+  roster.told(accusation(0, 3), 11s)
+  expect roster.told(accusation(0, 2), 12s).is_empty()
+  expect roster.next_deadline() == 30s
+  expect roster.reach(30s - 1us).is_empty()
+  expect roster.reach(30s) is [:removed(id, 0, suspicion)]
+    and id == peer
+    and suspicion.evidence.map(each => Int(each.accuser.id)) == [2, 3]
+  expect roster.has_removed(peer) and roster.next_deadline() is none
+  expect roster.reach(1h).is_empty()
+}
+
+test "only a higher counter cancels a suspicion, and the old accusation can't bring it back" {
+  var roster = Roster(me, 5s)
+  roster.told(accusation(3, 2))
+  expect roster.told(refutation(each(2, 3))).is_empty()
+  expect roster.told(refutation(4)) == [:cleared(peer, 4)]
+  expect roster.told(accusation(3, 5)).is_empty()
+  expect roster.peer(peer) == Peer { counter: 4 } and roster.reach(1h).is_empty()
+}
+
+test "a refutation that overtakes its accusation still cancels it" {
+  var roster = Roster(me, 5s)
+  roster.told(refutation(1))
+  expect roster.told(accusation(0, 2)).is_empty() and roster.next_deadline() is none
+}
+
+test "an accusation at a higher counter starts over, without the old accusers" {
+  var roster = Roster(me, 5s)
+  for accuser in 2..6 { roster.told(accusation(0, accuser)) }
+  expect roster.next_deadline() == 5s
+  expect roster.told(accusation(1, 2), 4s) is [:cleared(_, 1), :suspected(_, 1, _)]
+  expect roster.next_deadline() == 44s
+}
+
+test "a higher counter brings back a removed peer" {
+  var roster = Roster(me, 5s)
+  roster.told(accusation(0, 2))
+  roster.reach(1h)
+  expect roster.told(refutation(0)).is_empty() and roster.told(accusation(0, 3)).is_empty()
+  expect roster.told(refutation(1)) == [:restored(peer, 1)] and not roster.has_removed(peer)
+}
+
+test "a node raises its own counter once for each counter that it's accused at" {
+  var roster = Roster(me, 5s)
+  expect roster.told(accusation(0, 2, me)) == [:refuted(1)]
+  expect roster.told(accusation(0, 3, me)).is_empty()
+  expect roster.told(Rumor { subject: me, counter: 1 }).is_empty()
+  expect roster.told(accusation(1, 3, me)) == [:refuted(2)]
+  expect roster.next_deadline() is none
+}
+
+type Few = Int where 0 <= it <= 2
+type Witness = Int where 2 <= it <= 7
+
+test "in any order, the accusers that count are the distinct ones at the highest counter" (
+  heard: List<(Few, Witness?)>,
+) {
+  var roster = Roster(me, 1s)
+  for (counter, accuser) in heard {
+    roster.told(if accuser is some(id) { accusation(counter, id) } else { refutation(counter) })
+  }
+
+  highest = heard.map(each => each.0).max() else 0
+  accusers = Set.of(heard.filter_map(each => if each.0 == highest { each.1 } else { none }))
+  deadlines: List<Duration?> = [none, 8s, 4s, 2s, 1s, 1s, 1s]
+  expect roster.peer(peer).counter == highest
+  expect roster.next_deadline() == deadlines[accusers.size]
+}
