@@ -30,7 +30,7 @@ pub type Roster {
   pub readonly shortest_wait: Wait,
   pub readonly counter: Counter = 0,
   // Every node starts out trusted at counter 0, and isn't stored until there's news of it.
-  peers: Map<NodeId, Peer> = Map(),
+  pub readonly peers: Map<NodeId, Peer> = Map(),
 }
   claim every method {
     every id: NodeId { may_follow((old self).peer(id), @peer(id)) }

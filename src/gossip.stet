@@ -1,0 +1,51 @@
+// Chooses the rumors that ride on each packet. They're read from the roster as the packet leaves,
+// so a node never repeats something that it has stopped believing.
+import ./roster { Roster }
+import ./rumor { NodeId, Rumor }
+
+pub type Retellings = Int where it >= 1
+
+pub type Gossip {
+  retellings: Retellings,
+  // The peers whose counters are news, and how many more packets will carry each.
+  fresh: Map<NodeId, Int> = Map(),
+}
+
+pub fn Gossip.new(retellings: Retellings) -> Gossip { Gossip { retellings } }
+
+// Call this before the roster hears the rumor. A counter is worth spreading if it's new, or if
+// somebody is still passing on an accusation that it refutes.
+pub fn Gossip.notice(edit self, rumor: Rumor, roster: Roster) {
+  if rumor.subject == roster.me { return }
+  known = roster.peer(rumor.subject).counter
+  if rumor.counter > known or (rumor.counter < known and rumor.accuser is not none) {
+    @fresh[rumor.subject] = @retellings
+  }
+}
+
+// Returns the sender's own counter, the fresh counters, and the accusations of every open
+// suspicion. Those are repeated until they're settled, so that a node which missed the refutation
+// is soon corrected. A removed receiver is also told why, so that it can refute that.
+pub fn Gossip.rumors_for(edit self, receiver: NodeId, roster: Roster) -> List<Rumor> {
+  var rumors: List<Rumor> = [Rumor { subject: roster.me, counter: roster.counter }]
+  for subject, edit left in @fresh {
+    rumors.push(Rumor { subject, counter: roster.peer(subject).counter })
+    left -= 1
+  }
+
+  @fresh.retain((_, left) => left > 0)
+
+  for subject, peer in roster.peers {
+    suspicion = match peer.standing {
+      :suspected(open) => open
+      :removed(closed) if subject == receiver => closed
+      :removed(_) | :trusted => continue
+    }
+
+    for testimony in suspicion.evidence {
+      rumors.push(Rumor { subject, counter: peer.counter, accuser: testimony.accuser })
+    }
+  }
+
+  rumors
+}

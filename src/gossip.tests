@@ -1,0 +1,51 @@
+import ./event { Event }
+import ./rumor { Accuser }
+
+const me = NodeId(0)
+const peer = NodeId(1)
+const other = NodeId(2)
+const own_counter = Rumor { subject: me, counter: 0 }
+const accusation = Rumor { subject: peer, counter: 0, accuser: Accuser { id: other, health: 7 } }
+const refutation = Rumor { subject: peer, counter: 1 }
+
+type Teller {
+  roster: Roster = Roster(me, 1s),
+  gossip: Gossip = Gossip(2),
+  events: List<Event> = [],
+}
+
+fn Teller.hear(edit self, rumor: Rumor) {
+  @gossip.notice(rumor, @roster)
+  @roster.hear(rumor, other, 0s, edit @events)
+}
+
+fn Teller.tell(edit self, receiver: NodeId) -> List<Rumor> { @gossip.rumors_for(receiver, @roster) }
+
+test "an accusation is repeated while it's open, and afterward only to the accused" {
+  var teller = Teller {}
+  teller.hear(accusation)
+  for _ in 0..10 { expect teller.tell(other) == [own_counter, accusation] }
+
+  teller.roster.remove_overdue(1h, edit teller.events)
+  expect teller.tell(other) == [own_counter]
+  expect teller.tell(peer) == [own_counter, accusation]
+}
+
+test "a refutation is told a few times, and again whenever the old accusation turns up" {
+  var teller = Teller {}
+  teller.hear(accusation)
+  for rumor in [refutation, accusation] {
+    teller.hear(rumor)
+    for _ in 0..2 { expect teller.tell(other) == [own_counter, refutation] }
+    teller.hear(refutation)
+    expect teller.tell(other) == [own_counter]
+  }
+}
+
+test "a node's own refutation rides on every packet" {
+  var teller = Teller {}
+  teller.hear(Rumor { ..accusation, subject: me })
+  for _ in 0..10 {
+    expect teller.tell(other) == [Rumor { subject: me, counter: 1 }]
+  }
+}
