@@ -1,0 +1,34 @@
+// Chooses whom a node contacts. Targets come in laps, each a fresh shuffle of all the peers, so
+// that no peer goes unprobed for long and the nodes don't all pick the same one.
+import random
+import ./roster { Roster }
+import ./rumor { NodeId }
+
+const helpers_per_probe = 3
+
+pub type Rotation { cluster_size: Size, rng: random.Rng, lap: List<NodeId> = [] }
+
+pub fn Rotation.new(cluster_size: Size, rng: random.Rng) -> Rotation {
+  Rotation { cluster_size, rng }
+}
+
+// Returns none if every peer has been removed.
+pub fn Rotation.next_target(edit self, roster: Roster) -> NodeId? {
+  while @lap.pop() is some(id) {
+    if not roster.has_removed(id) { return id }
+  }
+
+  @lap = @peers(roster).filter(id => not roster.has_removed(id))
+  @rng.shuffle(edit @lap)
+  @lap.pop()
+}
+
+// Only trusted peers are asked, since a silent helper counts against the asker's own health.
+pub fn Rotation.helpers(edit self, target: NodeId, roster: Roster) -> List<NodeId> {
+  trusted = @peers(roster).filter(id => id != target and roster.peer(id).standing is :trusted)
+  @rng.sample(trusted, min(helpers_per_probe, trusted.size))
+}
+
+fn Rotation.peers(self, roster: Roster) -> List<NodeId> {
+  List.filled_by(@cluster_size, index => NodeId(index)).filter(id => id != roster.me)
+}

@@ -1,0 +1,34 @@
+import ./event { Event }
+import ./rumor { Accuser, Rumor }
+
+// Node 0's roster, in which node 1 is removed and node 2 is suspected.
+fn troubled_roster() -> Roster {
+  var roster = Roster(NodeId(0), 1s), events = List<Event>()
+  accuser = Accuser { id: NodeId(0), health: 8 }
+  roster.hear(Rumor { subject: NodeId(1), counter: 0, accuser }, accuser.id, 0s, edit events)
+  roster.remove_overdue(1m, edit events)
+  roster.hear(Rumor { subject: NodeId(2), counter: 0, accuser }, accuser.id, 1m, edit events)
+  roster
+}
+
+test "each lap probes every peer that isn't removed, once" (seed: u32) {
+  roster = troubled_roster()
+  var rotation = Rotation(6, random.new(seed))
+  for _ in 0..3 {
+    lap = List.filled_by(4, _ => Int(rotation.next_target(roster) else panic("peers are left")))
+    expect lap.sorted() == [2, 3, 4, 5]
+  }
+}
+
+test "a node with no peers left has no target" {
+  var rotation = Rotation(each(1, 2), random.new(1))
+  expect rotation.next_target(troubled_roster()) is none
+}
+
+test "the helpers are up to three trusted peers, other than the target" (seed: u32) {
+  size = each(4, 6, 12)
+  var rotation = Rotation(size, random.new(seed))
+  helpers = rotation.helpers(NodeId(3), troubled_roster())
+  expect helpers.size == min(size - 4, 3) and Set.of(helpers).size == helpers.size
+  expect helpers.all(id => 4 <= Int(id) < size)
+}
