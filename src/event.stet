@@ -1,8 +1,10 @@
 // What a node tells its operator.
+import ./health { Health }
 import ./rumor { Counter, NodeId }
 import ./suspicion { Suspicion }
 
 pub type Event =
+  | health_changed(before: Health, after: Health)
   // A suspicion began, or gained an accuser.
   | suspected(subject: NodeId, counter: Counter, suspicion: Suspicion)
   // This node heard that it was accused, and raised its own counter.

@@ -1,0 +1,150 @@
+// The rules that each node follows. A node has no clock or socket of its own. Its driver calls
+// `receive` for each packet and `tick` at `wake_at`, and sends whatever lands in the outbox.
+import random
+import ./event { Event }
+import ./gossip { Gossip }
+import ./health { Health, after_probe, full_health, probe_interval, probe_timeout }
+import ./packet { Message, Packet }
+import ./probe { Probe, ProbeId }
+import ./roster { Roster, may_follow }
+import ./rotation { Rotation }
+import ./rumor { Accuser, NodeId, Rumor }
+
+pub data Outbox { packets: List<Packet> = [], events: List<Event> = [] }
+
+// A ping that this node sent as a helper, for another node's probe.
+data Errand { id: ProbeId, due: Duration }
+
+pub type Node {
+  pub readonly roster: Roster,
+  pub readonly health: Health = full_health,
+  pub readonly wake_at: Duration,
+  gossip: Gossip,
+  rotation: Rotation,
+  probe: Probe? = none,
+  next_probe_at: Duration,
+  pings_numbered: Int = 0,
+  errands: List<Errand> = [],
+}
+
+pub fn Node.new(me: NodeId, cluster_size: Size, take rng: random.Rng) -> Node {
+  // A rumor takes about log2(size) probe intervals to reach everyone. A suspect gets twice that,
+  // for the accusation to reach it and for its refutation to come back.
+  spread = max(cluster_size - 1, 1).bit_width()
+
+  // Nodes start at different times within the first interval, so that they don't probe in step.
+  first_probe_at = 1ms * rng.below(probe_interval(full_health).ms())
+  Node {
+    roster: Roster(me, shortest_wait: probe_interval(full_health) * 2 * spread),
+    wake_at: first_probe_at,
+    gossip: Gossip(retellings: 3 * spread),
+    rotation: Rotation(cluster_size, rng),
+    next_probe_at: first_probe_at,
+  }
+}
+
+// A driver that has both packets and a tick waiting gives the packets first, as they may hold the
+// answer or the refutation that the tick would give up on.
+pub fn Node.receive(edit self, packet: Packet, now: Duration, edit out: Outbox) {
+  // The rumors come first, so that the reply already refutes any accusation among them.
+  for rumor in packet.rumors { @hear(rumor, packet.from, now, edit out) }
+
+  match packet.message {
+    :ping(id) => @send(packet.from, :ack(id), edit out)
+    :ack(id) => @receive_ack(id, now, edit out)
+    :retry(id, target, wait) => {
+      @errands.push(Errand { id, due: now + wait })
+      @send(target, :ping(id), edit out)
+    }
+    :nack(id) => if edit @probe is some(probe) and probe.id == id {
+      probe.hear_failure(packet.from)
+    }
+  }
+
+  @set_alarm(now)
+}
+
+// Does whatever has come due. It's safe to call this early.
+pub fn Node.tick(edit self, now: Duration, edit out: Outbox) {
+  for errand in @errands.filter(each => each.due <= now) {
+    @send(errand.id.origin, :nack(errand.id), edit out)
+  }
+
+  @errands.retain(errand => errand.due > now)
+
+  if @probe is some(probe) and probe.due() <= now {
+    match probe.stage {
+      :direct => @ask_helpers(probe, now, edit out)
+      :helped(_, _) => @accuse_target(probe, now, edit out)
+    }
+  }
+
+  @roster.remove_overdue(now, edit out.events)
+  if @probe is none and @next_probe_at <= now { @start_probe(now, edit out) }
+  @set_alarm(now)
+}
+
+fn Node.start_probe(edit self, now: Duration, edit out: Outbox) {
+  @next_probe_at = now + probe_interval(@health)
+  target = @rotation.next_target(@roster) else return
+  id = @next_probe_id()
+  @probe = Probe(id, target, @roster.peer(target).counter, @health, now)
+  @send(target, :ping(id), edit out)
+}
+
+fn Node.next_probe_id(edit self) -> ProbeId {
+  @pings_numbered += 1
+  ProbeId { origin: @roster.me, number: @pings_numbered }
+}
+
+fn Node.ask_helpers(edit self, take probe: Probe, now: Duration, edit out: Outbox) {
+  helpers = @rotation.helpers(probe.target, @roster)
+  for helper in helpers {
+    @send(helper, :retry(probe.id, probe.target, probe.timeout), edit out)
+  }
+
+  probe.ask(helpers, now)
+  @probe = probe
+}
+
+fn Node.receive_ack(edit self, id: ProbeId, now: Duration, edit out: Outbox) {
+  if id.origin != @roster.me {
+    @errands.retain(errand => errand.id != id)
+    @send(id.origin, :ack(id), edit out)
+  } else if @probe is some(probe) and probe.id == id {
+    @finish_probe(probe, probe.missed_if_answered(now), edit out)
+  }
+}
+
+fn Node.accuse_target(edit self, probe: Probe, now: Duration, edit out: Outbox) {
+  @finish_probe(probe, probe.missed_if_unanswered(), edit out)
+  accuser = Accuser { id: @roster.me, health: @health }
+  @hear(Rumor { subject: probe.target, counter: probe.counter, accuser }, @roster.me, now, edit out)
+}
+
+fn Node.finish_probe(edit self, probe: Probe, missed: Size, edit out: Outbox) {
+  health = after_probe(@health, missed)
+  if health != @health { out.events.push(:health_changed(@health, health)) }
+  @probe = none
+  @health = health
+  @next_probe_at = probe.started_at + probe_interval(health)
+}
+
+fn Node.hear(edit self, rumor: Rumor, source: NodeId, now: Duration, edit out: Outbox) {
+  @gossip.notice(rumor, @roster)
+  @roster.hear(rumor, source, now, edit out.events)
+}
+
+fn Node.send(edit self, to: NodeId, message: Message, edit out: Outbox) {
+  rumors = @gossip.rumors_for(to, @roster)
+  out.packets.push(Packet { from: @roster.me, to, message, rumors })
+}
+
+fn Node.set_alarm(edit self, now: Duration) {
+  var earliest = if @probe is some(probe) { probe.due() } else { @next_probe_at }
+  for errand in @errands { earliest = min(earliest, errand.due) }
+  if @roster.next_deadline() is some(deadline) { earliest = min(earliest, deadline) }
+
+  // A new accuser can move a deadline into the past.
+  @wake_at = max(earliest, now)
+}

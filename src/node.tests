@@ -1,0 +1,105 @@
+fn node(id: Int) -> Node { Node(NodeId(id), 5, random.new(id)) }
+
+fn Node.wake(edit self) -> ignorable Outbox {
+  var out = Outbox {}
+  @tick(@wake_at, edit out)
+  out
+}
+
+fn Node.get(edit self, packet: Packet, now: Duration) -> ignorable Outbox {
+  var out = Outbox {}
+  @receive(packet, now, edit out)
+  out
+}
+
+fn Outbox.only_packet(self) -> Packet {
+  [packet] = @packets else panic("expected one packet, and not {@packets.size}")
+  packet
+}
+
+// What a fresh node sends when it receives this packet.
+fn reply_to(packet: Packet) -> Packet {
+  var receiver = node(Int(packet.to))
+  receiver.get(packet, 0s).only_packet()
+}
+
+// What a fresh helper sends when its target stays silent.
+fn nack_for(request: Packet) -> Packet {
+  var helper = node(Int(request.to)), out = Outbox {}
+  helper.get(request, 0s)
+  helper.tick(300ms, edit out)
+  out.packets.first_where(packet => packet.message is :nack(_)) else panic("no nack was sent")
+}
+
+test "a prompt answer ends the probe, and the next one starts a second after it began" {
+  var prober = node(0)
+  start = prober.wake_at
+  ping = prober.wake().only_packet()
+  expect prober.wake_at == start + 300ms
+  expect prober.get(reply_to(ping), start + 10ms) == Outbox {}
+  expect prober.wake_at == start + 1s
+}
+
+test "a helper's answer prevents an accusation, but the missed reply costs health" {
+  var prober = node(0)
+  start = prober.wake_at
+  target = prober.wake().only_packet().to
+  requests = prober.wake().packets
+  expect requests.size == 3 and requests.all(request => request.to != target)
+
+  var helper = node(Int(requests[0].to))
+  ping = helper.get(requests[0], 0s).only_packet()
+  expect ping.to == target
+  ack = helper.get(reply_to(ping), 10ms).only_packet()
+  expect helper.errands.is_empty() and ack.to == NodeId(0)
+  expect prober.get(ack, start + 320ms).events == [:health_changed(8, 7)]
+  expect prober.wake_at == start + 2s
+}
+
+test "an unanswered probe accuses its target, and each silent helper costs more health" {
+  nacks = each(0..4)
+  var prober = node(0)
+  start = prober.wake_at
+  target = prober.wake().only_packet().to
+  for request in prober.wake().packets[..nacks] { prober.get(nack_for(request), start + 610ms) }
+
+  expect prober.wake_at == start + 900ms
+  expect prober.wake().events is [:health_changed(8, health), :suspected(subject, 0, suspicion)]
+    and health == 4 + nacks
+    and subject == target
+    and suspicion.evidence.map(each => each.accuser) == [Accuser { id: NodeId(0), health }]
+
+  // The next probe comes later, and waits longer.
+  next_start = prober.wake_at
+  prober.wake()
+  expect next_start == start + 1s * (5 - nacks)
+  expect prober.wake_at == next_start + 300ms * (5 - nacks)
+}
+
+test "an answer to an earlier probe doesn't count for this one" {
+  var prober = node(0)
+  late_ack = reply_to(prober.wake().only_packet())
+  for _ in 0..3 { prober.wake() }
+  before = prober.probe
+  prober.get(late_ack, prober.wake_at)
+  expect before is not none and prober.probe == before
+}
+
+test "a counter that rises during a probe refutes that probe" {
+  var prober = node(0)
+  target = prober.wake().only_packet().to
+  request = prober.wake().packets[0]
+  news = Packet { ..nack_for(request), rumors: [Rumor { subject: target, counter: 1 }] }
+  prober.get(news, prober.wake_at)
+  expect prober.wake().events is [:health_changed(_, _)]
+}
+
+test "the accused refutes in its very next reply, which clears it" {
+  var prober = node(0)
+  ping = prober.wake().only_packet()
+  for _ in 0..2 { prober.wake() }
+
+  var out = Outbox {}
+  prober.send(ping.to, ping.message, edit out)
+  expect prober.get(reply_to(out.only_packet()), 2s).events == [:cleared(ping.to, 1)]
+}
