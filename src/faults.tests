@@ -1,0 +1,35 @@
+const a = NodeId(0)
+const b = NodeId(1)
+
+fn just(id: NodeId) -> Group { :only(Set.of([id])) }
+
+fn at(now: Duration, faults: [Fault]) -> Timeline {
+  var timeline = Timeline(faults)
+  timeline.advance(now)
+  timeline
+}
+
+test "a fault covers its start and not its end, and the worst one names the condition" {
+  faults = [
+    Fault { start: 9s, trouble: :crash(:everyone) },
+    Fault { start: 8s, trouble: :crash(just(a)) },
+    Fault { start: 2s, trouble: :stall(just(a), 4s) },
+    Fault { start: 3s, trouble: :slow(just(a), 1s, 6s) },
+  ]
+  expect at(2s - 1us, faults).condition(a) == :running
+  expect at(each(2s, 3s), faults).condition(a) == :stalled(4s)
+  expect at(4s, faults).condition(a) == :slow
+  expect at(6s, faults).condition(a) == :running
+  expect at(3s, faults).condition(b) == :running
+  expect at(1h, faults).condition(a) == :crashed(8s)
+}
+
+test "lags add up, and a loss applies in one direction" {
+  timeline = at(0s, [
+    Fault { start: 0s, trouble: :slow(just(a), 1s, 1m) },
+    Fault { start: 0s, trouble: :slow(:everyone, 2s, 1m) },
+    Fault { start: 0s, trouble: :lose(30, just(a), :everyone, 1m) },
+  ])
+  expect timeline.lag(a) == 3s and timeline.lag(b) == 2s
+  expect timeline.losses(a, b) == [30] and timeline.losses(b, a).is_empty()
+}
