@@ -1,0 +1,115 @@
+// Runs a script's nodes on a simulated network. Time jumps from one happening to the next, and all
+// chance comes from the seed.
+import random
+import ./event { Event }
+import ./faults { Condition, Timeline }
+import ./node { Node, Outbox }
+import ./packet { Packet }
+import ./rumor { NodeId }
+import ./script { Script }
+
+const shortest_latency_ms = 1
+const longest_latency_ms = 10
+
+// An event, with where and when it happened.
+pub data Entry { at: Duration, node: NodeId, event: Event }
+
+// A node as the run left it.
+pub data Ending { node: Node, condition: Condition }
+
+type Machine {
+  node: Node,
+  inbox: List<Packet> = [],  // Packets wait here during a stall.
+  alarm: Duration? = none,   // Any other alarm that's still queued for this machine is out of date.
+}
+
+// A packet's arrival at a machine, or its alarm if there's no packet. `order` breaks ties.
+data Happening { at: Duration, order: Int, machine: NodeId, packet: Packet? }
+
+fn is_earlier(a: Happening, b: Happening) -> Bool { (a.at, a.order) < (b.at, b.order) }
+
+type Cluster {
+  machines: List<Machine>,
+  timeline: Timeline,
+  rng: random.Rng,
+  queue: Heap<Happening> = Heap(),
+  scheduled: Int = 0,
+}
+
+// Passes each event to `observe` in order of time, with the faults that were then in force.
+pub fn run<E>(script: Script, seed: u64, observe: fn(Entry, Timeline) fails E) -> List<Ending> {
+  var cluster = Cluster(script, seed)
+  while cluster.queue.pop(is_earlier) is some(next) and next.at < script.length {
+    for event in cluster.handle(next) {
+      observe(Entry { at: next.at, node: next.machine, event }, cluster.timeline)
+    }
+  }
+
+  cluster.timeline.advance(script.length - 1us)
+  cluster.machines.map(machine => Ending {
+    node: machine.node,
+    condition: cluster.timeline.condition(machine.node.roster.me),
+  })
+}
+
+fn Cluster.new(script: Script, seed: u64) -> Cluster {
+  size = script.names.size
+  var cluster = Cluster {
+    machines: List.filled_by(size, index => Machine {
+      node: Node(NodeId(index), size, random.stream(seed, index + 1)),
+    }),
+    timeline: Timeline(script.faults),
+    rng: random.stream(seed, 0),
+  }
+
+  for index in 0..size {
+    cluster.set_alarm(NodeId(index), cluster.machines[index].node.wake_at)
+  }
+
+  cluster
+}
+
+fn Cluster.handle(edit self, take happening: Happening) -> List<Event> {
+  Happening { at: now, machine: id, packet, .. } = take happening
+  edit machine = @machines[Int(id)]
+  if packet is none and machine.alarm != now { return [] }
+
+  @timeline.advance(now)
+  condition = @timeline.condition(id)
+  if condition is :crashed(_) { return [] }
+  if packet is some(arrived) { machine.inbox.push(arrived) }
+  if condition is :stalled(until) {
+    @set_alarm(id, until)
+    return []
+  }
+
+  var out = Outbox {}
+  for waiting in machine.inbox { machine.node.receive(waiting, now, edit out) }
+  machine.inbox.clear()
+  if machine.node.wake_at <= now { machine.node.tick(now, edit out) }
+
+  @set_alarm(id, machine.node.wake_at)
+  for sent in take out.packets { @transmit(sent, now) }
+  out.events
+}
+
+fn Cluster.transmit(edit self, take packet: Packet, now: Duration) {
+  for percent in @timeline.losses(packet.from, packet.to) {
+    if @rng.below(100) < percent { return }
+  }
+
+  latency = 1ms * @rng.between(shortest_latency_ms, longest_latency_ms)
+  lag = @timeline.lag(packet.from) + @timeline.lag(packet.to)
+  @schedule(now + latency + lag, packet.to, packet)
+}
+
+fn Cluster.set_alarm(edit self, id: NodeId, at: Duration) {
+  if @machines[Int(id)].alarm == at { return }
+  @machines[Int(id)].alarm = at
+  @schedule(at, id, none)
+}
+
+fn Cluster.schedule(edit self, at: Duration, machine: NodeId, take packet: Packet?) {
+  @scheduled += 1
+  @queue.push(Happening { at, order: @scheduled, machine, packet }, is_earlier)
+}

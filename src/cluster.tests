@@ -1,0 +1,70 @@
+import ./script { parse }
+
+data Run { entries: List<Entry>, endings: List<Ending> }
+
+// Runs the nodes a to e, which have the ids 0 to 4.
+fn play(lines: [Str], seed: u64) -> Run {
+  var entries = List<Entry>()
+  text = "nodes a b c d e\n" + lines.join("\n")
+  endings = run(parse(text), seed, (entry, _) => entries.push(entry))
+  Run { entries, endings }
+}
+
+// Who removed whom, sorted.
+fn Run.removals(self) -> List<(Int, Int)> {
+  @entries
+    .filter_map(entry => {
+      if entry.event is :removed(subject, _, _) { (Int(entry.node), Int(subject)) } else { none }
+    })
+    .sorted()
+}
+
+test "nothing happens in a healthy cluster" (seed: u64) {
+  expect play(["run 1m"], seed).entries.is_empty()
+}
+
+test "every survivor removes a crashed node, and nobody else" (seed: u64) {
+  outcome = play(["at 10s crash c", "run 1m"], seed)
+  expect outcome.removals() == [(0, 2), (1, 2), (3, 2), (4, 2)]
+  expect outcome.entries.all(entry => entry.at > 10s and entry.node != NodeId(2))
+  expect outcome.endings[2].condition == :crashed(10s)
+}
+
+test "a lone survivor removes everyone" (seed: u64) {
+  expect play(["at 1s crash b,c,d,e", "run 2m"], seed).removals()
+    == [(0, 1), (0, 2), (0, 3), (0, 4)]
+}
+
+test "a node does nothing during a short stall, and then refutes in time" (seed: u64) {
+  outcome = play(["at 10s stall e for 3s", "at 12s stall e for 3s", "run 1m"], seed)
+  expect outcome.entries.all(entry => entry.node != NodeId(4) or not 10s <= entry.at < 15s)
+  expect outcome.removals().is_empty()
+  expect outcome.entries.any(entry => entry.event is :suspected(_, _, _))
+    == (outcome.endings[4].node.roster.counter > 0)
+}
+
+test "helpers get around one broken link" (seed: u64) {
+  outcome = play(["at 0s lose 100% from a to b for 2m", "run 2m"], seed)
+  expect outcome.entries.size > 0
+  expect outcome.entries.all(entry => entry.event is :health_changed(_, _))
+}
+
+test "an overloaded node doubts itself, and nobody loses a healthy one" (seed: u64) {
+  outcome = play(["at 10s slow e by {each(1, 2, 5)}s for 1m", "run 90s"], seed)
+  expect outcome.entries.any(entry => {
+    entry.node == NodeId(4) and entry.event is :health_changed(_, health) and health <= 4
+  })
+
+  expect outcome.removals().all(((_, subject)) => subject == 4)
+}
+
+test "a node that hears nothing can't make the others remove each other" (seed: u64) {
+  outcome = play(["at 10s lose 100% from * to e for 2m", "run 2m"], seed)
+  expect outcome.removals().all(((remover, subject)) => remover == 4 or subject == 4)
+}
+
+test "the seed decides the whole run" (seed: u64) {
+  lines = ["at 0s lose 40% from * to * for 1m", "run 1m"]
+  expect play(lines, seed).entries == play(lines, seed).entries
+  expect play(lines, seed).entries != play(lines, seed ^ 1).entries
+}
