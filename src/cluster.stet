@@ -55,11 +55,9 @@ pub fn run<E>(script: Script, seed: u64, observe: fn(Entry, Timeline) fails E) -
 fn Cluster.new(script: Script, seed: u64) -> Cluster {
   size = script.names.size
   var cluster = Cluster {
-    machines: List.filled_by(size, index => Machine {
-      node: Node(NodeId(index), size, random.stream(seed, index + 1)),
-    }),
+    machines: List.filled_by(size, index => Machine { node: Node(NodeId(index), size, seed) }),
     timeline: Timeline(script.faults),
-    rng: random.stream(seed, 0),
+    rng: random.stream(seed, size),  // The nodes use the streams below this one.
   }
 
   for index in 0..size {

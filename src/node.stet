@@ -27,7 +27,11 @@ pub type Node {
   errands: List<Errand> = [],
 }
 
-pub fn Node.new(me: NodeId, cluster_size: Size, take rng: random.Rng) -> Node {
+// The cluster's ids run from 0 up to its size. Its nodes can share a seed, as each draws from a
+// stream of its own.
+pub fn Node.new(me: NodeId, cluster_size: Size, seed: u64) -> Node {
+  var rng = random.stream(seed, Int(me))
+
   // A rumor takes about log2(size) probe intervals to reach everyone. A suspect gets twice that,
   // for the accusation to reach it and for its refutation to come back.
   spread = max(cluster_size - 1, 1).bit_width()

@@ -1,4 +1,4 @@
-fn node(id: Int) -> Node { Node(NodeId(id), 5, random.new(id)) }
+fn node(id: Int) -> Node { Node(NodeId(id), 5, seed: 1) }
 
 fn Node.wake(edit self) -> ignorable Outbox {
   var out = Outbox {}

@@ -1,0 +1,100 @@
+// Puts a run into words. The nodes can't know whether a removal was deserved, but the report can,
+// so it says what was really so of each node that was removed.
+import ./cluster { Ending, Entry }
+import ./faults { Condition, Timeline }
+import ./health { full_health }
+import ./rumor { Counter, NodeId }
+import ./suspicion { Suspicion, Testimony }
+
+// Removals, by the condition that the removed node was in.
+data Tally { crashed: Int = 0, impaired: Int = 0, running: Int = 0 }
+
+pub type Report { names: List<Text>, tally: Tally = Tally {} }
+
+pub fn Report.new(take names: List<Text>) -> Report { Report { names } }
+
+// Returns the lines to print for an entry, which may be none.
+pub fn Report.record(edit self, entry: Entry, timeline: Timeline) -> Text {
+  lead = "{clock(entry.at)} {@name(entry.node)}"
+  match entry.event {
+    :removed(subject, counter, suspicion) => {
+      condition = timeline.condition(subject)
+      @tally.count(condition)
+      "{lead} removes {@name(subject)} ({describe(condition)})\n"
+        + @evidence(entry.node, counter, suspicion)
+    }
+    :restored(subject, counter) => "{lead} restores {@name(subject)} at counter {counter}\n"
+    :health_changed(_, _) | :suspected(_, _, _) | :refuted(_) | :cleared(_, _) => ""
+  }
+}
+
+fn Tally.count(edit self, condition: Condition) {
+  match condition {
+    :crashed(_) => @crashed += 1
+    :stalled(_) | :slow => @impaired += 1
+    :running => @running += 1
+  }
+}
+
+fn Report.evidence(self, remover: NodeId, counter: Counter, suspicion: Suspicion) -> Text {
+  accusers = suspicion.evidence.size.with_noun("accuser", "accusers")
+  var text = "  counter {counter} unrefuted since {clock(suspicion.since)}"
+  text += ", with {suspicion.wait()} allowed for {accusers}\n"
+  for testimony in suspicion.evidence { text += "  {@accusation(remover, testimony)}\n" }
+  text
+}
+
+fn Report.accusation(self, hearer: NodeId, testimony: Testimony) -> Text {
+  Testimony { accuser, source, heard_at } = testimony
+  how = if source == hearer { "its own probe failed" } else { "heard from {@name(source)}" }
+  "accused by {@name(accuser.id)} (health {accuser.health}/{full_health}): {how} at {clock(heard_at)}"
+}
+
+pub fn Report.summary(self, length: Duration, endings: [Ending]) -> Text {
+  Tally { crashed, impaired, running } = @tally
+  removals = (crashed + impaired + running).with_noun("removal", "removals")
+  var text = "{clock(length)} end, after {removals}"
+  text += ": {crashed} of crashed nodes, {impaired} of stalled or slow ones, {running} of running ones\n"
+  for ending in endings { text += "  {@final_state(ending)}\n" }
+  text
+}
+
+fn Report.final_state(self, ending: Ending) -> Text {
+  roster = ending.node.roster
+  var text = "{@name(roster.me)}: {describe(ending.condition)}"
+  if ending.condition is :crashed(_) { return text }
+
+  var suspected = List<NodeId>(), removed = List<NodeId>()
+  for id, peer in roster.peers {
+    match peer.standing {
+      :trusted => {}
+      :suspected(_) => suspected.push(id)
+      :removed(_) => removed.push(id)
+    }
+  }
+
+  text += ", health {ending.node.health}/{full_health}, counter {roster.counter}"
+  if not suspected.is_empty() { text += ", suspects {@name_list(suspected)}" }
+  if not removed.is_empty() { text += ", has removed {@name_list(removed)}" }
+  text
+}
+
+fn Report.name(self, id: NodeId) -> Str { @names[Int(id)] }
+
+fn Report.name_list(self, ids: [NodeId]) -> Text { ids.sorted().map(id => @name(id)).join(" ") }
+
+fn describe(condition: Condition) -> Text {
+  match condition {
+    :crashed(at) => "crashed at {clock(at)}"
+    :stalled(_) => "stalled"
+    :slow => "slow"
+    :running => "running"
+  }
+}
+
+fn clock(time: Duration) -> Text { "{time.ms() / 1000}.{(time.ms() % 1000).zero_pad(3)}s" }
+
+test clock {
+  0s     => "0.000s"
+  61.05s => "61.050s"
+}
