@@ -68,3 +68,27 @@ test "the seed decides the whole run" (seed: u64) {
   expect play(lines, seed).entries == play(lines, seed).entries
   expect play(lines, seed).entries != play(lines, seed ^ 1).entries
 }
+
+fn Run.is_whole(self) -> Bool {
+  @endings.all(ending => ending.node.roster.peers.all((_, peer) => peer.standing is :trusted))
+}
+
+test "two sides that removed each other come back together when the network heals" (seed: u64) {
+  (left, right) = each(("a,b", "c,d,e"), ("a", "b,c,d,e"))
+  outcome = play(
+    [
+      "at 0s lose 100% from {left} to {right} for 3m",
+      "at 0s lose 100% from {right} to {left} for 3m",
+      "run 4m",
+    ],
+    seed,
+  )
+  expect outcome.removals().has((0, 4)) and outcome.removals().has((4, 0))
+  expect outcome.is_whole()
+}
+
+test "a node that's removed during a long stall comes back" (seed: u64) {
+  outcome = play(["at 10s stall e for 1m", "run 2m"], seed)
+  expect outcome.removals() == [(0, 4), (1, 4), (2, 4), (3, 4)]
+  expect outcome.is_whole()
+}

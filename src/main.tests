@@ -78,3 +78,10 @@ test "a reader that goes away ends the tool with 141" with scenarios {
     expect process.wait_for_exit(1m) == 141
   })
 }
+
+test "a node that comes back is reported" with scenarios {
+  with_tool(() => {
+    printed = run_command("", input: "nodes a b\nat 0s stall b for 30s\nrun 1m").stdout
+    expect printed.contains(" a restores b at counter 1\n") and not printed.contains("has removed")
+  })
+}

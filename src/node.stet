@@ -90,6 +90,12 @@ pub fn Node.tick(edit self, now: Duration, edit out: Outbox) {
 
 fn Node.start_probe(edit self, now: Duration, edit out: Outbox) {
   @next_probe_at = now + probe_interval(@health)
+
+  // No reply is expected to this ping, so missing one costs no health.
+  if @rotation.peer_to_revisit(@roster) is some(removed) {
+    @send(removed, :ping(@next_probe_id()), edit out)
+  }
+
   target = @rotation.next_target(@roster) else return
   id = @next_probe_id()
   @probe = Probe(id, target, @roster.peer(target).counter, @health, now)

@@ -23,6 +23,13 @@ pub fn Rotation.next_target(edit self, roster: Roster) -> NodeId? {
   @lap.pop()
 }
 
+// Between laps, picks one removed peer to try again. Without that, two sides of a split that had
+// removed each other would never speak again.
+pub fn Rotation.peer_to_revisit(edit self, roster: Roster) -> NodeId? {
+  if not @lap.is_empty() { return none }
+  @rng.choice(@peers(roster).filter(id => roster.has_removed(id)))
+}
+
 // Only trusted peers are asked, since a silent helper counts against the asker's own health.
 pub fn Rotation.helpers(edit self, target: NodeId, roster: Roster) -> List<NodeId> {
   trusted = @peers(roster).filter(id => id != target and roster.peer(id).standing is :trusted)
