@@ -92,3 +92,12 @@ test "a node that's removed during a long stall comes back" (seed: u64) {
   expect outcome.removals() == [(0, 4), (1, 4), (2, 4), (3, 4)]
   expect outcome.is_whole()
 }
+
+test "a node that stalls before its accusation gets out removes nobody on waking" (seed: u64) {
+  outcome = play(["at 0s lose 100% from e to * for 3s", "at 3s stall e for 2m", "run 4m"], seed)
+  expect outcome.entries.any(entry => {
+    entry.node == NodeId(4) and entry.at < 3s and entry.event is :suspected(_, _, _)
+  })
+
+  expect outcome.removals().all(((_, subject)) => subject == 4)
+}

@@ -85,3 +85,10 @@ test "a node that comes back is reported" with scenarios {
     expect printed.contains(" a restores b at counter 1\n") and not printed.contains("has removed")
   })
 }
+
+test "the evidence shows time that was added for the remover's own stall" with scenarios {
+  with_tool(() => {
+    script = "nodes a b\nat 0s crash b\nat 5s stall a for 1m\nrun 2m"
+    expect run_command("", input: script).stdout.contains("s, as a itself was stalled\n")
+  })
+}

@@ -50,6 +50,8 @@ pub fn Node.new(me: NodeId, cluster_size: Size, seed: u64) -> Node {
 // A driver that has both packets and a tick waiting gives the packets first, as they may hold the
 // answer or the refutation that the tick would give up on.
 pub fn Node.receive(edit self, packet: Packet, now: Duration, edit out: Outbox) {
+  @notice_stall(now)
+
   // The rumors come first, so that the reply already refutes any accusation among them.
   for rumor in packet.rumors { @hear(rumor, packet.from, now, edit out) }
 
@@ -70,6 +72,8 @@ pub fn Node.receive(edit self, packet: Packet, now: Duration, edit out: Outbox) 
 
 // Does whatever has come due. It's safe to call this early.
 pub fn Node.tick(edit self, now: Duration, edit out: Outbox) {
+  @notice_stall(now)
+
   for errand in @errands.filter(each => each.due <= now) {
     @send(errand.id.origin, :nack(errand.id), edit out)
   }
@@ -86,6 +90,11 @@ pub fn Node.tick(edit self, now: Duration, edit out: Outbox) {
   @roster.remove_overdue(now, edit out.events)
   if @probe is none and @next_probe_at <= now { @start_probe(now, edit out) }
   @set_alarm(now)
+}
+
+// A node that runs after its alarm knows that it was stalled for at least the difference.
+fn Node.notice_stall(edit self, now: Duration) {
+  if now > @wake_at { @roster.extend_deadlines(now - @wake_at) }
 }
 
 fn Node.start_probe(edit self, now: Duration, edit out: Outbox) {

@@ -103,3 +103,16 @@ test "the accused refutes in its very next reply, which clears it" {
   prober.send(ping.to, ping.message, edit out)
   expect prober.get(reply_to(out.only_packet()), 2s).events == [:cleared(ping.to, 1)]
 }
+
+test "a stall extends a deadline once, however many packets were waiting" {
+  var prober = node(0)
+  ack = reply_to(prober.wake().only_packet())
+  for _ in 0..2 { prober.wake() }
+  deadline = prober.roster.next_deadline() else panic("the target is suspected")
+
+  now = prober.wake_at + 1m
+  for _ in 0..each(0, 1, 3) { prober.get(ack, now) }
+  var out = Outbox {}
+  prober.tick(now, edit out)
+  expect out.events.is_empty() and prober.roster.next_deadline() == deadline + 1m
+}

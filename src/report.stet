@@ -40,6 +40,10 @@ fn Report.evidence(self, remover: NodeId, counter: Counter, suspicion: Suspicion
   accusers = suspicion.evidence.size.with_noun("accuser", "accusers")
   var text = "  counter {counter} unrefuted since {clock(suspicion.since)}"
   text += ", with {suspicion.wait()} allowed for {accusers}\n"
+  if suspicion.extension > 0s {
+    text += "  extended by {clock(suspicion.extension)}, as {@name(remover)} itself was stalled\n"
+  }
+
   for testimony in suspicion.evidence { text += "  {@accusation(remover, testimony)}\n" }
   text
 }

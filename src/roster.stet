@@ -153,6 +153,13 @@ pub fn Roster.remove_overdue(edit self, now: Duration, edit events: List<Event>)
   }
 }
 
+// Gives every suspect more time, to make up for a spell when this node couldn't hear from it.
+pub fn Roster.extend_deadlines(edit self, by: Wait) {
+  for _, edit peer in @peers {
+    if edit peer.standing is :suspected(suspicion) { suspicion.extend(by) }
+  }
+}
+
 pub fn Roster.next_deadline(self) -> Duration? {
   @peers
     .filter_map((_, peer) => if peer.standing is :suspected(open) { open.deadline() } else { none })

@@ -14,8 +14,10 @@ pub type Suspicion {
   pub readonly since: Duration,
   pub readonly shortest_wait: Wait,
   pub readonly evidence: List<Testimony>,
+  // Time that this node spent stalled, which doesn't count against the suspect.
+  pub readonly extension: Duration = 0s,
 }
-  claim 1 <= @evidence.size <= enough_accusers
+  claim 1 <= @evidence.size <= enough_accusers and @extension >= 0s
   // No accuser is counted twice.
   claim every i in 0..@evidence.size {
     every j in 0..i { @evidence[i].accuser.id != @evidence[j].accuser.id }
@@ -42,7 +44,17 @@ pub fn Suspicion.wait(self) -> Duration {
   @shortest_wait * wait_factor(@evidence.size)
 }
 
-pub fn Suspicion.deadline(self) -> Duration { @since + @wait() }
+pub fn Suspicion.deadline(self) -> Duration {
+  claim result >= @since + @wait()
+
+  @since + @wait() + @extension
+}
+
+pub fn Suspicion.extend(edit self, by: Wait) {
+  claim @deadline() >= (old self).deadline() and @evidence == old @evidence
+
+  @extension += by
+}
 
 pub fn Suspicion.has_accuser(self, id: NodeId) -> Bool {
   claim result == any testimony in @evidence { testimony.accuser.id == id }
@@ -57,7 +69,7 @@ pub fn Suspicion.add(edit self, testimony: Testimony) -> Bool {
   claim result
     == (not (old self).has_accuser(testimony.accuser.id) and old @evidence.size < enough_accusers)
   claim @evidence == if result { old @evidence + [testimony] } else { old @evidence }
-  claim @since == old @since and @shortest_wait == old @shortest_wait
+  claim self == Suspicion { ..old self, evidence: @evidence }
   claim (old self).wait() == if result { @wait() * 2 } else { @wait() }
 
   if @has_accuser(testimony.accuser.id) or @evidence.size == enough_accusers { return false }
