@@ -1,4 +1,4 @@
-// doubt [SCRIPT]
+// doubt [--seed N] [--trace] [SCRIPT]
 //
 // Runs a script of faults against a simulated cluster, and reports each removal.
 import cli
@@ -13,6 +13,7 @@ import ./script { Script, ScriptError }
 data Options {
   script: cli.File?,
   seed: u64 = 1,  // decides probe order, latency and which packets are lost
+  trace: Bool,    // also print each suspicion, refutation and change of health
 }
 
 Options is cli.Cli { script as "SCRIPT" }
@@ -26,7 +27,7 @@ fn read_script(file: cli.File?) -> Script {
 
 // A long run can report a great deal, so each entry is printed as it happens.
 fn print_run(plan: Script, options: Options) {
-  var report = Report(plan.names)
+  var report = Report(plan.names, is_tracing: options.trace)
   io.with_stdout(print => {
     endings = cluster.run(plan, options.seed, (entry, timeline) => {
       print(report.record(entry, timeline))

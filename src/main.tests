@@ -92,3 +92,21 @@ test "the evidence shows time that was added for the remover's own stall" with s
     expect run_command("", input: script).stdout.contains("s, as a itself was stalled\n")
   })
 }
+
+test "--trace shows a refutation that prevented a removal" with scenarios {
+  expected = """
+    1.602s a goes from health 8 to 7
+    1.602s a suspects b at counter 0 until 17.602s, accused by a
+    3.000s b refutes with counter 1
+    3.001s a clears b at counter 1
+    3.010s a goes from health 7 to 8
+    10.000s end, after 0 removals: 0 of crashed nodes, 0 of stalled or slow ones, 0 of running ones
+      a: running, health 8/8, counter 0
+      b: running, health 8/8, counter 1
+
+    """
+  with_tool(() => {
+    expect run_command("--trace", input: "nodes a b\nat 0s stall b for 3s\nrun 10s")
+      == CommandResult { stdout: expected }
+  })
+}

@@ -9,9 +9,11 @@ import ./suspicion { Suspicion, Testimony }
 // Removals, by the condition that the removed node was in.
 data Tally { crashed: Int = 0, impaired: Int = 0, running: Int = 0 }
 
-pub type Report { names: List<Text>, tally: Tally = Tally {} }
+pub type Report { names: List<Text>, is_tracing: Bool, tally: Tally = Tally {} }
 
-pub fn Report.new(take names: List<Text>) -> Report { Report { names } }
+pub fn Report.new(take names: List<Text>, is_tracing: Bool) -> Report {
+  Report { names, is_tracing }
+}
 
 // Returns the lines to print for an entry, which may be none.
 pub fn Report.record(edit self, entry: Entry, timeline: Timeline) -> Text {
@@ -24,7 +26,15 @@ pub fn Report.record(edit self, entry: Entry, timeline: Timeline) -> Text {
         + @evidence(entry.node, counter, suspicion)
     }
     :restored(subject, counter) => "{lead} restores {@name(subject)} at counter {counter}\n"
-    :health_changed(_, _) | :suspected(_, _, _) | :refuted(_) | :cleared(_, _) => ""
+    _ if not @is_tracing => ""
+    :health_changed(before, after) => "{lead} goes from health {before} to {after}\n"
+    :suspected(subject, counter, suspicion) => {
+      accusers = suspicion.evidence.map(testimony => @name(testimony.accuser.id)).join(" ")
+      "{lead} suspects {@name(subject)} at counter {counter}"
+        + " until {clock(suspicion.deadline())}, accused by {accusers}\n"
+    }
+    :refuted(counter) => "{lead} refutes with counter {counter}\n"
+    :cleared(subject, counter) => "{lead} clears {@name(subject)} at counter {counter}\n"
   }
 }
 
