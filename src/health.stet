@@ -1,5 +1,5 @@
 // A node's opinion of itself. A node that misses replies may be the slow one, so the worse its
-// health is, the longer it waits for a reply and the less often it probes.
+// health is, the longer it waits for a reply.
 
 pub const full_health = 8
 pub type Health = Int where 0 <= it <= full_health
@@ -17,19 +17,13 @@ pub fn after_probe(health: Health, missed: Size) -> Health {
 pub fn probe_timeout(health: Health) -> Duration {
   claim result >= 300ms
 
-  300ms * patience(health)
+  300ms * (1 + full_health - health)
 }
-
-// The time from the start of one probe to the start of the next.
-pub fn probe_interval(health: Health) -> Duration { 1s * patience(health) }
-
-fn patience(health: Health) -> Int { 1 + full_health - health }
 
 pub proof fn worse_health_waits_longer(better: Health, worse: Health) {
   require worse < better
 
   claim probe_timeout(worse) > probe_timeout(better)
-  claim probe_interval(worse) > probe_interval(better)
 }
 
 pub proof fn missed_replies_never_shorten_the_timeout(health: Health, missed: Size) {
@@ -50,9 +44,4 @@ test probe_timeout {
   8 => 300ms
   7 => 600ms
   0 => 2700ms
-}
-
-test probe_interval {
-  8 => 1s
-  0 => 9s
 }

@@ -15,10 +15,10 @@ test "a crash is reported by each survivor, with the evidence" with scenarios {
     28.171s b removes c (crashed at 10.000s)
       counter 0 unrefuted since 12.171s, with 16s allowed for 2 accusers
       accused by b (health 7/8): its own probe failed at 12.171s
-      accused by a (health 7/8): heard from a at 13.288s
-    28.315s a removes c (crashed at 10.000s)
-      counter 0 unrefuted since 12.315s, with 16s allowed for 2 accusers
-      accused by b (health 7/8): heard from b at 12.315s
+      accused by a (health 7/8): heard from a at 13.306s
+    28.278s a removes c (crashed at 10.000s)
+      counter 0 unrefuted since 12.278s, with 16s allowed for 2 accusers
+      accused by b (health 7/8): heard from b at 12.278s
       accused by a (health 7/8): its own probe failed at 12.602s
     60.000s end, after 2 removals: 2 of crashed nodes, 0 of stalled or slow ones, 0 of running ones
       a: running, health 8/8, counter 0, has removed c
@@ -99,7 +99,9 @@ test "--trace shows a refutation that prevented a removal" with scenarios {
     1.602s a suspects b at counter 0 until 17.602s, accused by a
     3.000s b refutes with counter 1
     3.001s a clears b at counter 1
-    3.010s a goes from health 7 to 8
+    3.010s a goes from health 7 to 6
+    3.018s a goes from health 6 to 7
+    4.016s a goes from health 7 to 8
     10.000s end, after 0 removals: 0 of crashed nodes, 0 of stalled or slow ones, 0 of running ones
       a: running, health 8/8, counter 0
       b: running, health 8/8, counter 1

@@ -3,12 +3,16 @@
 import random
 import ./event { Event }
 import ./gossip { Gossip }
-import ./health { Health, after_probe, full_health, probe_interval, probe_timeout }
+import ./health { Health, after_probe, full_health, probe_timeout }
 import ./packet { Message, Packet }
 import ./probe { Probe, ProbeId }
 import ./roster { Roster, may_follow }
 import ./rotation { Rotation }
 import ./rumor { Accuser, NodeId, Rumor }
+
+// The time from the start of one probe to the next, unless the first is still going. Poor health
+// doesn't stretch it, since refutations ride on probes and would then miss their deadlines.
+const probe_interval = 1s
 
 pub data Outbox { packets: List<Packet> = [], events: List<Event> = [] }
 
@@ -37,9 +41,9 @@ pub fn Node.new(me: NodeId, cluster_size: Size, seed: u64) -> Node {
   spread = max(cluster_size - 1, 1).bit_width()
 
   // Nodes start at different times within the first interval, so that they don't probe in step.
-  first_probe_at = 1ms * rng.below(probe_interval(full_health).ms())
+  first_probe_at = 1ms * rng.below(probe_interval.ms())
   Node {
-    roster: Roster(me, shortest_wait: probe_interval(full_health) * 2 * spread),
+    roster: Roster(me, shortest_wait: probe_interval * 2 * spread),
     wake_at: first_probe_at,
     gossip: Gossip(retellings: 3 * spread),
     rotation: Rotation(cluster_size, rng),
@@ -98,7 +102,7 @@ fn Node.notice_stall(edit self, now: Duration) {
 }
 
 fn Node.start_probe(edit self, now: Duration, edit out: Outbox) {
-  @next_probe_at = now + probe_interval(@health)
+  @next_probe_at = now + probe_interval
 
   // No reply is expected to this ping, so missing one costs no health.
   if @rotation.peer_to_revisit(@roster) is some(removed) {
@@ -131,22 +135,21 @@ fn Node.receive_ack(edit self, id: ProbeId, now: Duration, edit out: Outbox) {
     @errands.retain(errand => errand.id != id)
     @send(id.origin, :ack(id), edit out)
   } else if @probe is some(probe) and probe.id == id {
-    @finish_probe(probe, probe.missed_if_answered(now), edit out)
+    @finish_probe(probe.missed_if_answered(now), edit out)
   }
 }
 
 fn Node.accuse_target(edit self, probe: Probe, now: Duration, edit out: Outbox) {
-  @finish_probe(probe, probe.missed_if_unanswered(), edit out)
+  @finish_probe(probe.missed_if_unanswered(), edit out)
   accuser = Accuser { id: @roster.me, health: @health }
   @hear(Rumor { subject: probe.target, counter: probe.counter, accuser }, @roster.me, now, edit out)
 }
 
-fn Node.finish_probe(edit self, probe: Probe, missed: Size, edit out: Outbox) {
+fn Node.finish_probe(edit self, missed: Size, edit out: Outbox) {
   health = after_probe(@health, missed)
   if health != @health { out.events.push(:health_changed(@health, health)) }
   @probe = none
   @health = health
-  @next_probe_at = probe.started_at + probe_interval(health)
 }
 
 fn Node.hear(edit self, rumor: Rumor, source: NodeId, now: Duration, edit out: Outbox) {

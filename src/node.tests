@@ -53,7 +53,7 @@ test "a helper's answer prevents an accusation, but the missed reply costs healt
   ack = helper.get(reply_to(ping), 10ms).only_packet()
   expect helper.errands.is_empty() and ack.to == NodeId(0)
   expect prober.get(ack, start + 320ms).events == [:health_changed(8, 7)]
-  expect prober.wake_at == start + 2s
+  expect prober.wake_at == start + 1s
 }
 
 test "an unanswered probe accuses its target, and each silent helper costs more health" {
@@ -69,10 +69,10 @@ test "an unanswered probe accuses its target, and each silent helper costs more 
     and subject == target
     and suspicion.evidence.map(each => each.accuser) == [Accuser { id: NodeId(0), health }]
 
-  // The next probe comes later, and waits longer.
+  // The next probe starts on time, and waits longer.
   next_start = prober.wake_at
   prober.wake()
-  expect next_start == start + 1s * (5 - nacks)
+  expect next_start == start + 1s
   expect prober.wake_at == next_start + 300ms * (5 - nacks)
 }
 
