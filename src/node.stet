@@ -30,6 +30,11 @@ pub type Node {
   pings_numbered: Int = 0,
   errands: List<Errand> = [],
 }
+  // A probe always has the whole timeout that the node's health calls for.
+  claim if @probe is some(probe) { probe.timeout == probe_timeout(@health) }
+  claim every method {
+    every id: NodeId { may_follow((old @roster).peer(id), @roster.peer(id)) }
+  }
 
 // The cluster's ids run from 0 up to its size. Its nodes can share a seed, as each draws from a
 // stream of its own.
@@ -54,6 +59,16 @@ pub fn Node.new(me: NodeId, cluster_size: Size, seed: u64) -> Node {
 // A driver that has both packets and a tick waiting gives the packets first, as they may hold the
 // answer or the refutation that the tick would give up on.
 pub fn Node.receive(edit self, packet: Packet, now: Duration, edit out: Outbox) {
+  // Whatever else a packet holds, no standing at a lower counter than one of its rumors survives.
+  claim every rumor in packet.rumors {
+    rumor.subject == @roster.me or @roster.peer(rumor.subject).counter >= rumor.counter
+  }
+
+  // No packet removes anyone.
+  claim every id: NodeId {
+    if @roster.has_removed(id) { (old @roster).has_removed(id) }
+  }
+
   @notice_stall(now)
 
   // The rumors come first, so that the reply already refutes any accusation among them.
@@ -76,6 +91,21 @@ pub fn Node.receive(edit self, packet: Packet, now: Duration, edit out: Outbox) 
 
 // Does whatever has come due. It's safe to call this early.
 pub fn Node.tick(edit self, now: Duration, edit out: Outbox) {
+  // A probe isn't given up early.
+  claim if old @probe is some(probe) and now < probe.due() { @probe == probe }
+
+  // Whoever is removed was suspected, and its deadline has passed.
+  claim every id: NodeId {
+    if @roster.peer(id).standing is :removed(suspicion) and not (old @roster).has_removed(id) {
+      suspicion.deadline() <= now
+    }
+  }
+
+  // No suspect outstays its deadline.
+  claim every id: NodeId {
+    if @roster.peer(id).standing is :suspected(suspicion) { now < suspicion.deadline() }
+  }
+
   @notice_stall(now)
 
   for errand in @errands.filter(each => each.due <= now) {
@@ -121,6 +151,8 @@ fn Node.next_probe_id(edit self) -> ProbeId {
 }
 
 fn Node.ask_helpers(edit self, take probe: Probe, now: Duration, edit out: Outbox) {
+  proved require @probe == probe
+
   helpers = @rotation.helpers(probe.target, @roster)
   for helper in helpers {
     @send(helper, :retry(probe.id, probe.target, probe.timeout), edit out)

@@ -155,6 +155,8 @@ pub fn Roster.remove_overdue(edit self, now: Duration, edit events: List<Event>)
 
 // Gives every suspect more time, to make up for a spell when this node couldn't hear from it.
 pub fn Roster.extend_deadlines(edit self, by: Wait) {
+  claim every id: NodeId { @has_removed(id) == (old self).has_removed(id) }
+
   for _, edit peer in @peers {
     if edit peer.standing is :suspected(suspicion) { suspicion.extend(by) }
   }
