@@ -101,3 +101,84 @@ test "a node that stalls before its accusation gets out removes nobody on waking
 
   expect outcome.removals().all(((_, subject)) => subject == 4)
 }
+
+type Name = a | b | c | d | e
+type Second = Int where 0 <= it <= 60
+type Tenths = Int where 0 <= it <= 10
+
+type Mishap =
+  | crash(Name)
+  | stall(Name, length: Second)
+  | slow(Name, lag: Tenths, length: Second)
+  | lose(Tenths, from: Name?, to: Name?, length: Second)
+
+type Mishaps = List<(Second, Mishap)> where it.size <= 8
+
+fn group(name: Name?) -> Text {
+  if name is some(one) { one.name } else { "*" }
+}
+
+// Every fault but a crash is over by 2m, which leaves 2m of calm.
+fn play_mishaps(mishaps: Mishaps, seed: u64) -> Run {
+  var text = "run 4m"
+  for (start, mishap) in mishaps {
+    text += "\nat {start}s "
+    text += match mishap {
+      :crash(name) => "crash {name.name}"
+      :stall(name, length) => "stall {name.name} for {length}s"
+      :slow(name, lag, length) => "slow {name.name} by {lag}s for {length}s"
+      :lose(tenths, from, to, length) => {
+        "lose {tenths * 10}% from {group(from)} to {group(to)} for {length}s"
+      }
+    }
+  }
+
+  play([text], seed)
+}
+
+// Whether this node's own probe of the subject had failed by then.
+fn Run.had_accused(self, accuser: NodeId, subject: NodeId, counter: Int, by: Duration) -> Bool {
+  @entries.any(entry => {
+    entry.node == accuser
+      and entry.at <= by
+      and entry.event is :suspected(id, at_counter, suspicion)
+      and (id, at_counter) == (subject, counter)
+      and suspicion.evidence.any(each => each.source == accuser and each.accuser.id == accuser)
+  })
+}
+
+test "whatever goes wrong, each removal has real, distinct accusers and a full wait" (
+  mishaps: Mishaps,
+  seed: u64,
+) {
+  outcome = play_mishaps(mishaps, seed)
+  expect outcome.entries.map(entry => entry.at).is_sorted()
+  for entry in outcome.entries {
+    :removed(subject, counter, suspicion) = entry.event else continue
+    accusers = Set.of(suspicion.evidence.map(each => each.accuser.id))
+    expect accusers.size == suspicion.evidence.size and not accusers.has(subject)
+    expect accusers.all(accuser => outcome.had_accused(accuser, subject, counter, entry.at))
+    expect entry.at - suspicion.evidence[0].heard_at >= [48s, 24s, 12s, 6s][accusers.size - 1]
+  }
+}
+
+test "whatever went wrong, the survivors end up having removed just the crashed" (
+  mishaps: Mishaps,
+  seed: u64,
+) {
+  outcome = play_mishaps(mishaps, seed)
+  crashed = Name.all.map(name => mishaps.any(((_, mishap)) => mishap == :crash(name)))
+  for survivor, ending in outcome.endings {
+    if crashed[survivor] { continue }
+    for peer in 0..5 {
+      expect ending.node.roster.has_removed(NodeId(peer)) == crashed[peer]
+    }
+  }
+}
+
+test "the smallest and the longest runs end" {
+  expect run(parse("nodes a\nrun 1m"), 1, (_, _) => panic("nothing happens")).size == 1
+  expect play(["run 0s"], 1).entries.is_empty()
+  expect play(["at 0s stall * for 30000y", "at 9000y stall * for 30000y", "run 36000y"], 1).entries
+    .is_empty()
+}
