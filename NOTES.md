@@ -19,3 +19,18 @@ SPEC.md is a short brief. These are the choices that its owner is most likely to
 5. One overloaded machine doesn't make the healthy ones remove each other.
 6. A crashed node is removed in the end by every node that keeps running.
 7. The same script and seed always give the same report.
+
+## Other rules
+- A packet takes 1 to 10 ms, plus any lag, so packets can overtake each other. Loss and lag are
+  decided as it's sent. Overlapping lags add up, and overlapping losses are separate chances.
+- A fault is in force from its start up to, but not including, its end. One that would start when
+  the run is already over is a mistake in the script.
+- A node's name is made of ASCII letters, digits, `-`, `_` and `.`.
+- Every node starts out knowing and trusting all the others. None joins later, and none restarts.
+- A node that wakes from a stall reads its waiting packets before it looks at its timers. It counts
+  the stall from the alarm that it slept through.
+- A probe that's answered late, or through a helper, accuses nobody but costs one point of health.
+- A wait runs from when this node first heard an accusation at that counter. Only the first four
+  distinct accusers are kept as evidence, and an accuser's health is shown but not weighed.
+- Each time that a node has probed all its peers, it pings one that it has removed, and tells it why.
+- The summary counts a removal for each node that made it, and again if it's repeated after a restore.
