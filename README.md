@@ -29,7 +29,7 @@ an overloaded machine lose health, and its accusations get refuted:
 
 `--seed N` gives another run of the same script, and with no file the script is read from standard
 input. The exit code is 1 for a mistake in the script, 2 for a bad command line or an unreadable
-file, and otherwise 0, whoever was removed.
+file, 3 if the report couldn't be written, and otherwise 0, whoever was removed.
 
 ## Scripts
 

@@ -43,6 +43,9 @@ test complaint {
   "at 5 crash a"                       => "`5` isn't a time, such as 250ms, 1.5s or 2m"
   "at 1s stall a for -1s"              => "`-1s` isn't a time, such as 250ms, 1.5s or 2m"
   "at 1s stall a"                      => "expected `stall NODES for TIME`"
+  "at 1s crash a b"                    => "expected `crash NODES`"
+  "at 1s slow a for 1s"                => "expected `slow NODES by TIME for TIME`"
+  "at 1s lose 5%"                      => "expected `lose N% from NODES to NODES for TIME`"
   "at 1s melt a"                       => "expected `crash`, `stall`, `slow` or `lose`"
   "at 1s crash a,z"                    => "no `nodes` line above names `z`"
   "at 1s lose 101% from a to b for 1s" => "`101%` isn't a whole percentage from 0% to 100%"

@@ -21,3 +21,8 @@ expect_count 596 ' removes '
 expect_count 298 'has removed n1 n2$'
 
 "$PROGRAM" < script | cmp - out
+
+# A report that can't be written isn't a success.
+code=0
+"$PROGRAM" script > /dev/full 2> err || code=$?
+[ "$code" = 3 ] || { echo "expected exit code 3, but got $code: $(cat err)"; exit 1; }
