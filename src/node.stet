@@ -32,6 +32,8 @@ pub type Node {
 }
   // A probe always has the whole timeout that the node's health calls for.
   claim if @probe is some(probe) { probe.timeout == probe_timeout(@health) }
+  claim every method { @roster.me == old @roster.me }
+  claim every method { @roster.shortest_wait == old @roster.shortest_wait }
   claim every method {
     every id: NodeId { may_follow((old @roster).peer(id), @roster.peer(id)) }
   }
@@ -39,6 +41,15 @@ pub type Node {
 // The cluster's ids run from 0 up to its size. Its nodes can share a seed, as each draws from a
 // stream of its own.
 pub fn Node.new(me: NodeId, cluster_size: Size, seed: u64) -> Node {
+  // The shortest wait is 2s × ⌈log₂ nodes⌉.
+  claim every doublings in 1..=56 {
+    if 1 << (doublings - 1) < cluster_size <= 1 << doublings {
+      result.roster.shortest_wait == 2s * doublings
+    }
+  }
+
+  claim result.roster.me == me and result.roster.peers.is_empty() and result.health == 8
+
   var rng = random.stream(seed, Int(me))
 
   // A rumor takes about log2(size) probe intervals to reach everyone. A suspect gets twice that,

@@ -116,3 +116,18 @@ test "a stall extends a deadline once, however many packets were waiting" {
   prober.tick(now, edit out)
   expect out.events.is_empty() and prober.roster.next_deadline() == deadline + 1m
 }
+
+fn shortest_wait(cluster_size: Size) -> Duration {
+  Node(NodeId(0), cluster_size, seed: 1).roster.shortest_wait
+}
+
+test shortest_wait {
+  1    => 2s
+  2    => 2s
+  3    => 4s
+  5    => 6s
+  16   => 8s
+  17   => 10s
+  1024 => 20s
+  1025 => 22s
+}

@@ -32,6 +32,12 @@ pub type Roster {
   // Every node starts out trusted at counter 0, and isn't stored until there's news of it.
   pub readonly peers: Map<NodeId, Peer> = Map(),
 }
+  // A node never suspects or removes itself.
+  claim not @peers.has(@me)
+  // Every suspect's wait is worked out from the same shortest one.
+  claim every _, peer in @peers {
+    if peer.suspicion() is some(suspicion) { suspicion.shortest_wait == @shortest_wait }
+  }
   claim every method {
     every id: NodeId { may_follow((old self).peer(id), @peer(id)) }
   }

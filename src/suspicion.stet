@@ -18,6 +18,8 @@ pub type Suspicion {
   pub readonly extension: Duration = 0s,
 }
   claim 1 <= @evidence.size <= enough_accusers and @extension >= 0s
+  // The wait runs from when the first accusation was heard.
+  claim @since == @evidence[0].heard_at
   // No accuser is counted twice.
   claim every i in 0..@evidence.size {
     every j in 0..i { @evidence[i].accuser.id != @evidence[j].accuser.id }
@@ -40,6 +42,7 @@ table wait_factor(accusers: Int) -> Int {
 
 pub fn Suspicion.wait(self) -> Duration {
   claim result >= @shortest_wait
+  claim result == @shortest_wait * [8, 4, 2, 1][@evidence.size - 1]
 
   @shortest_wait * wait_factor(@evidence.size)
 }
