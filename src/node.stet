@@ -6,9 +6,10 @@ import ./gossip { Gossip }
 import ./health { Health, after_probe, full_health, probe_timeout }
 import ./packet { Message, Packet }
 import ./probe { Probe, ProbeId }
-import ./roster { Roster, may_follow }
+import ./roster { Peer, Roster, extended, may_follow }
 import ./rotation { Rotation }
-import ./rumor { Accuser, NodeId, Rumor }
+import ./rumor { Accuser, Counter, NodeId, Rumor }
+import ./suspicion { Testimony }
 
 // The time from the start of one probe to the next, unless the first is still going. Poor health
 // doesn't stretch it, since refutations ride on probes and would then miss their deadlines.
@@ -67,6 +68,29 @@ pub fn Node.new(me: NodeId, cluster_size: Size, seed: u64) -> Node {
   }
 }
 
+// Whether one of the rumors says that this node has reached this counter.
+spec fn tells_counter(rumors: [Rumor], id: NodeId, counter: Counter) -> Bool {
+  any rumor in rumors { rumor.subject == id and rumor.counter == counter }
+}
+
+// Whether the testimony is one of the rumors, about this node and counter, as `source` told it now.
+spec fn is_heard(
+  testimony: Testimony,
+  id: NodeId,
+  counter: Counter,
+  rumors: [Rumor],
+  source: NodeId,
+  now: Duration,
+) -> Bool {
+  testimony.source == source and testimony.heard_at == now and any rumor in rumors {
+    rumor.subject == id and rumor.counter == counter and rumor.accuser == testimony.accuser
+  }
+}
+
+spec fn has_no_news(rumors: [Rumor], id: NodeId, peer: Peer) -> Bool {
+  every rumor in rumors { rumor.subject != id or peer.knows(rumor) }
+}
+
 // A driver that has both packets and a tick waiting gives the packets first, as they may hold the
 // answer or the refutation that the tick would give up on.
 pub fn Node.receive(edit self, packet: Packet, now: Duration, edit out: Outbox) {
@@ -75,15 +99,68 @@ pub fn Node.receive(edit self, packet: Packet, now: Duration, edit out: Outbox) 
     rumor.subject == @roster.me or @roster.peer(rumor.subject).counter >= rumor.counter
   }
 
+  // This node refutes every accusation against itself, whatever message it rides on.
+  claim every rumor in packet.rumors {
+    if rumor.subject == @roster.me and rumor.accuser is not none { @roster.counter > rumor.counter }
+  }
+
+  // A peer's counter only rises to one that the packet gives it.
+  claim every id: NodeId {
+    @roster.peer(id).counter == (old @roster).peer(id).counter
+      or tells_counter(packet.rumors, id, @roster.peer(id).counter)
+  }
+
+  // Each piece of evidence was either held already, at the same counter, or has just been heard at
+  // that counter. So a higher counter leaves nothing of an older suspicion.
+  claim every id: NodeId {
+    every testimony in @roster.peer(id).evidence() {
+      (old @roster).peer(id).holds(testimony, @roster.peer(id).counter)
+        or is_heard(testimony, id, @roster.peer(id).counter, packet.rumors, packet.from, now)
+    }
+  }
+
+  // No accusation is dropped, unless a higher counter refutes it or it's no longer needed.
+  claim every rumor in packet.rumors {
+    rumor.subject == @roster.me or @roster.peer(rumor.subject).knows(rumor)
+  }
+
+  // Repeats and old accusations change nothing. Only this node's own stall moves the deadline.
+  claim every id: NodeId {
+    if has_no_news(packet.rumors, id, (old @roster).peer(id)) {
+      @roster.peer(id) == extended((old @roster).peer(id), now - old @wake_at)
+    }
+  }
+
   // No packet removes anyone.
   claim every id: NodeId {
     if @roster.has_removed(id) { (old @roster).has_removed(id) }
   }
 
+  // A higher counter brings back a peer that was removed.
+  claim every id: NodeId {
+    if @roster.has_removed(id) { @roster.peer(id) == (old @roster).peer(id) }
+  }
+
   @notice_stall(now)
 
   // The rumors come first, so that the reply already refutes any accusation among them.
-  for rumor in packet.rumors { @hear(rumor, packet.from, now, edit out) }
+  spec woken = @roster
+  for at, rumor in packet.rumors {
+    invariant @roster.me == woken.me
+    invariant every heard in packet.rumors[..at] {
+      heard.subject == @roster.me or @roster.peer(heard.subject).knows(heard)
+    }
+
+    invariant every id: NodeId {
+      if has_no_news(packet.rumors, id, woken.peer(id)) { @roster.peer(id) == woken.peer(id) }
+    }
+
+    invariant every id: NodeId {
+      if @roster.has_removed(id) { @roster.peer(id) == (old @roster).peer(id) }
+    }
+
+    @hear(rumor, packet.from, now, edit out)
+  }
 
   match packet.message {
     :ping(id) => @send(packet.from, :ack(id), edit out)
@@ -139,6 +216,10 @@ pub fn Node.tick(edit self, now: Duration, edit out: Outbox) {
 
 // A node that runs after its alarm knows that it was stalled for at least the difference.
 fn Node.notice_stall(edit self, now: Duration) {
+  claim every id: NodeId {
+    @roster.peer(id) == extended((old @roster).peer(id), now - @wake_at)
+  }
+
   if now > @wake_at { @roster.extend_deadlines(now - @wake_at) }
 }
 

@@ -104,6 +104,22 @@ test "the accused refutes in its very next reply, which clears it" {
   expect prober.get(reply_to(out.only_packet()), 2s).events == [:cleared(ping.to, 1)]
 }
 
+test "rumors count whatever message they ride on" {
+  id = ProbeId { origin: NodeId(each(0, 1)), number: 1 }
+  message: Message = each(:ping(id), :ack(id), :retry(id, NodeId(2), 300ms), :nack(id))
+  accuser = Accuser { id: NodeId(4), health: 8 }
+  rumors: List<Rumor> = [
+    Rumor { subject: NodeId(0), counter: 0, accuser },
+    Rumor { subject: NodeId(3), counter: 0, accuser },
+    Rumor { subject: NodeId(3), counter: 0, accuser },
+    Rumor { subject: NodeId(3), counter: 1 },
+    Rumor { subject: NodeId(3), counter: 0, accuser },
+  ]
+  var hearer = node(0)
+  expect hearer.get(Packet { from: NodeId(1), to: NodeId(0), message, rumors }, 0s).events
+    is [:refuted(1), :suspected(_, 0, _), :cleared(_, 1)]
+}
+
 test "a stall extends a deadline once, however many packets were waiting" {
   var prober = node(0)
   ack = reply_to(prober.wake().only_packet())

@@ -15,12 +15,34 @@ pub fn Peer.suspicion(self) -> Suspicion? {
   }
 }
 
-// A counter never falls. While it stays the same, a suspicion stays too, and its deadline can only
-// come earlier by gaining an accuser.
+pub spec fn Peer.evidence(self) -> [Testimony] {
+  if @suspicion() is some(suspicion) { suspicion.evidence } else { [] }
+}
+
+pub spec fn Peer.holds(self, testimony: Testimony, counter: Counter) -> Bool {
+  @counter == counter and @evidence().has(testimony)
+}
+
+// Whether a rumor about this peer has nothing to add: its counter is out of date, or its accuser is
+// already counted or is no longer needed.
+pub spec fn Peer.knows(self, rumor: Rumor) -> Bool {
+  if rumor.counter != @counter { return rumor.counter < @counter }
+  accuser = rumor.accuser else return true
+  match @standing {
+    :trusted => false
+    :suspected(suspicion) => suspicion.has_accuser(accuser.id) or suspicion.evidence.size == 4
+    :removed(_) => true
+  }
+}
+
+// A counter never falls. While it stays the same, a suspicion stays too, with all its evidence and
+// any time that was added, and its deadline can only come earlier by gaining an accuser.
 pub spec fn may_follow(before: Peer, after: Peer) -> Bool {
   if after.counter != before.counter { return after.counter > before.counter }
   earlier = before.suspicion() else return true
   later = after.suspicion() else return false
+  if not earlier.evidence.is_prefix_of(later.evidence) { return false }
+  if later.extension < earlier.extension { return false }
   later.evidence.size > earlier.evidence.size
     or (later.evidence.size == earlier.evidence.size and later.deadline() >= earlier.deadline())
 }
@@ -74,6 +96,13 @@ pub fn Roster.hear(
       and before.suspicion() is some(suspicion)
       and suspicion.has_accuser(accuser.id) {
     @peer(rumor.subject) == before
+  }
+
+  // A rumor is taken in the first time that it's heard, and stays known.
+  claim rumor.subject == @me or @peer(rumor.subject).knows(rumor)
+  claim if before.knows(rumor) { @peer(rumor.subject) == before }
+  claim every other: Rumor {
+    if before.knows(other) { @peer(rumor.subject).knows(other) }
   }
 
   // This node refutes every accusation against itself.
@@ -159,9 +188,19 @@ pub fn Roster.remove_overdue(edit self, now: Duration, edit events: List<Event>)
   }
 }
 
+// What a peer becomes when this node runs this long after its alarm.
+pub spec fn extended(peer: Peer, lateness: Duration) -> Peer {
+  if peer.standing is :suspected(suspicion) and lateness > 0s {
+    Peer { ..peer, standing: :suspected(suspicion.extended(lateness)) }
+  } else {
+    peer
+  }
+}
+
 // Gives every suspect more time, to make up for a spell when this node couldn't hear from it.
 pub fn Roster.extend_deadlines(edit self, by: Wait) {
   claim every id: NodeId { @has_removed(id) == (old self).has_removed(id) }
+  claim every id: NodeId { @peer(id) == extended((old self).peer(id), by) }
 
   for _, edit peer in @peers {
     if edit peer.standing is :suspected(suspicion) { suspicion.extend(by) }

@@ -53,7 +53,12 @@ pub fn Suspicion.deadline(self) -> Duration {
   @since + @wait() + @extension
 }
 
+pub spec fn Suspicion.extended(self, by: Wait) -> Suspicion {
+  Suspicion { ..self, extension: @extension + by }
+}
+
 pub fn Suspicion.extend(edit self, by: Wait) {
+  claim self == (old self).extended(by)
   claim @deadline() >= (old self).deadline() and @evidence == old @evidence
 
   @extension += by
