@@ -33,6 +33,11 @@ pub type Node {
 }
   // A probe always has the whole timeout that the node's health calls for.
   claim if @probe is some(probe) { probe.timeout == probe_timeout(@health) }
+  // No two probes share an id, so a reply to an earlier one can't be taken for a later one's.
+  claim if @probe is some(probe) {
+    probe.id.origin == @roster.me and probe.id.number <= @pings_numbered
+  }
+  claim every method { @pings_numbered >= old @pings_numbered }
   claim every method { @roster.me == old @roster.me }
   claim every method { @roster.shortest_wait == old @roster.shortest_wait }
   claim every method {
@@ -91,6 +96,10 @@ spec fn has_no_news(rumors: [Rumor], id: NodeId, peer: Peer) -> Bool {
   every rumor in rumors { rumor.subject != id or peer.knows(rumor) }
 }
 
+spec fn is_reply(message: Message, probe: Probe?) -> Bool {
+  probe is some(current) and (message == :ack(current.id) or message == :nack(current.id))
+}
+
 // A driver that has both packets and a tick waiting gives the packets first, as they may hold the
 // answer or the refutation that the tick would give up on.
 pub fn Node.receive(edit self, packet: Packet, now: Duration, edit out: Outbox) {
@@ -141,6 +150,32 @@ pub fn Node.receive(edit self, packet: Packet, now: Duration, edit out: Outbox) 
     if @roster.has_removed(id) { @roster.peer(id) == (old @roster).peer(id) }
   }
 
+  // Only a reply that quotes the current probe has any effect on that, or on health.
+  claim if not is_reply(packet.message, old @probe) {
+    @probe == old @probe and @health == old @health
+  }
+
+  // An answer ends the probe. It gains a point of health if it's prompt, and otherwise costs one.
+  claim if old @probe is some(probe) and packet.message == :ack(probe.id) {
+    @probe is none
+      and @health
+        == if probe.stage is :direct and now <= probe.due() {
+          min(old @health + 1, 8)
+        } else {
+          max(old @health - 1, 0)
+        }
+  }
+
+  // A nack counts as its sender's reply, and nobody else's. The probe goes on for just as long.
+  claim if old @probe is some(probe) and packet.message == :nack(probe.id) {
+    @health == old @health
+      and @probe is some(after)
+      and after.continues(probe)
+      and after.due() == probe.due()
+      and (after.stage is :direct) == (probe.stage is :direct)
+      and after.silent_helpers() == probe.silent_helpers().filter(helper => helper != packet.from)
+  }
+
   @notice_stall(now)
 
   // The rumors come first, so that the reply already refutes any accusation among them.
@@ -177,10 +212,38 @@ pub fn Node.receive(edit self, packet: Packet, now: Duration, edit out: Outbox) 
   @set_alarm(now)
 }
 
+// Whether the target's time and then the helpers' have both run out.
+spec fn has_failed(probe: Probe?, now: Duration) -> Bool {
+  probe is some(current) and current.stage is not :direct and current.due() <= now
+}
+
 // Does whatever has come due. It's safe to call this early.
 pub fn Node.tick(edit self, now: Duration, edit out: Outbox) {
   // A probe isn't given up early.
   claim if old @probe is some(probe) and now < probe.due() { @probe == probe }
+
+  // When the target's time is up, the helpers get twice as long, however late the node runs.
+  claim if old @probe is some(probe) and probe.stage is :direct and probe.due() <= now {
+    @probe is some(after)
+      and after.continues(probe)
+      and after.stage is not :direct
+      and after.due() == now + probe_timeout(@health) * 2
+  }
+
+  // A new probe has an unused id, and the whole timeout from now.
+  claim if @probe is some(probe) and (old @probe is none or has_failed(old @probe, now)) {
+    probe.id.number > old @pings_numbered
+      and probe.stage is :direct
+      and probe.due() == now + probe_timeout(@health)
+  }
+
+  // A failed probe costs a point for the target and one for each silent helper. Nothing else does.
+  claim @health
+    == if old @probe is some(probe) and has_failed(probe, now) {
+      max(old @health - 1 - probe.silent_helpers().size, 0)
+    } else {
+      old @health
+    }
 
   // Whoever is removed was suspected, and its deadline has passed.
   claim every id: NodeId {
@@ -224,6 +287,14 @@ fn Node.notice_stall(edit self, now: Duration) {
 }
 
 fn Node.start_probe(edit self, now: Duration, edit out: Outbox) {
+  proved require @probe is none
+  claim identical(@roster, old @roster) and @health == old @health
+  claim if @probe is some(probe) {
+    probe.id.number > old @pings_numbered
+      and probe.stage is :direct
+      and probe.due() == now + probe_timeout(@health)
+  }
+
   @next_probe_at = now + probe_interval
 
   // No reply is expected to this ping, so missing one costs no health.

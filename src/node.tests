@@ -85,6 +85,22 @@ test "an answer to an earlier probe doesn't count for this one" {
   expect before is not none and prober.probe == before
 }
 
+test "a late nack from an earlier probe doesn't count as a helper's reply to this one" {
+  var prober = node(0)
+  prober.wake()
+  late_nacks = prober.wake().packets.map(nack_for)
+  prober.wake()
+  expect prober.health == 4
+
+  // The first target is now suspected, which leaves two helpers. Both were asked before.
+  prober.wake()
+  helpers = prober.wake().packets.map(request => request.to)
+  expect helpers.size == 2 and helpers.all(helper => late_nacks.any(nack => nack.from == helper))
+  for nack in late_nacks { prober.get(nack, prober.wake_at) }
+  prober.wake()
+  expect prober.health == 1
+}
+
 test "a counter that rises during a probe refutes that probe" {
   var prober = node(0)
   target = prober.wake().only_packet().to

@@ -30,6 +30,15 @@ pub fn Probe.new(
   Probe { id, target, counter, started_at: now, timeout: probe_timeout(health) }
 }
 
+// Whether this is still the same probe, at any stage.
+pub spec fn Probe.continues(self, earlier: Probe) -> Bool {
+  self == Probe { ..earlier, stage: @stage }
+}
+
+pub spec fn Probe.silent_helpers(self) -> [NodeId] {
+  if @stage is :helped(_, silent) { silent } else { [] }
+}
+
 // When this stage is given up. A helper's answer has twice as far to go, so it gets twice as long.
 pub fn Probe.due(self) -> Duration {
   match @stage {
