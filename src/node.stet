@@ -6,7 +6,7 @@ import ./gossip { Gossip }
 import ./health { Health, after_probe, full_health, probe_timeout }
 import ./packet { Message, Packet }
 import ./probe { Probe, ProbeId }
-import ./roster { Peer, Roster, extended, may_follow }
+import ./roster { Peer, Roster, expired, extended, may_follow }
 import ./rotation { Rotation }
 import ./rumor { Accuser, Counter, NodeId, Rumor }
 import ./suspicion { Testimony }
@@ -33,6 +33,8 @@ pub type Node {
 }
   // A probe always has the whole timeout that the node's health calls for.
   claim if @probe is some(probe) { probe.timeout == probe_timeout(@health) }
+  // A probe is about a counter that its target has reached, so its failure can't raise that.
+  claim if @probe is some(probe) { probe.counter <= @roster.peer(probe.target).counter }
   // No two probes share an id, so a reply to an earlier one can't be taken for a later one's.
   claim if @probe is some(probe) {
     probe.id.origin == @roster.me and probe.id.number <= @pings_numbered
@@ -235,6 +237,7 @@ pub fn Node.tick(edit self, now: Duration, edit out: Outbox) {
     probe.id.number > old @pings_numbered
       and probe.stage is :direct
       and probe.due() == now + probe_timeout(@health)
+      and probe.counter == @roster.peer(probe.target).counter
   }
 
   // A failed probe costs a point for the target and one for each silent helper. Nothing else does.
@@ -255,6 +258,35 @@ pub fn Node.tick(edit self, now: Duration, edit out: Outbox) {
   // No suspect outstays its deadline.
   claim every id: NodeId {
     if @roster.peer(id).standing is :suspected(suspicion) { now < suspicion.deadline() }
+  }
+
+  // Apart from the target of a failed probe, the timer only adds this node's own stall to each
+  // deadline, and then removes those that are overdue.
+  claim every id: NodeId {
+    if not (old @probe is some(probe) and has_failed(probe, now) and probe.target == id) {
+      @roster.peer(id) == expired(extended((old @roster).peer(id), now - old @wake_at), now)
+    }
+  }
+
+  // The timer changes no counter, and the only evidence that it adds is this node's own, about the
+  // counter that the failed probe began with.
+  claim every id: NodeId { @roster.peer(id).counter == (old @roster).peer(id).counter }
+  claim if old @probe is some(probe) {
+    every testimony in @roster.peer(probe.target).evidence() {
+      (old @roster).peer(probe.target).evidence().has(testimony)
+        or (testimony.accuser.id == @roster.me
+          and testimony.heard_at == now
+          and probe.counter == @roster.peer(probe.target).counter)
+    }
+  }
+
+  // A failed probe does accuse its target.
+  claim if old @probe is some(probe) and has_failed(probe, now) and probe.target != @roster.me {
+    @roster.peer(probe.target).knows(Rumor {
+      subject: probe.target,
+      counter: probe.counter,
+      accuser: Accuser { id: @roster.me, health: @health },
+    })
   }
 
   @notice_stall(now)
@@ -283,6 +315,10 @@ fn Node.notice_stall(edit self, now: Duration) {
     @roster.peer(id) == extended((old @roster).peer(id), now - @wake_at)
   }
 
+  claim every id: NodeId {
+    @roster.peer(id).evidence() == (old @roster).peer(id).evidence()
+  }
+
   if now > @wake_at { @roster.extend_deadlines(now - @wake_at) }
 }
 
@@ -293,6 +329,7 @@ fn Node.start_probe(edit self, now: Duration, edit out: Outbox) {
     probe.id.number > old @pings_numbered
       and probe.stage is :direct
       and probe.due() == now + probe_timeout(@health)
+      and probe.counter == @roster.peer(probe.target).counter
   }
 
   @next_probe_at = now + probe_interval
@@ -335,6 +372,19 @@ fn Node.receive_ack(edit self, id: ProbeId, now: Duration, edit out: Outbox) {
 }
 
 fn Node.accuse_target(edit self, probe: Probe, now: Duration, edit out: Outbox) {
+  proved require probe.counter <= @roster.peer(probe.target).counter
+  claim @roster.peer(probe.target).counter == (old @roster).peer(probe.target).counter
+  claim every other: NodeId {
+    other == probe.target or @roster.peer(other) == (old @roster).peer(other)
+  }
+
+  claim every testimony in @roster.peer(probe.target).evidence() {
+    (old @roster).peer(probe.target).evidence().has(testimony)
+      or (testimony.accuser.id == @roster.me
+        and testimony.heard_at == now
+        and probe.counter == @roster.peer(probe.target).counter)
+  }
+
   @finish_probe(probe.missed_if_unanswered(), edit out)
   accuser = Accuser { id: @roster.me, health: @health }
   @hear(Rumor { subject: probe.target, counter: probe.counter, accuser }, @roster.me, now, edit out)

@@ -179,6 +179,7 @@ pub spec fn expired(peer: Peer, now: Duration) -> Peer {
 // Removes each suspect whose deadline has passed. Nothing else removes a peer.
 pub fn Roster.remove_overdue(edit self, now: Duration, edit events: List<Event>) {
   claim every id: NodeId { @peer(id) == expired((old self).peer(id), now) }
+  claim every id: NodeId { @peer(id).evidence() == (old self).peer(id).evidence() }
 
   for id, edit peer in @peers {
     if peer.standing is :suspected(suspicion) and suspicion.deadline() <= now {
