@@ -27,6 +27,8 @@ pub fn Gossip.notice(edit self, rumor: Rumor, roster: Roster) {
 // suspicion. Those are repeated until they're settled, so that a node which missed the refutation
 // is soon corrected. A removed receiver is also told why, so that it can refute that.
 pub fn Gossip.rumors_for(edit self, receiver: NodeId, roster: Roster) -> List<Rumor> {
+  claim result.has(Rumor { subject: roster.me, counter: roster.counter })
+
   var rumors: List<Rumor> = [Rumor { subject: roster.me, counter: roster.counter }]
   for subject, edit left in @fresh {
     rumors.push(Rumor { subject, counter: roster.peer(subject).counter })

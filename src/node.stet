@@ -178,6 +178,17 @@ pub fn Node.receive(edit self, packet: Packet, now: Duration, edit out: Outbox) 
       and after.silent_helpers() == probe.silent_helpers().filter(helper => helper != packet.from)
   }
 
+  // A ping is answered at once, with the counter that refutes any accusation that came with it.
+  claim if packet.message is :ping(id) {
+    out.packets.last() is some(reply)
+      and reply.from == @roster.me
+      and reply.to == packet.from
+      and reply.message == :ack(id)
+      and reply.rumors.has(Rumor { subject: @roster.me, counter: @roster.counter })
+  }
+
+  claim @has_alarm_in_time(now)
+
   @notice_stall(now)
 
   // The rumors come first, so that the reply already refutes any accusation among them.
@@ -288,6 +299,8 @@ pub fn Node.tick(edit self, now: Duration, edit out: Outbox) {
       accuser: Accuser { id: @roster.me, health: @health },
     })
   }
+
+  claim @has_alarm_in_time(now)
 
   @notice_stall(now)
 
@@ -407,7 +420,20 @@ fn Node.send(edit self, to: NodeId, message: Message, edit out: Outbox) {
   out.packets.push(Packet { from: @roster.me, to, message, rumors })
 }
 
+// Whether the node will be woken for all that's pending. An alarm in the past would count as a
+// stall.
+spec fn Node.has_alarm_in_time(self, now: Duration) -> Bool {
+  if @wake_at <= now { return @wake_at == now }
+  (@wake_at <= if @probe is some(probe) { probe.due() } else { @next_probe_at })
+    and (every errand in @errands { @wake_at <= errand.due })
+    and every id: NodeId {
+      if @roster.peer(id).standing is :suspected(suspicion) { @wake_at <= suspicion.deadline() }
+    }
+}
+
 fn Node.set_alarm(edit self, now: Duration) {
+  claim @has_alarm_in_time(now)
+
   var earliest = if @probe is some(probe) { probe.due() } else { @next_probe_at }
   for errand in @errands { earliest = min(earliest, errand.due) }
   if @roster.next_deadline() is some(deadline) { earliest = min(earliest, deadline) }

@@ -209,6 +209,12 @@ pub fn Roster.extend_deadlines(edit self, by: Wait) {
 }
 
 pub fn Roster.next_deadline(self) -> Duration? {
+  claim every id: NodeId {
+    if @peer(id).standing is :suspected(suspicion) {
+      result is some(next) and next <= suspicion.deadline()
+    }
+  }
+
   @peers
     .filter_map((_, peer) => if peer.standing is :suspected(open) { open.deadline() } else { none })
     .min()
