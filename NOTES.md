@@ -29,6 +29,7 @@ SPEC.md is a short brief. These are the choices that its owner is most likely to
 - Every node starts out knowing and trusting all the others. None joins later, and none restarts.
 - A node that wakes from a stall reads its waiting packets before it looks at its timers. It counts
   the stall from the alarm that it slept through.
+- An answer or a refutation that arrives at the very moment of its deadline is in time.
 - A probe that's answered late, or through a helper, accuses nobody but costs one point of health.
 - A wait runs from when this node first heard an accusation at that counter. Only the first four
   distinct accusers are kept as evidence, and an accuser's health is shown but not weighed.

@@ -26,7 +26,10 @@ type Machine {
 // A packet's arrival at a machine, or its alarm if there's no packet. `order` breaks ties.
 data Happening { at: Duration, order: Int, machine: NodeId, packet: Packet? }
 
-fn is_earlier(a: Happening, b: Happening) -> Bool { (a.at, a.order) < (b.at, b.order) }
+// At any one moment the packets come first, as they may hold what an alarm would give up on.
+fn is_earlier(a: Happening, b: Happening) -> Bool {
+  (a.at, a.packet is none, a.order) < (b.at, b.packet is none, b.order)
+}
 
 type Cluster {
   machines: List<Machine>,
@@ -70,7 +73,8 @@ fn Cluster.new(script: Script, seed: u64) -> Cluster {
 fn Cluster.handle(edit self, take happening: Happening) -> List<Event> {
   Happening { at: now, machine: id, packet, .. } = take happening
   edit machine = @machines[Int(id)]
-  if packet is none and machine.alarm != now { return [] }
+  is_alarm = packet is none
+  if is_alarm and machine.alarm != now { return [] }
 
   @timeline.advance(now)
   condition = @timeline.condition(id)
@@ -84,7 +88,7 @@ fn Cluster.handle(edit self, take happening: Happening) -> List<Event> {
   var out = Outbox {}
   for waiting in machine.inbox { machine.node.receive(waiting, now, edit out) }
   machine.inbox.clear()
-  if machine.node.wake_at <= now { machine.node.tick(now, edit out) }
+  if is_alarm and machine.node.wake_at <= now { machine.node.tick(now, edit out) }
 
   @set_alarm(id, machine.node.wake_at)
   for sent in take out.packets { @transmit(sent, now) }

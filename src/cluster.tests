@@ -1,3 +1,5 @@
+import ./probe { ProbeId }
+import ./rumor { Rumor }
 import ./script { parse }
 
 data Run { entries: List<Entry>, endings: List<Ending> }
@@ -100,6 +102,38 @@ test "a node that stalls before its accusation gets out removes nobody on waking
   })
 
   expect outcome.removals().all(((_, subject)) => subject == 4)
+}
+
+test "an answer that arrives just as the timeout ends is in time" {
+  // A round trip has 140ms of lag each way, and up to 20ms of latency.
+  expect play(["at 0s slow e by 140ms for 10m", "run 10m"], 0).entries.is_empty()
+}
+
+// What happens up to and including this time.
+fn Cluster.run_through(edit self, end: Duration) -> ignorable List<Event> {
+  var events = List<Event>()
+  while @queue.peek()?.at is some(at) and at <= end and @queue.pop(is_earlier) is some(next) {
+    events += @handle(next)
+  }
+
+  events
+}
+
+test "a refutation that arrives just at the deadline prevents the removal" {
+  var cluster = Cluster(parse("nodes a b\nat 0s crash b\nrun 1m"), 1)
+  cluster.run_through(2s)
+  deadline = cluster.machines[0].node.roster.next_deadline() else panic("b is suspected")
+  cluster.run_through(deadline - 1us)
+
+  // Another packet may arrive at the same moment, ahead of the refutation.
+  (a, b) = (NodeId(0), NodeId(1))
+  for counter in each(0, 1)..=1 {
+    rumors: List<Rumor> = [Rumor { subject: b, counter }]
+    ping = Packet { from: b, to: a, message: :ping(ProbeId { origin: b, number: 1 }), rumors }
+    cluster.schedule(deadline, a, ping)
+  }
+
+  expect cluster.run_through(deadline) == [:cleared(b, 1)]
 }
 
 type Name = a | b | c | d | e
