@@ -1,3 +1,4 @@
+import ./packet { Message }
 import ./probe { ProbeId }
 import ./rumor { Rumor }
 import ./script { parse }
@@ -153,7 +154,7 @@ fn group(name: Name?) -> Text {
 }
 
 // Every fault but a crash is over by 2m, which leaves 2m of calm.
-fn play_mishaps(mishaps: Mishaps, seed: u64) -> Run {
+fn script_lines(mishaps: Mishaps) -> Text {
   var text = "run 4m"
   for (start, mishap) in mishaps {
     text += "\nat {start}s "
@@ -167,8 +168,10 @@ fn play_mishaps(mishaps: Mishaps, seed: u64) -> Run {
     }
   }
 
-  play([text], seed)
+  text
 }
+
+fn play_mishaps(mishaps: Mishaps, seed: u64) -> Run { play([script_lines(mishaps)], seed) }
 
 // Whether this node's own probe of the subject had failed by then.
 fn Run.had_accused(self, accuser: NodeId, subject: NodeId, counter: Int, by: Duration) -> Bool {
@@ -215,4 +218,116 @@ test "the smallest and the longest runs end" {
   expect play(["run 0s"], 1).entries.is_empty()
   expect play(["at 0s stall * for 30000y", "at 9000y stall * for 30000y", "run 36000y"], 1).entries
     .is_empty()
+}
+
+// The nodes a to e, with nothing queued, so that the only packets are the ones that a test sends.
+fn quiet_cluster(lines: Str, seed: u64) -> Cluster {
+  var cluster = Cluster(parse("nodes a b c d e\n{lines}"), seed)
+  cluster.queue.clear()
+  cluster
+}
+
+// How long one packet takes, or none if it's lost.
+fn Cluster.trip(edit self, from: Name, to: Name, now: Duration) -> Duration? {
+  sender = NodeId(Int(from))
+  message = Message.ping(ProbeId { origin: sender, number: 1 })
+  packet = Packet { from: sender, to: NodeId(Int(to)), message, rumors: [] }
+  @timeline.advance(now)
+  @transmit(packet, now)
+  arrival = try @queue.pop(is_earlier)
+  expect arrival.machine == packet.to and arrival.packet == packet and @queue.is_empty()
+  arrival.at - now
+}
+
+test "a packet takes 1 to 10 ms, plus the lag at both of its ends" (seed: u64) {
+  (from, to, lag_ms) = each(
+    (Name.c, Name.d, 0),
+    (Name.a, Name.c, 1000),
+    (Name.c, Name.a, 1000),
+    (Name.a, Name.b, 1200),
+  )
+  var cluster =
+    quiet_cluster("at 0s slow a by 1s for 1m\nat 0s slow b by 200ms for 1m\nrun 1m", seed)
+  trips = List.filled_by(500, _ => cluster.trip(from, to, 5s) else panic("nothing is lost"))
+  expect Set.of(trips) == Set.of(List.filled_by(10, index => 1ms * (lag_ms + 1 + index)))
+}
+
+test "a slow node's lag counts twice in a round trip, whichever side is probing" (seed: u64) {
+  // With up to 20ms of latency, 140ms each way just meets the timeout of 300ms.
+  expect play(["at 0s slow e by 140ms for 1m", "run 1m"], seed).entries.is_empty()
+
+  late = play(["at 0s slow e by 150ms for 1m", "run 1m"], seed).entries
+  expect Set.of(late.map(entry => Int(entry.node))) == Set.of([0, 1, 2, 3, 4])
+}
+
+// How many of 10,000 packets from a to b are lost.
+fn lost(percents: [Int]) -> Int {
+  lines = percents.map(percent => "at 0s lose {percent}% from a to b for 1m\n")
+  var cluster = quiet_cluster(lines.join("") + "run 1m", 1)
+  List.filled_by(10_000, _ => cluster.trip(:a, :b, 0s)).count(trip => trip is none)
+}
+
+test "each loss takes its own share of the packets" {
+  expect lost([0]) == 0 and lost([100]) == 10_000 and lost([0, 100, 0]) == 10_000
+
+  // These allow about four standard deviations.
+  expect (lost([1]) - 100).abs() <= 40
+  expect (lost([30]) - 3000).abs() <= 180
+  expect (lost([50, 50]) - 7500).abs() <= 180
+}
+
+// The mishaps that are in force, worked out afresh for each moment.
+fn in_force(mishaps: Mishaps, now: Duration) -> List<Mishap> {
+  mishaps.filter_map(((start, mishap)) => {
+    is_over = match mishap {
+      :crash(_) => false
+      :stall(_, length) | :slow(_, _, length) | :lose(_, _, _, length) =>
+        now >= 1s * (start + length)
+    }
+
+    if now >= 1s * start and not is_over { mishap } else { none }
+  })
+}
+
+test "each packet meets just the lags and losses that are in force as it's sent" (
+  mishaps: Mishaps,
+  from: Name,
+  to: Name,
+  seed: u64,
+) {
+  var cluster = quiet_cluster(script_lines(mishaps), seed)
+  for second in 0..=121 {
+    for now in [1s * second - 1us, 1s * second] {
+      var lag = 0s, worst_loss = 0
+      for mishap in in_force(mishaps, now) {
+        if mishap is :slow(name, seconds, _) {
+          lag += 1s * seconds * [from, to].count(end => end == name)
+        }
+
+        if mishap is :lose(tenths, sender, receiver, _)
+            and (sender else from) == from
+            and (receiver else to) == to {
+          worst_loss = max(worst_loss, tenths)
+        }
+      }
+
+      if cluster.trip(from, to, now) is some(trip) {
+        expect worst_loss < 10 and lag + 1ms <= trip <= lag + 10ms
+      } else {
+        expect worst_loss > 0
+      }
+    }
+  }
+}
+
+test "whatever goes wrong, no node acts while it's crashed or stalled" (
+  mishaps: Mishaps,
+  seed: u64,
+) {
+  for entry in play_mishaps(mishaps, seed).entries {
+    expect not in_force(mishaps, entry.at).any(mishap => match mishap {
+      :crash(name) | :stall(name, _) => Int(name) == Int(entry.node)
+      :slow(_, _, _) | :lose(_, _, _, _) => false
+    })
+  }
 }
