@@ -1,3 +1,4 @@
+import ./faults { Fault, Group, Trouble }
 import ./packet { Message }
 import ./probe { ProbeId }
 import ./rumor { Rumor }
@@ -329,5 +330,130 @@ test "whatever goes wrong, no node acts while it's crashed or stalled" (
       :crash(name) | :stall(name, _) => Int(name) == Int(entry.node)
       :slow(_, _, _) | :lose(_, _, _, _) => false
     })
+  }
+}
+
+type ClusterSize = Int where 3 <= it <= 33
+type Millis = Int where 0 <= it <= 999
+
+// The nodes at the other end of a loss. A position past the cluster's end wraps around.
+type Peers = everyone | just(List<u8>)
+
+type Strain =
+  | stall
+  | slow(seconds: Tenths, Millis)
+  | lose_sent(Tenths, to: Peers)
+  | lose_received(Tenths, from: Peers)
+
+// A strain that comes once, or comes back after each gap until the overload is over.
+data Spell { strain: Strain, start: Second, length: (Second, Millis), gap: Second? }
+
+// All that's wrong with one machine.
+data Overload { size: ClusterSize, position: u8, spells: Spells }
+type Spells = List<Spell> where 1 <= it.size <= 6
+
+// This is longer than one accuser's wait in the largest of these clusters, which is 96s.
+const overload_length = 150s
+
+fn Overload.machine(self) -> NodeId { NodeId(Int(@position) % @size) }
+
+fn Overload.group(self, peers: Peers) -> Group {
+  match peers {
+    :everyone => :everyone
+    :just(positions) => :only(Set.of(positions.map(position => NodeId(Int(position) % @size))))
+  }
+}
+
+fn Overload.trouble(self, strain: Strain, until: Duration) -> Trouble {
+  machine = Group.only(Set.of([@machine()]))
+  match strain {
+    :stall => :stall(machine, until)
+    :slow(seconds, millis) => :slow(machine, 1s * seconds + 1ms * millis, until)
+    :lose_sent(tenths, to) => :lose(tenths * 10, machine, @group(to), until)
+    :lose_received(tenths, from) => :lose(tenths * 10, @group(from), machine, until)
+  }
+}
+
+fn Overload.faults(self) -> List<Fault> {
+  var faults = List<Fault>()
+  for spell in @spells {
+    length = max(1s * spell.length.0 + 1ms * spell.length.1, 250ms)
+    var start = 1s * spell.start
+    while start < overload_length {
+      until = min(start + length, overload_length)
+      faults.push(Fault { start, trouble: @trouble(spell.strain, until) })
+      start = until + 1s * (spell.gap else break)
+    }
+  }
+
+  faults
+}
+
+fn play_faults(size: Size, faults: [Fault], length: Duration, seed: u64) -> Run {
+  var entries = List<Entry>()
+  plan = Script { names: List.filled_by(size, index => "n{index}"), length, faults }
+  endings = run(plan, seed, (entry, _) => entries.push(entry))
+  Run { entries, endings }
+}
+
+// The accusers behind every suspicion that a healthy node had of another.
+fn Run.accusers_of_the_healthy(self, overloaded: NodeId) -> Set<NodeId> {
+  var accusers = Set<NodeId>()
+  for entry in @entries {
+    :suspected(subject, _, suspicion) = entry.event else continue
+    if entry.node == overloaded or subject == overloaded { continue }
+    accusers.extend(suspicion.evidence.map(testimony => testimony.accuser.id))
+  }
+
+  accusers
+}
+
+fn Run.removals_among_the_healthy(self, overloaded: NodeId) -> List<(Int, Int)> {
+  @removals()
+    .filter(((remover, subject)) => Int(overloaded) != remover and Int(overloaded) != subject)
+}
+
+test "however one machine is overloaded, the healthy ones don't remove each other" (
+  overload: Overload,
+  seed: u64,
+) {
+  outcome = play_faults(overload.size, overload.faults(), overload_length + 2m, seed)
+  expect outcome.removals_among_the_healthy(overload.machine()).is_empty()
+  expect outcome.accusers_of_the_healthy(overload.machine()).all(id => id == overload.machine())
+  expect outcome.is_whole()
+}
+
+// The test above would pass if the accusations never got out, so this one makes sure that they do.
+test "the healthy ones believe an overloaded machine's accusations, until they're refuted" {
+  spells: Spells = [
+    Spell { strain: :lose_received(each(7, 10), :everyone), start: 0, length: (60, 0), gap: 0 },
+    Spell { strain: :slow(each(1, 9), 0), start: 0, length: (20, 0), gap: 5 },
+    Spell { strain: :stall, start: 10, length: (4, 0), gap: 15 },
+  ]
+  overload = Overload { size: each(3, 4, 8, 17, 33), position: 1, spells }
+  outcome = play_faults(overload.size, overload.faults(), overload_length + 2m, 1)
+  expect outcome.accusers_of_the_healthy(NodeId(1)) == Set.of([NodeId(1)])
+  expect outcome.removals_among_the_healthy(NodeId(1)).is_empty() and outcome.is_whole()
+}
+
+test "at any size, and despite an overloaded machine, every survivor removes just the crashed" (
+  overload: Overload,
+  crashes: List<(Second, u8)>,
+  seed: u64,
+) {
+  var faults = overload.faults(), crashed = Set<NodeId>()
+  for (start, position) in crashes {
+    victim = NodeId(Int(position) % overload.size)
+    faults.push(Fault { start: 2s * start, trouble: :crash(:only(Set.of([victim]))) })
+    crashed.add(victim)
+  }
+
+  // A lone survivor at health 0 takes 8.1s to accuse each peer, and may be partway through a lap.
+  outcome = play_faults(overload.size, faults, overload_length + 2m + 17s * overload.size, seed)
+  for ending in outcome.endings {
+    roster = ending.node.roster
+    if crashed.has(roster.me) { continue }
+    ids = List.filled_by(overload.size, index => NodeId(index))
+    expect Set.of(ids.filter(id => roster.has_removed(id))) == crashed
   }
 }
