@@ -214,6 +214,85 @@ test "whatever went wrong, the survivors end up having removed just the crashed"
   }
 }
 
+type Belief = trusted | suspected | removed
+
+// What a node's operator would believe of it, from its events alone.
+type Follower {
+  health: Int = 8,
+  counter: Int = 0,
+  beliefs: List<Belief> = List.filled(5, Belief.trusted),
+}
+
+fn Follower.change(edit self, id: NodeId, from: [Belief], to: Belief) {
+  expect from.has(@beliefs[Int(id)])
+  @beliefs[Int(id)] = to
+}
+
+fn Follower.follow(edit self, event: Event) {
+  match event {
+    :health_changed(before, after) => {
+      expect before == @health and after != before
+      @health = after
+    }
+    :refuted(counter) => {
+      expect counter == @counter + 1
+      @counter = counter
+    }
+    :suspected(id, _, _) => @change(id, [:trusted, :suspected], :suspected)
+    :cleared(id, _) => @change(id, [:suspected], :trusted)
+    :removed(id, _, _) => @change(id, [:suspected], :removed)
+    :restored(id, _) => @change(id, [:removed], :trusted)
+  }
+}
+
+fn Run.expect_complete_events(self) {
+  var followers = List.filled(5, Follower {}), accused_at = Map<(NodeId, NodeId), Int>()
+  for entry in @entries {
+    followers[Int(entry.node)].follow(entry.event)
+    match entry.event {
+      :suspected(id, counter, _) => accused_at[(entry.node, id)] = counter
+      :removed(id, counter, _) => expect accused_at.get((entry.node, id)) == counter
+      :cleared(id, counter) | :restored(id, counter) => {
+        expect accused_at[(entry.node, id)] < counter <= followers[Int(id)].counter
+      }
+      :health_changed(_, _) | :refuted(_) => {}
+    }
+  }
+
+  for index, ending in @endings {
+    roster = ending.node.roster
+    beliefs = List.filled_by(5, id => match roster.peer(NodeId(id)).standing {
+      :trusted => Belief.trusted
+      :suspected(_) => Belief.suspected
+      :removed(_) => Belief.removed
+    })
+
+    expect followers[index]
+      == Follower { health: ending.node.health, counter: roster.counter, beliefs }
+  }
+}
+
+test "whatever goes wrong, a node's events tell all that it did" (mishaps: Mishaps, seed: u64) {
+  play_mishaps(mishaps, seed).expect_complete_events()
+}
+
+test "a node that's removed again and again is reported each time" {
+  outcome = play(["at 0s slow e by {each(3, 5, 30)}s for 10m", "run 5m"], 1)
+  expect outcome.entries.any(entry => entry.event is :removed(_, counter, _) and counter >= 2)
+  outcome.expect_complete_events()
+}
+
+test "a run stops just short of its length, and ends in the conditions of that moment" {
+  first = play(["at 0s crash c", "run 1m"], 1).entries[0]
+  expect play(["at 0s crash c", "run {first.at}"], 1).entries.is_empty()
+  expect play(["at 0s crash c", "run {first.at + 1ms}"], 1).entries.first() == first
+
+  // Nothing happens in the last millisecond, which is when c crashes.
+  lines = ["at 0s stall a for 10s", "at 9999.5ms crash c", "run 10s"]
+  expect play(lines, 1).endings[..3].map(ending => ending.condition)
+    == [:stalled(10s), :running, :crashed(9999500us)]
+}
+
 test "the smallest and the longest runs end" {
   expect run(parse("nodes a\nrun 1m"), 1, (_, _) => panic("nothing happens")).size == 1
   expect play(["run 0s"], 1).entries.is_empty()

@@ -266,6 +266,13 @@ pub fn Node.tick(edit self, now: Duration, edit out: Outbox) {
     }
   }
 
+  // Each removal is announced, with the evidence behind it.
+  claim every id: NodeId {
+    if @roster.peer(id).standing is :removed(suspicion) and not (old @roster).has_removed(id) {
+      out.events.has(:removed(id, @roster.peer(id).counter, suspicion))
+    }
+  }
+
   // No suspect outstays its deadline.
   claim every id: NodeId {
     if @roster.peer(id).standing is :suspected(suspicion) { now < suspicion.deadline() }

@@ -180,6 +180,11 @@ pub spec fn expired(peer: Peer, now: Duration) -> Peer {
 pub fn Roster.remove_overdue(edit self, now: Duration, edit events: List<Event>) {
   claim every id: NodeId { @peer(id) == expired((old self).peer(id), now) }
   claim every id: NodeId { @peer(id).evidence() == (old self).peer(id).evidence() }
+  claim every id: NodeId {
+    if @peer(id).standing is :removed(suspicion) and not (old self).has_removed(id) {
+      events.has(:removed(id, @peer(id).counter, suspicion))
+    }
+  }
 
   for id, edit peer in @peers {
     if peer.standing is :suspected(suspicion) and suspicion.deadline() <= now {
