@@ -1,0 +1,71 @@
+import ./event { Event }
+import ./rumor { Accuser }
+import ./script
+
+const names: List<Text> = ["a", "b", "c", "d", "e"]
+
+fn testimony(accuser: Size, health: Int, source: Size, heard_at: Duration) -> Testimony {
+  Testimony { accuser: Accuser { id: NodeId(accuser), health }, source: NodeId(source), heard_at }
+}
+
+// What a holds against e. No two of its numbers are alike, so that none can stand in for another.
+fn full_case() -> Suspicion {
+  var suspicion = Suspicion(testimony(1, 7, source: 2, heard_at: 10s), 6s)
+  _ = suspicion.add(testimony(0, 5, source: 0, heard_at: 11.25s))
+  _ = suspicion.add(testimony(3, 0, source: 3, heard_at: 12s))
+  _ = suspicion.add(testimony(2, 2, source: 1, heard_at: 13s))
+  suspicion.extend(1.5s)
+  suspicion
+}
+
+// What's printed when a has this event at 20s, while e is running.
+fn printed(event: Event, is_tracing: Bool) -> Text {
+  var report = Report(names, is_tracing)
+  report.record(Entry { at: 20s, node: NodeId(0), event }, Timeline([]))
+}
+
+test "a removal shows all of its evidence" {
+  expected = """
+    20.000s a removes e (running)
+      counter 3 unrefuted since 10.000s, with 6s allowed for 4 accusers
+      extended by 1.500s, as a itself was stalled
+      accused by b (health 7/8): heard from c at 10.000s
+      accused by a (health 5/8): its own probe failed at 11.250s
+      accused by d (health 0/8): heard from d at 12.000s
+      accused by c (health 2/8): heard from b at 13.000s
+
+    """
+  expect printed(:removed(NodeId(4), 3, full_case()), is_tracing: each(false, true)) == expected
+}
+
+test "a restore is always shown, and the other events only in a trace" {
+  e = NodeId(4)
+  expect printed(:restored(e, 3), is_tracing: each(false, true))
+    == "20.000s a restores e at counter 3\n"
+
+  traced: List<(Event, Text)> = [
+    (:suspected(e, 3, full_case()), "suspects e at counter 3 until 17.500s, accused by b a d c"),
+    (:cleared(e, 3), "clears e at counter 3"),
+    (:refuted(3), "refutes with counter 3"),
+    (:health_changed(6, 2), "goes from health 6 to 2"),
+  ]
+  for (event, words) in traced {
+    expect printed(event, is_tracing: true) == "20.000s a {words}\n"
+    expect printed(event, is_tracing: false) == ""
+  }
+}
+
+test "the summary counts every removal, by the condition of the node that was removed" {
+  plan = script.parse(
+    "nodes a b c d e\nat 0s crash b\nat 0s stall c for 1m\nat 0s slow d by 1s for 1m\nrun 1m"
+  )
+  var report = Report(names, is_tracing: false), timeline = Timeline(plan.faults)
+  timeline.advance(20s)
+  for subject in [1, 2, 3, 4, 4, 4] {
+    removal = Event.removed(NodeId(subject), 0, full_case())
+    _ = report.record(Entry { at: 20s, node: NodeId(0), event: removal }, timeline)
+  }
+
+  expect report.summary(1m, [])
+    == "60.000s end, after 6 removals: 1 of crashed nodes, 2 of stalled or slow ones, 3 of running ones\n"
+}
