@@ -163,3 +163,71 @@ test shortest_wait {
   1024 => 20s
   1025 => 22s
 }
+
+test "in a large cluster, each helper gets the prober's timeout and counts if it's silent" (
+  seed: u64,
+) {
+  var prober = Node(NodeId(0), 300, seed)
+  for (timeout, health) in [(300ms, 4), (1500ms, 0)] {
+    target = prober.wake().only_packet().to
+    requests = prober.wake().packets
+    expect requests.size == 3
+    expect requests.all(
+      request => request.message is :retry(_, id, wait) and (id, wait) == (target, timeout)
+    )
+    prober.wake()
+    expect prober.health == health
+  }
+}
+
+// Returns the ping that starts a probe, after answering it at once.
+fn Node.answered_probe(edit self) -> ignorable Packet {
+  now = @wake_at
+  ping = @wake().only_packet()
+  :ping(id) = ping.message else panic("a probe starts with a ping")
+  @get(Packet { from: ping.to, to: ping.from, message: :ack(id), rumors: [] }, now)
+  ping
+}
+
+test "a node probes every peer of a large cluster, one each second" {
+  var prober = Node(NodeId(299), 300, seed: 1)
+  start = prober.wake_at
+  targets = List.filled_by(299, _ => Int(prober.answered_probe().to))
+  expect targets.sorted() == List.filled_by(299, index => index)
+  expect prober.wake_at == start + 299s
+}
+
+test "a node at its worst health still probes every second, while it gets answers" {
+  var prober = Node(NodeId(0), 300, seed: 1)
+  for _ in 0..5 { prober.wake() }
+  start = prober.wake_at
+  prober.answered_probe()
+  expect prober.health == 1 and prober.wake_at == start + 1s
+  for _ in 0..7 { prober.answered_probe() }
+  expect prober.health == 8 and prober.wake_at == start + 8s
+}
+
+fn from_1(message: Message, rumors: [Rumor] = []) -> Packet {
+  Packet { from: NodeId(1), to: NodeId(0), message, rumors }
+}
+
+fn probe_of_1(number: Int) -> ProbeId { ProbeId { origin: NodeId(1), number } }
+
+// The probes that a helper gives up on when it runs at this time.
+fn Node.nacks_at(edit self, now: Duration) -> List<Int> {
+  var out = Outbox {}
+  @tick(now, edit out)
+  out.packets.filter_map(packet => if packet.message is :nack(id) { id.number } else { none })
+}
+
+test "a helper gives each errand the time that was asked for, and nacks it once unless it's answered" {
+  var helper = node(0)
+  for (number, wait) in [(1, 2700ms), (2, 300ms), (3, 900ms)] {
+    helper.get(from_1(:retry(probe_of_1(number), NodeId(2), wait)), 0s)
+  }
+
+  helper.get(Packet { ..from_1(:ack(probe_of_1(3))), from: NodeId(2) }, 10ms)
+  expect helper.nacks_at(299ms).is_empty() and helper.nacks_at(300ms) == [2]
+  expect helper.nacks_at(2699ms).is_empty() and helper.nacks_at(2700ms) == [1]
+  expect helper.nacks_at(1m).is_empty()
+}

@@ -32,3 +32,32 @@ test "the helpers are up to three trusted peers, other than the target" (seed: u
   expect helpers.size == min(size - 4, 3) and Set.of(helpers).size == helpers.size
   expect helpers.all(id => 4 <= Int(id) < size)
 }
+
+fn Roster.remove(edit self, id: NodeId) {
+  var events = List<Event>()
+  accuser = Accuser { id: @me, health: 8 }
+  @hear(Rumor { subject: id, counter: 0, accuser }, @me, 1m, edit events)
+  @remove_overdue(2m, edit events)
+}
+
+test "a peer that's removed during a lap isn't probed in it" (seed: u32) {
+  var roster = Roster(NodeId(0), 1s), rotation = Rotation(4, random.new(seed))
+  first = rotation.next_target(roster) else panic("peers are left")
+  [gone, left] =
+    [NodeId(1), NodeId(2), NodeId(3)].filter(id => id != first) else panic("two are left")
+  roster.remove(gone)
+  expect rotation.next_target(roster) == left
+}
+
+test "a removed peer is revisited only between laps, and each gets its turn" {
+  var roster = Roster(NodeId(0), 1s), rotation = Rotation(6, random.new(1)), revisited = Set<Int>()
+  for id in [1, 2, 3] { roster.remove(NodeId(id)) }
+  for probe in 0..100 {
+    peer = rotation.peer_to_revisit(roster)
+    expect (peer is not none) == (probe % 2 == 0)
+    if peer is some(id) { revisited.add(Int(id)) }
+    _ = rotation.next_target(roster)
+  }
+
+  expect revisited == Set.of([1, 2, 3])
+}
