@@ -231,3 +231,35 @@ test "a helper gives each errand the time that was asked for, and nacks it once 
   expect helper.nacks_at(2699ms).is_empty() and helper.nacks_at(2700ms) == [1]
   expect helper.nacks_at(1m).is_empty()
 }
+
+test "every kind of packet carries the sender's counter and all of its open accusations" {
+  accusations = List.filled_by(4, index => Rumor {
+    subject: NodeId(9),
+    counter: 0,
+    accuser: Accuser { id: NodeId(index + 1), health: index },
+  })
+
+  against_me = Rumor { ..accusations[0], subject: NodeId(0) }
+
+  var teller = Node(NodeId(0), 10, seed: 1)
+  var sent = teller.get(from_1(:ping(probe_of_1(1)), accusations + [against_me]), 0s).packets
+  sent += teller.get(from_1(:retry(probe_of_1(2), NodeId(2), 1ms)), 0s).packets
+  for _ in 0..3 { sent += teller.wake().packets }
+
+  expect sent.map(packet => packet.message)
+    is [:ack(_), :ping(_), :nack(_), :ping(_), :retry(_, _, _), ..]
+  for packet in sent {
+    expect packet.rumors == [Rumor { subject: NodeId(0), counter: 1 }] + accusations
+  }
+}
+
+test "a node passes on a refutation, and more often in a larger cluster" {
+  (size, retellings) = each((5, 9), (300, 27))
+  refutation = Rumor { subject: NodeId(2), counter: 1 }
+  var teller = Node(NodeId(0), size, seed: 1)
+  replies = List.filled_by(50, number => {
+    teller.get(from_1(:ping(probe_of_1(number)), [refutation]), 0s).only_packet()
+  })
+
+  expect replies.count(reply => reply.rumors.has(refutation)) == retellings
+}
