@@ -40,6 +40,8 @@ pub type Node {
     probe.id.origin == @roster.me and probe.id.number <= @pings_numbered
   }
   claim every method { @pings_numbered >= old @pings_numbered }
+  // A node keeps its id and its shortest wait, and never takes back a refutation.
+  claim every method { @roster.counter >= old @roster.counter }
   claim every method { @roster.me == old @roster.me }
   claim every method { @roster.shortest_wait == old @roster.shortest_wait }
   claim every method {
@@ -75,12 +77,12 @@ pub fn Node.new(me: NodeId, cluster_size: Size, seed: u64) -> Node {
   }
 }
 
-// Whether one of the rumors says that this node has reached this counter.
+// Whether one of the rumors says that `id` has reached this counter.
 spec fn tells_counter(rumors: [Rumor], id: NodeId, counter: Counter) -> Bool {
   any rumor in rumors { rumor.subject == id and rumor.counter == counter }
 }
 
-// Whether the testimony is one of the rumors, about this node and counter, as `source` told it now.
+// Whether the testimony is one of the rumors, about `id` at this counter, heard just now.
 spec fn is_heard(
   testimony: Testimony,
   id: NodeId,
@@ -191,10 +193,20 @@ pub fn Node.receive(edit self, packet: Packet, now: Duration, edit out: Outbox) 
 
   @notice_stall(now)
 
-  // The rumors come first, so that the reply already refutes any accusation among them.
   spec woken = @roster
+
+  // The rumors come first, so that the reply already refutes any accusation among them.
   for at, rumor in packet.rumors {
     invariant @roster.me == woken.me
+
+    // The claim about evidence is also proved without this, but only by a long search.
+    invariant every id: NodeId {
+      every testimony in @roster.peer(id).evidence() {
+        woken.peer(id).holds(testimony, @roster.peer(id).counter)
+          or is_heard(testimony, id, @roster.peer(id).counter, packet.rumors, packet.from, now)
+      }
+    }
+
     invariant every heard in packet.rumors[..at] {
       heard.subject == @roster.me or @roster.peer(heard.subject).knows(heard)
     }

@@ -105,6 +105,15 @@ pub fn Roster.hear(
     if before.knows(other) { @peer(rumor.subject).knows(other) }
   }
 
+  // The only evidence that's added is this rumor's, and none is kept from a lower counter.
+  claim every testimony in @peer(rumor.subject).evidence() {
+    before.holds(testimony, @peer(rumor.subject).counter)
+      or (rumor.counter == @peer(rumor.subject).counter
+        and rumor.accuser == testimony.accuser
+        and testimony.source == source
+        and testimony.heard_at == now)
+  }
+
   // This node refutes every accusation against itself.
   claim if rumor.subject == @me and rumor.accuser is not none { @counter > rumor.counter }
   claim @counter >= old @counter and @me == old @me
