@@ -196,19 +196,13 @@ pub fn Node.receive(edit self, packet: Packet, now: Duration, edit out: Outbox) 
   spec woken = @roster
 
   // The rumors come first, so that the reply already refutes any accusation among them.
-  for at, rumor in packet.rumors {
-    invariant @roster.me == woken.me
-
+  for rumor in packet.rumors {
     // The claim about evidence is also proved without this, but only by a long search.
     invariant every id: NodeId {
       every testimony in @roster.peer(id).evidence() {
         woken.peer(id).holds(testimony, @roster.peer(id).counter)
           or is_heard(testimony, id, @roster.peer(id).counter, packet.rumors, packet.from, now)
       }
-    }
-
-    invariant every heard in packet.rumors[..at] {
-      heard.subject == @roster.me or @roster.peer(heard.subject).knows(heard)
     }
 
     invariant every id: NodeId {
