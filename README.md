@@ -66,22 +66,47 @@ drives them.
 For one node, whatever packets it gets and whenever it runs:
 
 - A suspicion's deadline only comes earlier when it gains an accuser, and no accuser counts twice.
-  A repeated accusation changes nothing.
-- A higher counter cancels the older suspicion, and an old accusation can't bring it back. A node
-  that hears an accusation against itself ends up with a higher counter than the accusation's.
-- Worse health always means a longer probe timeout. A probe has the timeout of the node's health,
-  and the timer doesn't give it up early.
+  A repeated or outdated accusation changes neither the evidence nor the deadline, which then only
+  moves by the time that the node finds it spent stalled.
+- A higher counter leaves nothing of the older suspicion, even if that had ended in a removal, and
+  an old accusation can't bring it back. A peer's counter only rises to one that a packet gave.
+- A node that hears an accusation against itself, on any kind of packet, ends up with a higher
+  counter than the accusation's. It answers each ping at once, with that counter.
+- Each accuser that a node counts was either named in a packet, at the peer's current counter, or is
+  the node itself after a failed probe. Every such accuser is counted, until there are four, the
+  peer is removed or its counter rises.
+- The shortest wait is 2s × ⌈log₂ nodes⌉, for two nodes or more. A deadline is at least 8, 4, 2 or 1
+  times that after the first accusation was heard, for one to four accusers.
 - No packet removes a peer. Only the timer does, when a suspicion with at least one accuser has
-  reached its deadline, and then it always does.
+  reached its deadline, and then it always does, and emits an event with the evidence. The timer is
+  set for no later than the next deadline, or for now if that has passed.
+- Worse health always means a longer probe timeout. A probe has the timeout of the node's health,
+  its helpers get twice that, and only an answer ends it early.
+- Health rises by one for a prompt answer, and falls by one for a late or indirect one. A failed
+  probe costs one, and one more for each helper that it was still waiting for. Nothing else changes
+  health, and a reply to an earlier probe doesn't count for the current one.
+
+The proofs stop at `Node.new`, `Node.receive` and `Node.tick`, so they don't cover the driver that
+calls those, or the report. They take a packet at its word about who sent it and who accused whom.
+They cover the calls that return, and a forged counter of 2⁶³ − 1 would panic, though no script can
+make one. Times stop at about 36,000 years.
+
+The build also refuses any use of the real clock or of unseeded random numbers, and any input or
+output outside src/main.stet.
 
 ## What's only tested
 
-- All that takes more than one node: that rumors spread, that one overloaded machine doesn't make
-  the healthy ones remove each other, that every survivor removes a crashed node, and that a split
-  heals. These run on many seeds, and some on generated scripts.
-- Counting missed replies, choosing whom to contact, and when the timer is set for.
-- Reading scripts, the simulated network, that a seed repeats its run, and that the report matches
-  what the nodes did.
+- That one overloaded machine doesn't make the healthy ones remove each other. The tests draw a
+  cluster of 3 to 33 nodes and a mix of stalls, lag and loss on one machine. test/overload.sh tries
+  one fixed mix on 65 and 300 nodes.
+- That every survivor removes a crashed node, on the same drawn clusters and on 300 nodes.
+- That rumors spread, that a split heals, and that the accusers behind a removal really did accuse.
+  These run on many seeds, and some on generated scripts of five nodes.
+- Choosing whom to probe and which helpers to wait for, starting a probe every second, a helper's
+  own duties, and which other rumors ride on a packet.
+- The exact lengths of timeouts, and that a deadline is no later than the rules above say.
+- Reading scripts, and the simulated network, whose lag and loss are compared with a plain model.
+- That a seed repeats its run, that a node's events tell all that it did, and the report's words.
 
 No deadline can tell a dead node from a silent one. A node that hears nothing for long enough removes
 its peers from its own list, loss of 30% or more starts to cost running nodes, and a node that lags
