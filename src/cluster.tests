@@ -97,6 +97,27 @@ test "a node that's removed during a long stall comes back" (seed: u64) {
   expect outcome.is_whole()
 }
 
+test "a removed node gets to refute, though its remover can't reach it directly" {
+  lines = ["at 0s lose 100% from a to b for 1h", "at 10s lose 100% from a to * for 2m", "run 5m"]
+  outcome = play(lines, 1)
+  expect outcome.removals().has((0, 1))
+  expect outcome.is_whole()
+}
+
+test "a node that missed a refutation still learns of it, though it can't hear the refuter" {
+  outcome = play(
+    [
+      "at 0s lose 100% from b to a for 1h",
+      "at 10s stall b for 1m",
+      "at 69s lose 100% from * to a for 15s",
+      "run 5m",
+    ],
+    1,
+  )
+  expect outcome.removals().has((0, 1)) and outcome.endings[1].node.roster.counter > 0
+  expect outcome.is_whole()
+}
+
 test "a node that stalls before its accusation gets out removes nobody on waking" (seed: u64) {
   outcome = play(["at 0s lose 100% from e to * for 3s", "at 3s stall e for 2m", "run 4m"], seed)
   expect outcome.entries.any(entry => {
