@@ -175,9 +175,9 @@ fn group(name: Name?) -> Text {
   if name is some(one) { one.name } else { "*" }
 }
 
-// Every fault but a crash is over by 2m, which leaves 2m of calm.
-fn script_lines(mishaps: Mishaps) -> Text {
-  var text = "run 4m"
+// Every fault but a crash is over by 2m, and the rest of the run is calm.
+fn script_lines(mishaps: Mishaps, run_length: Duration = 4m) -> Text {
+  var text = "run {run_length}"
   for (start, mishap) in mishaps {
     text += "\nat {start}s "
     text += match mishap {
@@ -221,18 +221,43 @@ test "whatever goes wrong, each removal has real, distinct accusers and a full w
   }
 }
 
-test "whatever went wrong, the survivors end up having removed just the crashed" (
-  mishaps: Mishaps,
-  seed: u64,
-) {
-  outcome = play_mishaps(mishaps, seed)
+fn Run.expect_just_the_crashed_removed(self, mishaps: Mishaps) {
   crashed = Name.all.map(name => mishaps.any(((_, mishap)) => mishap == :crash(name)))
-  for survivor, ending in outcome.endings {
+  for survivor, ending in @endings {
     if crashed[survivor] { continue }
     for peer in 0..5 {
       expect ending.node.roster.has_removed(NodeId(peer)) == crashed[peer]
     }
   }
+}
+
+test "whatever went wrong, the survivors end up having removed just the crashed" (
+  mishaps: Mishaps,
+  seed: u64,
+) {
+  play_mishaps(mishaps, seed).expect_just_the_crashed_removed(mishaps)
+}
+
+test "whichever links stay broken, one helper that reaches everyone brings the survivors back" (
+  drawn: Mishaps,
+  cut_off: Name,
+  is_broken: [[Bool; 5]; 5],
+  helper: Name,
+  seed: u64,
+) {
+  mishaps = drawn.filter(((_, mishap)) => mishap != :crash(helper))
+
+  // The outage is long enough for a removal with just one accuser.
+  outage = each("from {cut_off.name} to *", "from * to {cut_off.name}")
+  var text = script_lines(mishaps, 10m) + "\nat 0s lose 100% {outage} for 2m"
+  others = Name.all.filter(name => name != helper)
+  for from in others {
+    for to in others.filter(name => is_broken[Int(from)][Int(name)]) {
+      text += "\nat 0s lose 100% from {from.name} to {to.name} for 10m"
+    }
+  }
+
+  play([text], seed).expect_just_the_crashed_removed(mishaps)
 }
 
 type Belief = trusted | suspected | removed
