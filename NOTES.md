@@ -33,5 +33,7 @@ SPEC.md is a short brief. These are the choices that its owner is most likely to
 - A probe that's answered late, or through a helper, accuses nobody but costs one point of health.
 - A wait runs from when this node first heard an accusation at that counter. Only the first four
   distinct accusers are kept as evidence, and an accuser's health is shown but not weighed.
-- Each time that a node has probed all its peers, it pings one that it has removed, and tells it why.
+- Each time that a node has probed all its peers, it pings one that it has removed, both directly
+  and through one helper. Each is told the first accusation, so the helper may suspect that peer
+  until it refutes.
 - The summary counts a removal for each node that made it, and again if it's repeated after a restore.

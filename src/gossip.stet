@@ -25,8 +25,12 @@ pub fn Gossip.notice(edit self, rumor: Rumor, roster: Roster) {
 
 // Returns the sender's own counter, the fresh counters, and the accusations of every open
 // suspicion. Those are repeated until they're settled, so that a node which missed the refutation
-// is soon corrected. A removed receiver is also told why, so that it can refute that.
-pub fn Gossip.rumors_for(edit self, receiver: NodeId, roster: Roster) -> List<Rumor> {
+// is soon corrected.
+//
+// `destination` is the peer to be reached, directly or through a helper. If it's removed, one of
+// its accusations goes too. That's enough for it to refute, and leaves a helper with the longest
+// wait.
+pub fn Gossip.rumors_for(edit self, destination: NodeId, roster: Roster) -> List<Rumor> {
   claim result.has(Rumor { subject: roster.me, counter: roster.counter })
 
   var rumors: List<Rumor> = [Rumor { subject: roster.me, counter: roster.counter }]
@@ -38,13 +42,13 @@ pub fn Gossip.rumors_for(edit self, receiver: NodeId, roster: Roster) -> List<Ru
   @fresh.retain((_, left) => left > 0)
 
   for subject, peer in roster.peers {
-    suspicion = match peer.standing {
-      :suspected(open) => open
-      :removed(closed) if subject == receiver => closed
+    evidence = match peer.standing {
+      :suspected(open) => open.evidence[..]
+      :removed(closed) if subject == destination => closed.evidence[..1]
       :removed(_) | :trusted => continue
     }
 
-    for testimony in suspicion.evidence {
+    for testimony in evidence {
       rumors.push(Rumor { subject, counter: peer.counter, accuser: testimony.accuser })
     }
   }

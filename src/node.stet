@@ -359,16 +359,22 @@ fn Node.start_probe(edit self, now: Duration, edit out: Outbox) {
   }
 
   @next_probe_at = now + probe_interval
-
-  // No reply is expected to this ping, so missing one costs no health.
-  if @rotation.peer_to_revisit(@roster) is some(removed) {
-    @send(removed, :ping(@next_probe_id()), edit out)
-  }
+  if @rotation.peer_to_revisit(@roster) is some(removed) { @revisit(removed, edit out) }
 
   target = @rotation.next_target(@roster) else return
   id = @next_probe_id()
   @probe = Probe(id, target, @roster.peer(target).counter, @health, now)
   @send(target, :ping(id), edit out)
+}
+
+// Gives a removed peer a chance to refute. One helper tries too, since the direct link may be
+// what's broken. No reply is expected, so missing one costs no health.
+fn Node.revisit(edit self, removed: NodeId, edit out: Outbox) {
+  id = @next_probe_id()
+  @send(removed, :ping(id), edit out)
+  if @rotation.helpers(removed, @roster).first() is some(helper) {
+    @send(helper, :retry(id, removed, probe_timeout(@health)), edit out)
+  }
 }
 
 fn Node.next_probe_id(edit self) -> ProbeId {
@@ -429,7 +435,8 @@ fn Node.hear(edit self, rumor: Rumor, source: NodeId, now: Duration, edit out: O
 }
 
 fn Node.send(edit self, to: NodeId, message: Message, edit out: Outbox) {
-  rumors = @gossip.rumors_for(to, @roster)
+  destination = if message is :retry(_, target, _) { target } else { to }
+  rumors = @gossip.rumors_for(destination, @roster)
   out.packets.push(Packet { from: @roster.me, to, message, rumors })
 }
 

@@ -263,3 +263,24 @@ test "a node passes on a refutation, and more often in a larger cluster" {
 
   expect replies.count(reply => reply.rumors.has(refutation)) == retellings
 }
+
+test "a revisit tells the removed peer and one helper of a single accuser, and costs no health" {
+  gone = NodeId(4)
+  accusations = List.filled_by(4, index => Rumor {
+    subject: gone,
+    counter: 0,
+    accuser: Accuser { id: NodeId(index), health: 8 },
+  })
+
+  var remover = node(0), out = Outbox {}
+  remover.get(from_1(:ping(probe_of_1(1)), accusations), 0s)
+  remover.roster.remove_overdue(1m, edit out.events)
+
+  [direct, request, ping] = remover.wake().packets else panic("expected a revisit and a probe")
+  expect direct.to == gone and request.message is :retry(_, target, 300ms) and target == gone
+  expect direct.rumors[1..] == accusations[..1] and request.rumors == direct.rumors
+  expect ping.rumors.size == 1
+
+  expect remover.get(reply_to(ping), remover.wake_at).events.is_empty()
+  expect remover.wake().events.is_empty() and remover.health == 8
+}
