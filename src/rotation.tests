@@ -61,3 +61,10 @@ test "a removed peer is revisited only between laps, and each gets its turn" {
 
   expect revisited == Set.of([1, 2, 3])
 }
+
+test "a lap whose last peer is removed before its turn still ends in a revisit" {
+  var roster = Roster(NodeId(0), 1s), rotation = Rotation(3, random.new(1))
+  last = NodeId(if rotation.next_target(roster) == NodeId(1) { 2 } else { 1 })
+  roster.remove(last)
+  expect rotation.peer_to_revisit(roster) == last
+}
