@@ -68,3 +68,26 @@ test "a lap whose last peer is removed before its turn still ends in a revisit" 
   roster.remove(last)
   expect rotation.peer_to_revisit(roster) == last
 }
+
+type PeerNumber = Int where 1 <= it <= 5
+
+test "whenever peers are removed, a revisit comes just when all the others have been probed" (
+  removals: List<PeerNumber?>,
+  seed: u32,
+) {
+  peers = List.filled_by(5, index => NodeId(index + 1))
+  var roster = Roster(NodeId(0), 1s), rotation = Rotation(6, random.new(seed))
+  var probed = Set.of(peers)
+  for removal in removals {
+    if removal is some(number) { roster.remove(NodeId(number)) }
+    is_lap_over = peers.all(id => probed.has(id) or roster.has_removed(id))
+    if rotation.peer_to_revisit(roster) is some(id) {
+      expect is_lap_over and roster.has_removed(id)
+    } else {
+      expect not (is_lap_over and peers.any(id => roster.has_removed(id)))
+    }
+
+    if is_lap_over { probed.clear() }
+    if rotation.next_target(roster) is some(id) { probed.add(id) }
+  }
+}
