@@ -26,7 +26,7 @@ pub fn Rotation.next_target(edit self, roster: Roster) -> NodeId? {
 // Between laps, picks one removed peer to try again. Without that, two sides of a split that had
 // removed each other would never speak again.
 pub fn Rotation.peer_to_revisit(edit self, roster: Roster) -> NodeId? {
-  if not @lap.is_empty() { return none }
+  if @lap.any(id => not roster.has_removed(id)) { return none }
   @rng.choice(@peers(roster).filter(id => roster.has_removed(id)))
 }
 
