@@ -49,6 +49,14 @@ test "the report says what was really so of a removed node" with scenarios {
   })
 }
 
+test "a node that's slowed by nothing is reported as running" with scenarios {
+  with_tool(() => {
+    script = "nodes a b\nat 0s lose 100% from * to * for 1m\nrun 1m\n"
+    expect run_command("", input: script + "at 0s slow * by 0s for 1m")
+      == run_command("", input: script)
+  })
+}
+
 test "a run can end with a suspicion still open" with scenarios {
   with_tool(() => {
     printed = run_command("", input: "nodes a b\nat 0s crash b\nrun 2s").stdout
