@@ -446,6 +446,24 @@ test "each packet meets just the lags and losses that are in force as it's sent"
   }
 }
 
+test "a node's condition is the worst that it's really going through" (mishaps: Mishaps) {
+  var cluster = quiet_cluster(script_lines(mishaps), 1)
+  for second in 0..=121 {
+    troubles = in_force(mishaps, 1s * second)
+    for name in Name.all {
+      trip = cluster.trip(name, name, 1s * second)
+      condition = cluster.timeline.condition(NodeId(Int(name)))
+      if troubles.has(:crash(name)) {
+        expect condition is :crashed(_)
+      } else if troubles.any(mishap => mishap is :stall(stalled, _) and stalled == name) {
+        expect condition is :stalled(_)
+      } else if trip is some(time) {
+        expect condition == if time > 10ms { :slow } else { :running }
+      }
+    }
+  }
+}
+
 test "whatever goes wrong, no node acts while it's crashed or stalled" (
   mishaps: Mishaps,
   seed: u64,
