@@ -52,7 +52,7 @@ pub fn Timeline.condition(self, id: NodeId) -> Condition {
     match fault.trouble {
       :crash(group) => if group.has(id) { return :crashed(fault.start) }
       :stall(group, until) => if group.has(id) { worst = :stalled(until) }
-      :slow(group, _, _) => if group.has(id) and worst is :running { worst = :slow }
+      :slow(group, lag, _) => if group.has(id) and lag > 0s and worst is :running { worst = :slow }
       :lose(_, _, _, _) => {}
     }
   }
