@@ -69,3 +69,10 @@ test "the summary counts every removal, by the condition of the node that was re
   expect report.summary(1m, [])
     == "60.000s end, after 6 removals: 1 of crashed nodes, 2 of stalled or slow ones, 3 of running ones\n"
 }
+
+test "the summary writes all of its large counts the same way" {
+  tally = Tally { crashed: 1000, impaired: 2000, running: 3000 }
+  expect Report { names, is_tracing: false, tally }.summary(1m, [])
+    == "60.000s end, after 6,000 removals: "
+      + "1,000 of crashed nodes, 2,000 of stalled or slow ones, 3,000 of running ones\n"
+}
