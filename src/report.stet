@@ -68,7 +68,9 @@ pub fn Report.summary(self, length: Duration, endings: [Ending]) -> Text {
   Tally { crashed, impaired, running } = @tally
   removals = (crashed + impaired + running).with_noun("removal", "removals")
   var text = "{clock(length)} end, after {removals}"
-  text += ": {crashed} of crashed nodes, {impaired} of stalled or slow ones, {running} of running ones\n"
+  text += ": {crashed.with_commas()} of crashed nodes"
+  text += ", {impaired.with_commas()} of stalled or slow ones"
+  text += ", {running.with_commas()} of running ones\n"
   for ending in endings { text += "  {@final_state(ending)}\n" }
   text
 }
