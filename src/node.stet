@@ -236,6 +236,12 @@ spec fn has_failed(probe: Probe?, now: Duration) -> Bool {
   probe is some(current) and current.stage is not :direct and current.due() <= now
 }
 
+// What this node has to say if the probe fails.
+spec fn Node.accusation(self, probe: Probe) -> Rumor {
+  accuser = Accuser { id: @roster.me, health: @health }
+  Rumor { subject: probe.target, counter: probe.counter, accuser }
+}
+
 // Does whatever has come due. It's safe to call this early.
 pub fn Node.tick(edit self, now: Duration, edit out: Outbox) {
   // A probe isn't given up early.
@@ -292,6 +298,13 @@ pub fn Node.tick(edit self, now: Duration, edit out: Outbox) {
     }
   }
 
+  // The same goes for that target, if this node's accusation is a repeat or is out of date.
+  claim if old @probe is some(probe)
+      and (old @roster).peer(probe.target).knows(@accusation(probe)) {
+    @roster.peer(probe.target)
+      == expired(extended((old @roster).peer(probe.target), now - old @wake_at), now)
+  }
+
   // The timer changes no counter, and the only evidence that it adds is this node's own, about the
   // counter that the failed probe began with.
   claim every id: NodeId { @roster.peer(id).counter == (old @roster).peer(id).counter }
@@ -306,11 +319,7 @@ pub fn Node.tick(edit self, now: Duration, edit out: Outbox) {
 
   // A failed probe does accuse its target.
   claim if old @probe is some(probe) and has_failed(probe, now) and probe.target != @roster.me {
-    @roster.peer(probe.target).knows(Rumor {
-      subject: probe.target,
-      counter: probe.counter,
-      accuser: Accuser { id: @roster.me, health: @health },
-    })
+    @roster.peer(probe.target).knows(@accusation(probe))
   }
 
   claim @has_alarm_in_time(now)
