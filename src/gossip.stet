@@ -23,6 +23,16 @@ pub fn Gossip.notice(edit self, rumor: Rumor, roster: Roster) {
   }
 }
 
+// Whether the rumor has the counter that this node knows, and no accuser but one that it has
+// counted.
+spec fn is_believed(rumor: Rumor, roster: Roster) -> Bool {
+  if rumor == Rumor { subject: roster.me, counter: roster.counter } { return true }
+  peer = roster.peer(rumor.subject)
+  rumor.counter == peer.counter
+    and (rumor.accuser is none
+      or any testimony in peer.evidence() { rumor.accuser == testimony.accuser })
+}
+
 // Returns the sender's own counter, the fresh counters, and the accusations of every open
 // suspicion. Those are repeated until they're settled, so that a node which missed the refutation
 // is soon corrected.
@@ -32,6 +42,9 @@ pub fn Gossip.notice(edit self, rumor: Rumor, roster: Roster) {
 // wait.
 pub fn Gossip.rumors_for(edit self, destination: NodeId, roster: Roster) -> List<Rumor> {
   claim result.has(Rumor { subject: roster.me, counter: roster.counter })
+
+  // Passing a rumor on can't turn one accuser into several, or make up a refutation.
+  claim every rumor in result { is_believed(rumor, roster) }
 
   var rumors: List<Rumor> = [Rumor { subject: roster.me, counter: roster.counter }]
   for subject, edit left in @fresh {
