@@ -15,7 +15,7 @@ pub fn after_probe(health: Health, missed: Size) -> Health {
 
 // How long a node waits for the target's own reply, before it asks helpers.
 pub fn probe_timeout(health: Health) -> Duration {
-  claim result >= 300ms
+  claim 300ms <= result <= 2700ms
 
   300ms * (1 + full_health - health)
 }

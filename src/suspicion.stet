@@ -48,7 +48,8 @@ pub fn Suspicion.wait(self) -> Duration {
 }
 
 pub fn Suspicion.deadline(self) -> Duration {
-  claim result >= @since + @wait()
+  // Only this node's own stall makes a suspect's time longer than its wait.
+  claim @since + @wait() <= result <= @since + @wait() + @extension
 
   @since + @wait() + @extension
 }
