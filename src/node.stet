@@ -324,6 +324,9 @@ pub fn Node.tick(edit self, now: Duration, edit out: Outbox) {
 
   claim @has_alarm_in_time(now)
 
+  // Nothing is left due, so time moves on, short of its very end.
+  claim if now + 1us > now { @wake_at > now }
+
   @notice_stall(now)
 
   for errand in @errands.filter(each => each.due <= now) {
@@ -460,8 +463,17 @@ spec fn Node.has_alarm_in_time(self, now: Duration) -> Bool {
     }
 }
 
+spec fn Node.has_nothing_due(self, now: Duration) -> Bool {
+  (now < if @probe is some(probe) { probe.due() } else { @next_probe_at })
+    and (every errand in @errands { now < errand.due })
+    and every id: NodeId {
+      if @roster.peer(id).standing is :suspected(suspicion) { now < suspicion.deadline() }
+    }
+}
+
 fn Node.set_alarm(edit self, now: Duration) {
   claim @has_alarm_in_time(now)
+  claim if @has_nothing_due(now) { @wake_at > now }
 
   var earliest = if @probe is some(probe) { probe.due() } else { @next_probe_at }
   for errand in @errands { earliest = min(earliest, errand.due) }

@@ -229,6 +229,12 @@ pub fn Roster.next_deadline(self) -> Duration? {
     }
   }
 
+  claim if result is some(next) {
+    any id, _ in @peers {
+      @peer(id).standing is :suspected(suspicion) and next == suspicion.deadline()
+    }
+  }
+
   @peers
     .filter_map((_, peer) => if peer.standing is :suspected(open) { open.deadline() } else { none })
     .min()
