@@ -9,7 +9,17 @@ SPEC.md is a short brief. These are the choices that its owner is most likely to
 - **Is a removal final?** Here it isn't. A higher counter brings a removed node back, since a
   refutation "always" cancels an older suspicion.
 - **Does health change a suspicion's deadline?** Here it only stretches probes. Otherwise getting
-  better would shorten a deadline, which only distinct accusers may do.
+  better would shorten a deadline, which only distinct accusers may do. So one node of five that
+  lags by 30s still removes healthy peers from its own list. The wait could instead be stretched by
+  the health that a node has when the suspicion begins.
+- **Should a peer that keeps refuting get longer?** Here each suspicion starts afresh. One node of
+  five that lags by 3s is removed and restored some 200 times in ten minutes, counting each remover.
+  A longer wait, or one that grows with each restore, would calm that and the removals under heavy
+  loss, but would find crashes later.
+- **Can a packet be forged?** Here it can't, since only the simulated nodes send any. On a real
+  network, one packet could name four accusers that don't exist, or a counter of 2⁶³ − 1, which has
+  no refutation and panics the accused. Refusing that counter alone only moves the problem to the one
+  below it, so packets would have to be authenticated.
 
 ## Rules that must always hold
 1. A suspicion's deadline shortens only for distinct accusers, however often one repeats itself.
@@ -25,6 +35,8 @@ SPEC.md is a short brief. These are the choices that its owner is most likely to
   decided as it's sent. Overlapping lags add up, and overlapping losses are separate chances.
 - A fault is in force from its start up to, but not including, its end. One that would start when
   the run is already over is a mistake in the script.
+- The report calls a node slow only while its lag is above zero, and rounds times down to the
+  millisecond.
 - A node's name is made of ASCII letters, digits, `-`, `_` and `.`.
 - Every node starts out knowing and trusting all the others. None joins later, and none restarts.
 - A node that wakes from a stall reads its waiting packets before it looks at its timers. It counts

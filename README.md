@@ -29,7 +29,8 @@ an overloaded machine lose health, and its accusations get refuted:
 
 `--seed N` gives another run of the same script, and with no file the script is read from standard
 input. The exit code is 1 for a mistake in the script, 2 for a bad command line or an unreadable
-file, 3 if the report couldn't be written, and otherwise 0, whoever was removed.
+file, 3 if the report couldn't be written, 141 if its reader went away, and otherwise 0, whoever was
+removed.
 
 ## Scripts
 
@@ -44,6 +45,9 @@ run 3m
 
 Wherever a fault names a node, it can have a list with commas, or `*` for all. Faults can overlap,
 and come in any order.
+
+A thousand nodes take seconds to run. Memory grows with the square of their number, to 2 GB at 10,000.
+Each packet is checked against every fault in force, so one `*` is far quicker than a line per link.
 
 ## The rules that each node follows
 
@@ -75,13 +79,16 @@ For one node, whatever packets it gets and whenever it runs:
 - Each accuser that a node counts was either named in a packet, at the peer's current counter, or is
   the node itself after a failed probe. Every such accuser is counted, until there are four, the
   peer is removed or its counter rises.
-- The shortest wait is 2s × ⌈log₂ nodes⌉, for two nodes or more. A deadline is at least 8, 4, 2 or 1
-  times that after the first accusation was heard, for one to four accusers.
+- The shortest wait is 2s × ⌈log₂ nodes⌉, for two nodes or more. A deadline is 8, 4, 2 or 1 times
+  that after the first accusation was heard, for one to four accusers, plus any time that was added.
+- The rumors that gossip picks for a packet have only counters that the node knows, and accusers that
+  it has counted.
 - No packet removes a peer. Only the timer does, when a suspicion with at least one accuser has
   reached its deadline, and then it always does, and emits an event with the evidence. The timer is
-  set for no later than the next deadline, or for now if that has passed.
-- Worse health always means a longer probe timeout. A probe has the timeout of the node's health,
-  its helpers get twice that, and only an answer ends it early.
+  set for no later than the next deadline, or for now if that has passed. Once it has run, it's set
+  for a later time.
+- Worse health always means a longer probe timeout, between 300ms and 2.7s. A probe has the
+  timeout of the node's health, its helpers get twice that, and only an answer ends it early.
 - Health rises by one for a prompt answer, and falls by one for a late or indirect one. A failed
   probe costs one, and one more for each helper that it was still waiting for. Nothing else changes
   health, and a reply to an earlier probe doesn't count for the current one.
@@ -102,12 +109,15 @@ output outside src/main.stet.
 - That every survivor removes a crashed node, on the same drawn clusters and on 300 nodes.
 - That rumors spread, that a split heals, and that the accusers behind a removal really did accuse.
   These run on many seeds, and some on generated scripts of five nodes.
+- That removed survivors come back though some links stay broken, if one node can reach them all.
+  This runs on generated scripts of five nodes.
 - Choosing whom to probe and which helpers to wait for, starting a probe every second, a helper's
-  own duties, and which other rumors ride on a packet.
-- The exact lengths of timeouts, and that a deadline is no later than the rules above say.
+  own duties, that gossip leaves no rumor out, and that a packet carries just what gossip picked.
+- The exact lengths of timeouts, and that a new accuser adds no time to a deadline.
 - Reading scripts, and the simulated network, whose lag and loss are compared with a plain model.
 - That a seed repeats its run, that a node's events tell all that it did, and the report's words.
 
-No deadline can tell a dead node from a silent one. A node that hears nothing for long enough removes
-its peers from its own list, loss of 30% or more starts to cost running nodes, and a node that lags
-by about half the shortest wait is removed and restored over and over.
+No deadline can tell a dead node from a silent one. A node that hears nothing for long enough, or
+hears everything very late, removes its peers from its own list. In an hour's run, loss of 25% starts
+to cost running nodes, and so does 20% with four nodes or fewer. With five or more, a node that lags
+by a quarter to a third of the shortest wait starts to be removed and restored over and over.
