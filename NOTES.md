@@ -1,34 +1,18 @@
 # Notes
 
 ## Open questions
-SPEC.md is a short brief. These are the choices that its owner is most likely to want changed.
-
-- **Is a removal passed on?** Here it isn't. Only accusations and refutations travel, and each node
-  removes a peer when its own deadline passes. So one sick node can't order a removal, and a crash
-  is reported once for each survivor.
-- **Is a removal final?** Here it isn't. A higher counter brings a removed node back, since a
-  refutation "always" cancels an older suspicion.
-- **Does health change a suspicion's deadline?** Here it only stretches probes. Otherwise getting
-  better would shorten a deadline, which only distinct accusers may do. So one node of five that
-  lags by 30s still removes healthy peers from its own list. The wait could instead be stretched by
-  the health that a node has when the suspicion begins.
-- **Should a peer that keeps refuting get longer?** Here each suspicion starts afresh. One node of
-  five that lags by 3s is removed and restored some 200 times in ten minutes, counting each remover.
-  A longer wait, or one that grows with each restore, would calm that and the removals under heavy
-  loss, but would find crashes later.
-- **Can a packet be forged?** Here it can't, since only the simulated nodes send any. On a real
-  network, one packet could name four accusers that don't exist, or a counter of 2⁶³ − 1, which has
-  no refutation and panics the accused. Refusing that counter alone only moves the problem to the one
-  below it, so packets would have to be authenticated.
+None.
 
 ## Rules that must always hold
-1. A suspicion's deadline shortens only for distinct accusers, however often one repeats itself.
+1. A suspicion's deadline shortens only for distinct accusers, however often one repeats itself, and
+   never because the node got better or a restore grew old.
 2. A refutation with a higher counter always cancels an older suspicion.
 3. A node's worsening health never shortens its probe timeout.
 4. Nobody is removed without an accuser, or before the deadline to refute has passed.
 5. One overloaded machine doesn't make the healthy ones remove each other.
 6. A crashed node is removed in the end by every node that keeps running.
 7. The same script and seed always give the same report.
+8. Worse health, or more recent restores, never gives a new suspicion a shorter wait.
 
 ## Other rules
 - A packet takes 1 to 10 ms, plus any lag, so packets can overtake each other. Loss and lag are
@@ -45,6 +29,13 @@ SPEC.md is a short brief. These are the choices that its owner is most likely to
 - A probe that's answered late, or through a helper, accuses nobody but costs one point of health.
 - A wait runs from when this node first heard an accusation at that counter. Only the first four
   distinct accusers are kept as evidence, and an accuser's health is shown but not weighed.
+- A wait is multiplied by two factors, which are fixed when the suspicion begins. Time spent stalled
+  is added afterwards. A removal's evidence has a line for each factor above 1, health first.
+- The factor for the node's own health is 1 at 8 or 7, 2 at 6 or 5, and 4 below that. That's its
+  health after the cost of its own failed probe, or before it read the packet with the accusation.
+- The factor for its own restores of that peer is 1, 2, 4 or 8, for none, one, two or more that are
+  less than ten minutes old. A restore by the accusing packet counts, and a cleared suspicion doesn't.
+- A removal isn't passed on. Each node removes a peer when its own deadline passes.
 - Each time that a node has probed all its peers, it pings one that it has removed, both directly
   and through one helper. Each is told the first accusation, so the helper may suspect that peer
   until it refutes.
