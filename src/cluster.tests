@@ -1,6 +1,7 @@
 import ./faults { Fault, Group, Trouble }
 import ./packet { Message }
 import ./probe { ProbeId }
+import ./roster { Roster }
 import ./rumor { Rumor }
 import ./script { parse }
 
@@ -35,7 +36,7 @@ test "every survivor removes a crashed node, and nobody else" (seed: u64) {
 }
 
 test "a lone survivor removes everyone" (seed: u64) {
-  expect play(["at 1s crash b,c,d,e", "run 2m"], seed).removals()
+  expect play(["at 1s crash b,c,d,e", "run 5m"], seed).removals()
     == [(0, 1), (0, 2), (0, 3), (0, 4)]
 }
 
@@ -81,9 +82,9 @@ test "two sides that removed each other come back together when the network heal
   (left, right) = each(("a,b", "c,d,e"), ("a", "b,c,d,e"))
   outcome = play(
     [
-      "at 0s lose 100% from {left} to {right} for 3m",
-      "at 0s lose 100% from {right} to {left} for 3m",
-      "run 4m",
+      "at 0s lose 100% from {left} to {right} for 6m",
+      "at 0s lose 100% from {right} to {left} for 6m",
+      "run 7m",
     ],
     seed,
   )
@@ -98,7 +99,7 @@ test "a node that's removed during a long stall comes back" (seed: u64) {
 }
 
 test "a removed node gets to refute, though its remover can't reach it directly" {
-  lines = ["at 0s lose 100% from a to b for 1h", "at 10s lose 100% from a to * for 2m", "run 5m"]
+  lines = ["at 0s lose 100% from a to b for 1h", "at 10s lose 100% from a to * for 5m", "run 8m"]
   outcome = play(lines, 1)
   expect outcome.removals().has((0, 1))
   expect outcome.is_whole()
@@ -221,21 +222,41 @@ test "whatever goes wrong, each removal has real, distinct accusers and a full w
   }
 }
 
-fn Run.expect_just_the_crashed_removed(self, mishaps: Mishaps) {
-  crashed = Name.all.map(name => mishaps.any(((_, mishap)) => mishap == :crash(name)))
-  for survivor, ending in @endings {
-    if crashed[survivor] { continue }
-    for peer in 0..5 {
-      expect ending.node.roster.has_removed(NodeId(peer)) == crashed[peer]
+// `play_for` runs the same faults for a given time. By `length` no survivor may be removed, and
+// only a stretched wait excuses a crashed node that isn't, until its deadline.
+fn expect_just_removed(crashed: Set<NodeId>, length: Duration, play_for: fn(Duration) -> Run) {
+  var outcome = play_for(length), deadlines = List<Duration>()
+  for roster in outcome.survivors(crashed) {
+    for id, peer in roster.peers {
+      expect crashed.has(id) or not roster.has_removed(id)
+      if crashed.has(id) and peer.standing is :suspected(suspicion) {
+        expect suspicion.stretch.factor() > 1
+        deadlines.push(suspicion.deadline())
+      }
     }
   }
+
+  if deadlines.max() is some(last) { outcome = play_for(last + 1ms) }
+  ids = outcome.endings.map(ending => ending.node.roster.me)
+  for roster in outcome.survivors(crashed) {
+    expect Set.of(ids.filter(id => roster.has_removed(id))) == crashed
+  }
+}
+
+fn Run.survivors(self, crashed: Set<NodeId>) -> List<Roster> {
+  @endings.map(ending => ending.node.roster).filter(roster => not crashed.has(roster.me))
+}
+
+fn crashed_in(mishaps: Mishaps) -> Set<NodeId> {
+  names = Name.all.filter(name => mishaps.any(((_, mishap)) => mishap == :crash(name)))
+  Set.of(names.map(name => NodeId(Int(name))))
 }
 
 test "whatever went wrong, the survivors end up having removed just the crashed" (
   mishaps: Mishaps,
   seed: u64,
 ) {
-  play_mishaps(mishaps, seed).expect_just_the_crashed_removed(mishaps)
+  expect_just_removed(crashed_in(mishaps), 4m, time => play([script_lines(mishaps, time)], seed))
 }
 
 test "whichever links stay broken, one helper that reaches everyone brings the survivors back" (
@@ -247,17 +268,19 @@ test "whichever links stay broken, one helper that reaches everyone brings the s
 ) {
   mishaps = drawn.filter(((_, mishap)) => mishap != :crash(helper))
 
-  // The outage is long enough for a removal with just one accuser.
+  // The outage is long enough for a removal with just one accuser, at the worst health.
   outage = each("from {cut_off.name} to *", "from * to {cut_off.name}")
-  var text = script_lines(mishaps, 10m) + "\nat 0s lose 100% {outage} for 2m"
+  var text = "at 0s lose 100% {outage} for 5m"
   others = Name.all.filter(name => name != helper)
   for from in others {
     for to in others.filter(name => is_broken[Int(from)][Int(name)]) {
-      text += "\nat 0s lose 100% from {from.name} to {to.name} for 10m"
+      text += "\nat 0s lose 100% from {from.name} to {to.name} for 1h"
     }
   }
 
-  play([text], seed).expect_just_the_crashed_removed(mishaps)
+  expect_just_removed(crashed_in(mishaps), 13m, time => {
+    play([script_lines(mishaps, time), text], seed)
+  })
 }
 
 type Belief = trusted | suspected | removed
@@ -495,8 +518,9 @@ data Spell { strain: Strain, start: Second, length: (Second, Millis), gap: Secon
 data Overload { size: ClusterSize, position: u8, spells: Spells }
 type Spells = List<Spell> where 1 <= it.size <= 6
 
-// This is longer than one accuser's wait in the largest of these clusters, which is 96s.
-const overload_length = 150s
+// This is longer than one accuser's wait in the largest of these clusters, which is 384s at the
+// worst health. So the overloaded machine can get as far as removing its peers.
+const overload_length = 440s
 
 fn Overload.machine(self) -> NodeId { NodeId(Int(@position) % @size) }
 
@@ -592,11 +616,11 @@ test "at any size, and despite an overloaded machine, every survivor removes jus
   }
 
   // A lone survivor at health 0 takes 8.1s to accuse each peer, and may be partway through a lap.
-  outcome = play_faults(overload.size, faults, overload_length + 2m + 17s * overload.size, seed)
-  for ending in outcome.endings {
-    roster = ending.node.roster
-    if crashed.has(roster.me) { continue }
-    ids = List.filled_by(overload.size, index => NodeId(index))
-    expect Set.of(ids.filter(id => roster.has_removed(id))) == crashed
-  }
+  length = overload_length + 2m + 17s * overload.size
+  expect_just_removed(crashed, length, time => play_faults(overload.size, faults, time, seed))
+}
+
+test "a node that lags by 30s for 90s removes none of its healthy peers" (seed: u64) {
+  outcome = play(["at 10s slow e by 30s for 90s", "run 11m"], seed)
+  expect outcome.removals().all(((_, subject)) => subject == 4) and outcome.is_whole()
 }

@@ -16,7 +16,7 @@ type Teller {
 
 fn Teller.hear(edit self, rumor: Rumor) {
   @gossip.notice(rumor, @roster)
-  @roster.hear(rumor, other, 0s, edit @events)
+  @roster.hear(rumor, other, health: 8, 0s, edit @events)
 }
 
 fn Teller.tell(edit self, receiver: NodeId) -> List<Rumor> { @gossip.rumors_for(receiver, @roster) }

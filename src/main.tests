@@ -120,3 +120,47 @@ test "--trace shows a refutation that prevented a removal" with scenarios {
       == CommandResult { stdout: expected }
   })
 }
+
+test "a lone survivor's poor health stretches its deadlines, in the trace and the evidence"
+    with scenarios {
+  script = """
+    nodes a b c d e
+    at 10s crash b,c,d,e
+    run 5m
+    """
+  expected = """
+    11.602s a goes from health 8 to 4
+    11.602s a suspects e at counter 0 until 203.602s, accused by a
+    16.202s a goes from health 4 to 1
+    16.202s a suspects b at counter 0 until 208.202s, accused by a
+    23.402s a goes from health 1 to 0
+    39.602s a suspects d at counter 0 until 231.602s, accused by a
+    47.702s a suspects c at counter 0 until 239.702s, accused by a
+    203.602s a removes e (crashed at 10.000s)
+      counter 0 unrefuted since 11.602s, with 192s allowed for 1 accuser
+      stretched 4x, as a itself had health 4/8
+      accused by a (health 4/8): its own probe failed at 11.602s
+    208.202s a removes b (crashed at 10.000s)
+      counter 0 unrefuted since 16.202s, with 192s allowed for 1 accuser
+      stretched 4x, as a itself had health 1/8
+      accused by a (health 1/8): its own probe failed at 16.202s
+    231.602s a removes d (crashed at 10.000s)
+      counter 0 unrefuted since 39.602s, with 192s allowed for 1 accuser
+      stretched 4x, as a itself had health 0/8
+      accused by a (health 0/8): its own probe failed at 39.602s
+    239.702s a removes c (crashed at 10.000s)
+      counter 0 unrefuted since 47.702s, with 192s allowed for 1 accuser
+      stretched 4x, as a itself had health 0/8
+      accused by a (health 0/8): its own probe failed at 47.702s
+    300.000s end, after 4 removals: 4 of crashed nodes, 0 of stalled or slow ones, 0 of running ones
+      a: running, health 0/8, counter 0, has removed b c d e
+      b: crashed at 10.000s
+      c: crashed at 10.000s
+      d: crashed at 10.000s
+      e: crashed at 10.000s
+
+    """
+  with_tool(() => {
+    expect run_command("--trace", input: script) == CommandResult { stdout: expected }
+  })
+}

@@ -195,7 +195,8 @@ pub fn Node.receive(edit self, packet: Packet, now: Duration, edit out: Outbox) 
 
   spec woken = @roster
 
-  // The rumors come first, so that the reply already refutes any accusation among them.
+  // The rumors come first, so that the reply already refutes any accusation among them, and a
+  // new suspicion goes by the health that this node had before the packet.
   for rumor in packet.rumors {
     // The claim about evidence is also proved without this, but only by a long search.
     invariant every id: NodeId {
@@ -443,7 +444,7 @@ fn Node.finish_probe(edit self, missed: Size, edit out: Outbox) {
 
 fn Node.hear(edit self, rumor: Rumor, source: NodeId, now: Duration, edit out: Outbox) {
   @gossip.notice(rumor, @roster)
-  @roster.hear(rumor, source, now, edit out.events)
+  @roster.hear(rumor, source, @health, now, edit out.events)
 }
 
 fn Node.send(edit self, to: NodeId, message: Message, edit out: Outbox) {

@@ -284,3 +284,30 @@ test "a revisit tells the removed peer and one helper of a single accuser, and c
   expect remover.get(reply_to(ping), remover.wake_at).events.is_empty()
   expect remover.wake().events.is_empty() and remover.health == 8
 }
+
+fn Node.wait_for(self, id: NodeId) -> Duration? { @roster.peer(id).suspicion()?.wait() }
+
+test "a suspicion from a node's own probe goes by its health after that probe's cost" {
+  (nacks, wait) = each((3, 48s), (2, 96s), (1, 96s), (0, 192s))
+  var prober = node(0)
+  target = prober.wake().only_packet().to
+  for request in prober.wake().packets[..nacks] { prober.get(nack_for(request), prober.wake_at) }
+  prober.wake()
+  expect prober.wait_for(target) == wait
+}
+
+fn accusation_of_4(by: Int) -> Rumor {
+  Rumor { subject: NodeId(4), counter: 0, accuser: Accuser { id: NodeId(by), health: 0 } }
+}
+
+test "a suspicion from a packet goes by the health before that packet, for as long as it lasts" {
+  (before, delay, after, wait) = each((6, 0s, 7, 96s), (7, 1s, 6, 48s), (4, 0s, 5, 192s))
+  var prober = Node { ..node(0), health: before }
+  now = prober.wake_at + delay
+  ack = reply_to(prober.wake().only_packet())
+  prober.get(Packet { ..ack, rumors: [accusation_of_4(by: 1)] }, now)
+  expect prober.health == after and prober.wait_for(NodeId(4)) == wait
+
+  prober.get(Packet { ..ack, rumors: [accusation_of_4(by: 2)] }, now)
+  expect prober.wait_for(NodeId(4)) == wait / 2
+}

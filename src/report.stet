@@ -4,6 +4,7 @@ import ./cluster { Ending, Entry }
 import ./faults { Condition, Timeline }
 import ./health { full_health }
 import ./rumor { Counter, NodeId }
+import ./stretch { health_factor }
 import ./suspicion { Suspicion, Testimony }
 
 // Removals, by the condition that the removed node was in.
@@ -50,6 +51,12 @@ fn Report.evidence(self, remover: NodeId, counter: Counter, suspicion: Suspicion
   accusers = suspicion.evidence.size.with_noun("accuser", "accusers")
   var text = "  counter {counter} unrefuted since {clock(suspicion.since)}"
   text += ", with {suspicion.wait()} allowed for {accusers}\n"
+  health = suspicion.stretch.health
+  if health_factor(health) > 1 {
+    text += "  stretched {health_factor(health)}x"
+    text += ", as {@name(remover)} itself had health {health}/{full_health}\n"
+  }
+
   if suspicion.extension > 0s {
     text += "  extended by {clock(suspicion.extension)}, as {@name(remover)} itself was stalled\n"
   }

@@ -1,6 +1,7 @@
 import ./event { Event }
 import ./rumor { Accuser }
 import ./script
+import ./stretch { Stretch }
 
 const names: List<Text> = ["a", "b", "c", "d", "e"]
 
@@ -10,7 +11,7 @@ fn testimony(accuser: Size, health: Int, source: Size, heard_at: Duration) -> Te
 
 // What a holds against e. No two of its numbers are alike, so that none can stand in for another.
 fn full_case() -> Suspicion {
-  var suspicion = Suspicion(testimony(1, 7, source: 2, heard_at: 10s), 6s)
+  var suspicion = Suspicion(testimony(1, 7, source: 2, heard_at: 10s), 6s, Stretch {})
   _ = suspicion.add(testimony(0, 5, source: 0, heard_at: 11.25s))
   _ = suspicion.add(testimony(3, 0, source: 3, heard_at: 12s))
   _ = suspicion.add(testimony(2, 2, source: 1, heard_at: 13s))

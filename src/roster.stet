@@ -1,6 +1,8 @@
 // What one node believes about its peers, and how rumors and deadlines change that.
 import ./event { Event }
+import ./health { Health }
 import ./rumor { Counter, NodeId, Rumor }
+import ./stretch { Stretch }
 import ./suspicion { Suspicion, Testimony, Wait, enough_accusers }
 
 pub type Standing = trusted | suspected(Suspicion) | removed(Suspicion)
@@ -70,11 +72,12 @@ pub fn Roster.peer(self, id: NodeId) -> Peer { @peers.get(id) else Peer {} }
 
 pub fn Roster.has_removed(self, id: NodeId) -> Bool { @peer(id).standing is :removed(_) }
 
-// Takes in a rumor that `source` passed on.
+// Takes in a rumor that `source` passed on. `health` is this node's own.
 pub fn Roster.hear(
   edit self,
   rumor: Rumor,
   source: NodeId,
+  health: Health,
   now: Duration,
   edit events: List<Event>,
 ) {
@@ -142,7 +145,8 @@ pub fn Roster.hear(
 
   if accuser is some(by) {
     testimony = Testimony { accuser: by, source, heard_at: now }
-    @peers.get_or_insert(subject, Peer {}).accuse(subject, testimony, @shortest_wait, edit events)
+    edit peer = @peers.get_or_insert(subject, Peer {})
+    peer.accuse(subject, testimony, @shortest_wait, health, edit events)
   }
 }
 
@@ -161,11 +165,12 @@ fn Peer.accuse(
   id: NodeId,
   testimony: Testimony,
   shortest_wait: Wait,
+  health: Health,
   edit events: List<Event>,
 ) {
   match edit @standing {
     :trusted => {
-      suspicion = Suspicion(testimony, shortest_wait)
+      suspicion = Suspicion(testimony, shortest_wait, Stretch { health })
       events.push(:suspected(id, @counter, suspicion))
       @standing = :suspected(suspicion)
     }

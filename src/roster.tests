@@ -11,7 +11,7 @@ fn refutation(counter: Counter) -> Rumor { Rumor { subject: peer, counter } }
 
 fn Roster.told(edit self, rumor: Rumor, now: Duration = 0s) -> ignorable List<Event> {
   var events = List<Event>()
-  @hear(rumor, NodeId(9), now, edit events)
+  @hear(rumor, NodeId(9), health: 8, now, edit events)
   events
 }
 

@@ -1,6 +1,7 @@
 // The case against one peer: who has accused it, and how long it has to refute them. Every time is
 // counted from the start of the run.
 import ./rumor { Accuser, NodeId }
+import ./stretch { Stretch }
 
 // With this many distinct accusers the wait is at its shortest, so no more are collected.
 pub const enough_accusers = 4
@@ -13,6 +14,7 @@ pub type Wait = Duration where it > 0s
 pub type Suspicion {
   pub readonly since: Duration,
   pub readonly shortest_wait: Wait,
+  pub readonly stretch: Stretch,
   pub readonly evidence: List<Testimony>,
   // Time that this node spent stalled, which doesn't count against the suspect.
   pub readonly extension: Duration = 0s,
@@ -25,11 +27,11 @@ pub type Suspicion {
     every j in 0..i { @evidence[i].accuser.id != @evidence[j].accuser.id }
   }
 
-pub fn Suspicion.new(first: Testimony, shortest_wait: Wait) -> Suspicion {
+pub fn Suspicion.new(first: Testimony, shortest_wait: Wait, stretch: Stretch) -> Suspicion {
   claim result.evidence == [first] and result.since == first.heard_at
-  claim result.wait() == shortest_wait * 8
+  claim result.wait() == shortest_wait * stretch.factor() * 8
 
-  Suspicion { since: first.heard_at, shortest_wait, evidence: [first] }
+  Suspicion { since: first.heard_at, shortest_wait, stretch, evidence: [first] }
 }
 
 // Each further accuser halves the wait.
@@ -42,9 +44,9 @@ table wait_factor(accusers: Int) -> Int {
 
 pub fn Suspicion.wait(self) -> Duration {
   claim result >= @shortest_wait
-  claim result == @shortest_wait * [8, 4, 2, 1][@evidence.size - 1]
+  claim result == @shortest_wait * @stretch.factor() * [8, 4, 2, 1][@evidence.size - 1]
 
-  @shortest_wait * wait_factor(@evidence.size)
+  @shortest_wait * @stretch.factor() * wait_factor(@evidence.size)
 }
 
 pub fn Suspicion.deadline(self) -> Duration {

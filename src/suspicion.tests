@@ -7,7 +7,7 @@ fn testimony(accuser: Size, heard_at: Duration, source: Size = 9) -> Testimony {
 }
 
 test "each distinct accuser halves the wait, down to the shortest" {
-  var suspicion = Suspicion(testimony(1, 10s), 5s)
+  var suspicion = Suspicion(testimony(1, 10s), 5s, Stretch {})
   expect suspicion.deadline() == 50s
   expect suspicion.add(testimony(2, 11s)) and suspicion.deadline() == 30s
   expect suspicion.add(testimony(3, 12s)) and suspicion.deadline() == 20s
@@ -16,7 +16,7 @@ test "each distinct accuser halves the wait, down to the shortest" {
 }
 
 test "an accuser that repeats itself, through any node, changes nothing" {
-  first = Suspicion(testimony(1, 10s), 5s)
+  first = Suspicion(testimony(1, 10s), 5s, Stretch {})
   var suspicion = copy first
   for source in 0..100 { expect not suspicion.add(testimony(1, 11s, source)) }
   expect suspicion == first
@@ -28,7 +28,7 @@ test "the deadline depends only on how many distinct accusers there are" (
   first: FewIds,
   others: List<FewIds>,
 ) {
-  var suspicion = Suspicion(testimony(first, 0s), 1s), seen = Set.of([first])
+  var suspicion = Suspicion(testimony(first, 0s), 1s, Stretch {}), seen = Set.of([first])
   for id in others {
     _ = suspicion.add(testimony(id, 1s))
     seen.add(id)
