@@ -346,7 +346,7 @@ test "whatever goes wrong, a node's events tell all that it did" (mishaps: Misha
 }
 
 test "a node that's removed again and again is reported each time" {
-  outcome = play(["at 0s slow e by {each(3, 5, 30)}s for 10m", "run 5m"], 1)
+  outcome = play(["at 0s slow e by {each(3, 5, 30)}s for 20m", "run 15m"], 1)
   expect outcome.entries.any(entry => entry.event is :removed(_, counter, _) and counter >= 2)
   outcome.expect_complete_events()
 }
@@ -623,4 +623,9 @@ test "at any size, and despite an overloaded machine, every survivor removes jus
 test "a node that lags by 30s for 90s removes none of its healthy peers" (seed: u64) {
   outcome = play(["at 10s slow e by 30s for 90s", "run 11m"], seed)
   expect outcome.removals().all(((_, subject)) => subject == 4) and outcome.is_whole()
+}
+
+test "a node that lags by 3s for ten minutes is removed once by each of the others" (seed: u64) {
+  outcome = play(["at 10s slow e by 3s for 10m", "run 11m"], seed)
+  expect outcome.removals() == [(0, 4), (1, 4), (2, 4), (3, 4)] and outcome.is_whole()
 }

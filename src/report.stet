@@ -4,7 +4,7 @@ import ./cluster { Ending, Entry }
 import ./faults { Condition, Timeline }
 import ./health { full_health }
 import ./rumor { Counter, NodeId }
-import ./stretch { health_factor }
+import ./stretch { Stretch, health_factor, restore_factor }
 import ./suspicion { Suspicion, Testimony }
 
 // Removals, by the condition that the removed node was in.
@@ -24,7 +24,7 @@ pub fn Report.record(edit self, entry: Entry, timeline: Timeline) -> Text {
       condition = timeline.condition(subject)
       @tally.count(condition)
       "{lead} removes {@name(subject)} ({describe(condition)})\n"
-        + @evidence(entry.node, counter, suspicion)
+        + @evidence(entry.node, subject, counter, suspicion)
     }
     :restored(subject, counter) => "{lead} restores {@name(subject)} at counter {counter}\n"
     _ if not @is_tracing => ""
@@ -47,14 +47,26 @@ fn Tally.count(edit self, condition: Condition) {
   }
 }
 
-fn Report.evidence(self, remover: NodeId, counter: Counter, suspicion: Suspicion) -> Text {
+fn Report.evidence(
+  self,
+  remover: NodeId,
+  subject: NodeId,
+  counter: Counter,
+  suspicion: Suspicion,
+) -> Text {
   accusers = suspicion.evidence.size.with_noun("accuser", "accusers")
   var text = "  counter {counter} unrefuted since {clock(suspicion.since)}"
   text += ", with {suspicion.wait()} allowed for {accusers}\n"
-  health = suspicion.stretch.health
+
+  Stretch { health, restores } = suspicion.stretch
   if health_factor(health) > 1 {
     text += "  stretched {health_factor(health)}x"
     text += ", as {@name(remover)} itself had health {health}/{full_health}\n"
+  }
+
+  if restore_factor(restores) > 1 {
+    text += "  stretched {restore_factor(restores)}x"
+    text += ", as {@name(remover)} had lately restored {@name(subject)}\n"
   }
 
   if suspicion.extension > 0s {

@@ -1,7 +1,6 @@
 import ./event { Event }
 import ./rumor { Accuser }
 import ./script
-import ./stretch { Stretch }
 
 const names: List<Text> = ["a", "b", "c", "d", "e"]
 
@@ -37,6 +36,24 @@ test "a removal shows all of its evidence" {
 
     """
   expect printed(:removed(NodeId(4), 3, full_case()), is_tracing: each(false, true)) == expected
+}
+
+test "a removal gives the stretched wait, then each factor, and then the stall" {
+  stretch = Stretch { health: 3, restores: 5 }
+  var suspicion = Suspicion(testimony(1, 7, source: 2, heard_at: 10s), 6s, stretch)
+  suspicion.extend(1.5s)
+  expected = """
+    20.000s a removes e (running)
+      counter 9 unrefuted since 10.000s, with 1536s allowed for 1 accuser
+      stretched 4x, as a itself had health 3/8
+      stretched 8x, as a had lately restored e
+      extended by 1.500s, as a itself was stalled
+      accused by b (health 7/8): heard from c at 10.000s
+
+    """
+  expect printed(:removed(NodeId(4), 9, suspicion), is_tracing: false) == expected
+  expect printed(:suspected(NodeId(4), 9, suspicion), is_tracing: true)
+    == "20.000s a suspects e at counter 9 until 1547.500s, accused by b\n"
 }
 
 test "a restore is always shown, and the other events only in a trace" {

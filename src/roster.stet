@@ -5,10 +5,22 @@ import ./rumor { Counter, NodeId, Rumor }
 import ./stretch { Stretch }
 import ./suspicion { Suspicion, Testimony, Wait, enough_accusers }
 
+// A restore stretches new suspicions of that peer until it's this old.
+const restore_memory = 10m
+
 pub type Standing = trusted | suspected(Suspicion) | removed(Suspicion)
 
 // A standing is always about the counter beside it, which is the highest that was heard.
-pub data Peer { counter: Counter = 0, standing: Standing = :trusted }
+pub data Peer {
+  counter: Counter = 0,
+  standing: Standing = :trusted,
+  // When this node restored the peer. Each restore drops those that no longer count.
+  restored_at: List<Duration> = [],
+}
+
+fn Peer.recent_restores(self, now: Duration) -> List<Duration> {
+  @restored_at.filter(at => now - at < restore_memory)
+}
 
 pub fn Peer.suspicion(self) -> Suspicion? {
   match @standing {
@@ -140,7 +152,7 @@ pub fn Roster.hear(
   known = @peer(subject).counter
   if counter < known { return }
   if counter > known {
-    @peers.get_or_insert(subject, Peer {}).raise(subject, counter, edit events)
+    @peers.get_or_insert(subject, Peer {}).raise(subject, counter, now, edit events)
   }
 
   if accuser is some(by) {
@@ -150,14 +162,18 @@ pub fn Roster.hear(
   }
 }
 
-fn Peer.raise(edit self, id: NodeId, counter: Counter, edit events: List<Event>) {
+fn Peer.raise(edit self, id: NodeId, counter: Counter, now: Duration, edit events: List<Event>) {
   match @standing {
     :trusted => {}
     :suspected(_) => events.push(:cleared(id, counter))
-    :removed(_) => events.push(:restored(id, counter))
+    :removed(_) => {
+      events.push(:restored(id, counter))
+      @restored_at = @recent_restores(now) + [now]
+    }
   }
 
-  self = Peer { counter }
+  @counter = counter
+  @standing = :trusted
 }
 
 fn Peer.accuse(
@@ -170,7 +186,8 @@ fn Peer.accuse(
 ) {
   match edit @standing {
     :trusted => {
-      suspicion = Suspicion(testimony, shortest_wait, Stretch { health })
+      stretch = Stretch { health, restores: @recent_restores(testimony.heard_at).size }
+      suspicion = Suspicion(testimony, shortest_wait, stretch)
       events.push(:suspected(id, @counter, suspicion))
       @standing = :suspected(suspicion)
     }

@@ -75,6 +75,47 @@ test "a node raises its own counter once for each counter that it's accused at" 
   expect roster.next_deadline() is none
 }
 
+// Has the peer accused and removed, and then restores it at this time.
+fn Roster.restore(edit self, now: Duration) {
+  counter = @peer(peer).counter
+  for accuser in 2..6 { @told(accusation(counter, accuser), now - 10s) }
+  @reach(now)
+  expect @told(refutation(counter + 1), now) == [:restored(peer, counter + 1)]
+}
+
+test "each restore that's less than ten minutes old doubles the wait, up to three" {
+  (now, wait) =
+    each((5m, 64s), (12m - 1us, 64s), (12m, 32s), (13m, 16s), (14m - 1us, 16s), (14m, 8s))
+  var roster = Roster(me, 1s)
+  for minute in 1..=4 { roster.restore(1m * minute) }
+  roster.told(accusation(4, 2), now)
+  expect roster.next_deadline() == now + wait
+}
+
+test "a restore by the accusation itself counts, and still does once it has grown old" {
+  var roster = Roster(me, 5m)
+  roster.told(accusation(0, 2))
+  roster.reach(1h)
+  expect roster.told(accusation(7, 2), 1h) is [:restored(_, 7), :suspected(_, 7, _)]
+  expect roster.next_deadline() == 1h + 80m
+  roster.told(accusation(7, 3), 1h + 11m)
+  expect roster.next_deadline() == 1h + 40m
+}
+
+test "a cleared suspicion neither counts as a restore nor wipes one out" {
+  var roster = Roster(me, 1s)
+  roster.restore(1m)
+  for counter in 1..=3 { roster.told(accusation(counter, 2), 2m) }
+  expect roster.next_deadline() == 2m + 16s
+}
+
+test "one peer's restore gives another no longer" {
+  var roster = Roster(me, 1s)
+  roster.restore(1m)
+  roster.told(accusation(1, 2, NodeId(3)), 2m)
+  expect roster.next_deadline() == 2m + 8s
+}
+
 type Few = Int where 0 <= it <= 2
 type Witness = Int where 2 <= it <= 7
 

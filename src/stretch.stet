@@ -1,7 +1,8 @@
 // A node's reasons to doubt a suspicion, as they were when it began. Each multiplies the wait.
 import ./health { Health, full_health }
 
-pub data Stretch { health: Health = full_health }
+// `restores` counts the times that this node had lately restored the suspect.
+pub data Stretch { health: Health = full_health, restores: Size = 0 }
 
 // A node that has been missing replies may miss the refutation too.
 pub table health_factor(health: Health) -> Int {
@@ -10,6 +11,15 @@ pub table health_factor(health: Health) -> Int {
   0..=4 => 4
 }
 
-pub fn Stretch.factor(self) -> Int { health_factor(@health) }
+// Each restore shows that a removal came too soon.
+pub table restore_factor(restores: Size) -> Int {
+  0    => 1
+  1    => 2
+  2    => 4
+  else => 8
+}
+
+pub fn Stretch.factor(self) -> Int { health_factor(@health) * restore_factor(@restores) }
 
 expect List.filled_by(9, health => health_factor(health)) == [4, 4, 4, 4, 4, 2, 2, 1, 1]
+expect List.filled_by(6, restores => restore_factor(restores)) == [1, 2, 4, 8, 8, 8]
