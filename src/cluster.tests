@@ -283,6 +283,49 @@ test "whichever links stay broken, one helper that reaches everyone brings the s
   })
 }
 
+// Works out each wait afresh from the events before it. A packet's rumors come before the change in
+// health that it causes, and a failed probe's cost comes before its accusation.
+fn Run.expect_stretched_waits(self) {
+  var healths = List.filled(5, 8), restores = List<(NodeId, NodeId, Duration)>()
+  var factors = Map<(NodeId, NodeId, Int), Int>()
+  for Entry { at, node, event } in @entries {
+    match event {
+      :health_changed(_, health) => healths[Int(node)] = health
+      :restored(id, _) => restores.push((node, id, at))
+      :suspected(id, counter, suspicion) | :removed(id, counter, suspicion) => {
+        if not factors.has((node, id, counter)) {
+          recent =
+            restores.count(((who, whom, time)) => (who, whom) == (node, id) and time + 10m > at)
+          for_health = [4, 4, 4, 4, 4, 2, 2, 1, 1][healths[Int(node)]]
+          factors[(node, id, counter)] = for_health << min(recent, 3)
+        }
+
+        wait = [48s, 24s, 12s, 6s][suspicion.evidence.size - 1] * factors[(node, id, counter)]
+        expect suspicion.deadline() == suspicion.since + wait + suspicion.extension
+      }
+      :refuted(_) | :cleared(_, _) => {}
+    }
+  }
+}
+
+test "whatever goes wrong, each wait is stretched by the health and restores that it began with" (
+  mishaps: Mishaps,
+  lag: Second,
+  seed: u64,
+) {
+  // The long lag makes restores pile up, and grow old.
+  play([script_lines(mishaps, 15m), "at 1m slow e by {lag}s for 1h"], seed).expect_stretched_waits()
+}
+
+test "a node with both factors at their highest still removes a crashed peer, after 1536s" {
+  lines = ["at 0s slow e by 30s for 3m", "at 5m crash b,c,d,e", "run 32m"]
+  outcome = play(lines, 1)
+  expect outcome.entries.last() is some(entry)
+    and entry.event is :removed(id, _, suspicion)
+    and (entry.node, id) == (NodeId(0), NodeId(4))
+    and entry.at - suspicion.since == 1536s
+}
+
 type Belief = trusted | suspected | removed
 
 // What a node's operator would believe of it, from its events alone.

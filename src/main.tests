@@ -164,3 +164,288 @@ test "a lone survivor's poor health stretches its deadlines, in the trace and th
     expect run_command("--trace", input: script) == CommandResult { stdout: expected }
   })
 }
+
+test "a node that lags by 30s removes nobody" with scenarios {
+  script = """
+    nodes a b c d e
+    at 10s slow e by 30s for 90s
+    run 11m
+    """
+  expected = """
+    17.320s c removes e (slow)
+      counter 0 unrefuted since 11.320s, with 6s allowed for 4 accusers
+      accused by c (health 7/8): its own probe failed at 11.320s
+      accused by a (health 7/8): heard from b at 12.578s
+      accused by b (health 7/8): heard from a at 13.434s
+      accused by d (health 7/8): heard from d at 15.438s
+    17.424s b removes e (slow)
+      counter 0 unrefuted since 11.424s, with 6s allowed for 4 accusers
+      accused by c (health 7/8): heard from c at 11.424s
+      accused by a (health 7/8): heard from a at 11.711s
+      accused by b (health 7/8): its own probe failed at 13.171s
+      accused by d (health 7/8): heard from d at 15.281s
+    17.602s a removes e (slow)
+      counter 0 unrefuted since 11.602s, with 6s allowed for 4 accusers
+      accused by a (health 7/8): its own probe failed at 11.602s
+      accused by c (health 7/8): heard from b at 11.719s
+      accused by b (health 7/8): heard from b at 13.279s
+      accused by d (health 7/8): heard from d at 15.262s
+    18.262s d removes e (slow)
+      counter 0 unrefuted since 12.262s, with 6s allowed for 4 accusers
+      accused by c (health 7/8): heard from c at 12.262s
+      accused by a (health 7/8): heard from b at 12.577s
+      accused by b (health 7/8): heard from b at 13.259s
+      accused by d (health 7/8): its own probe failed at 15.155s
+    72.287s b restores e at counter 1
+    72.430s c restores e at counter 1
+    72.591s d restores e at counter 1
+    72.596s a restores e at counter 1
+    87.602s a removes e (slow)
+      counter 1 unrefuted since 75.602s, with 12s allowed for 4 accusers
+      stretched 2x, as a had lately restored e
+      accused by a (health 7/8): its own probe failed at 75.602s
+      accused by c (health 7/8): heard from c at 76.430s
+      accused by b (health 7/8): heard from d at 76.556s
+      accused by d (health 7/8): heard from d at 77.264s
+    87.710s d removes e (slow)
+      counter 1 unrefuted since 75.710s, with 12s allowed for 4 accusers
+      stretched 2x, as d had lately restored e
+      accused by a (health 7/8): heard from a at 75.710s
+      accused by b (health 7/8): heard from b at 76.277s
+      accused by c (health 7/8): heard from a at 76.858s
+      accused by d (health 7/8): its own probe failed at 77.155s
+    87.881s b removes e (slow)
+      counter 1 unrefuted since 75.881s, with 12s allowed for 4 accusers
+      stretched 2x, as b had lately restored e
+      accused by a (health 7/8): heard from a at 75.881s
+      accused by b (health 7/8): its own probe failed at 76.171s
+      accused by c (health 7/8): heard from c at 77.286s
+      accused by d (health 7/8): heard from d at 77.579s
+    88.028s c removes e (slow)
+      counter 1 unrefuted since 76.028s, with 12s allowed for 4 accusers
+      stretched 2x, as c had lately restored e
+      accused by a (health 7/8): heard from a at 76.028s
+      accused by c (health 7/8): its own probe failed at 76.320s
+      accused by b (health 7/8): heard from d at 76.561s
+      accused by d (health 7/8): heard from b at 78.027s
+    100.715s a restores e at counter 2
+    100.720s b restores e at counter 2
+    101.266s c restores e at counter 2
+    101.267s d restores e at counter 2
+    660.000s end, after 8 removals: 0 of crashed nodes, 8 of stalled or slow ones, 0 of running ones
+      a: running, health 8/8, counter 2
+      b: running, health 8/8, counter 1
+      c: running, health 8/8, counter 1
+      d: running, health 8/8, counter 1
+      e: running, health 8/8, counter 2
+
+    """
+  with_tool(() => {
+    expect run_command("", input: script) == CommandResult { stdout: expected }
+  })
+}
+
+test "a node that lags by 3s is removed once by each peer" with scenarios {
+  script = """
+    nodes a b c d e
+    at 10s slow e by 3s for 10m
+    run 11m
+    """
+  expected = """
+    17.320s c removes e (slow)
+      counter 0 unrefuted since 11.320s, with 6s allowed for 4 accusers
+      accused by c (health 7/8): its own probe failed at 11.320s
+      accused by a (health 7/8): heard from b at 12.578s
+      accused by b (health 7/8): heard from a at 13.434s
+      accused by d (health 7/8): heard from d at 15.422s
+    17.424s b removes e (slow)
+      counter 0 unrefuted since 11.424s, with 6s allowed for 4 accusers
+      accused by c (health 7/8): heard from c at 11.424s
+      accused by a (health 7/8): heard from a at 11.711s
+      accused by b (health 7/8): its own probe failed at 13.171s
+      accused by d (health 7/8): heard from d at 15.283s
+    17.602s a removes e (slow)
+      counter 0 unrefuted since 11.602s, with 6s allowed for 4 accusers
+      accused by a (health 7/8): its own probe failed at 11.602s
+      accused by c (health 7/8): heard from b at 11.719s
+      accused by b (health 7/8): heard from b at 13.279s
+      accused by d (health 7/8): heard from d at 15.261s
+    18.262s d removes e (slow)
+      counter 0 unrefuted since 12.262s, with 6s allowed for 4 accusers
+      accused by c (health 7/8): heard from c at 12.262s
+      accused by a (health 7/8): heard from b at 12.577s
+      accused by b (health 7/8): heard from b at 13.259s
+      accused by d (health 7/8): its own probe failed at 15.155s
+    18.283s b restores e at counter 1
+    18.429s c restores e at counter 1
+    18.586s d restores e at counter 1
+    18.590s a restores e at counter 1
+    660.000s end, after 4 removals: 0 of crashed nodes, 4 of stalled or slow ones, 0 of running ones
+      a: running, health 8/8, counter 1
+      b: running, health 8/8, counter 1
+      c: running, health 8/8, counter 0
+      d: running, health 8/8, counter 0
+      e: running, health 8/8, counter 69
+
+    """
+  with_tool(() => {
+    expect run_command("", input: script) == CommandResult { stdout: expected }
+  })
+}
+
+test "each restore doubles the next wait, up to 8 times" with scenarios {
+  script = """
+    nodes a b
+    at 10s stall b for 20s
+    at 50s stall b for 35s
+    at 100s stall b for 70s
+    at 190s stall b for 135s
+    at 340s crash b
+    run 9m
+    """
+  expected = """
+    27.602s a removes b (stalled)
+      counter 0 unrefuted since 11.602s, with 16s allowed for 1 accuser
+      accused by a (health 7/8): its own probe failed at 11.602s
+    30.001s a restores b at counter 1
+    83.602s a removes b (stalled)
+      counter 1 unrefuted since 51.602s, with 32s allowed for 1 accuser
+      stretched 2x, as a had lately restored b
+      accused by a (health 7/8): its own probe failed at 51.602s
+    85.003s a restores b at counter 2
+    164.903s a removes b (stalled)
+      counter 2 unrefuted since 100.903s, with 64s allowed for 1 accuser
+      stretched 4x, as a had lately restored b
+      accused by a (health 7/8): its own probe failed at 100.903s
+    170.001s a restores b at counter 3
+    319.803s a removes b (stalled)
+      counter 3 unrefuted since 191.803s, with 128s allowed for 1 accuser
+      stretched 8x, as a had lately restored b
+      accused by a (health 7/8): its own probe failed at 191.803s
+    325.001s a restores b at counter 4
+    469.503s a removes b (crashed at 340.000s)
+      counter 4 unrefuted since 341.503s, with 128s allowed for 1 accuser
+      stretched 8x, as a had lately restored b
+      accused by a (health 7/8): its own probe failed at 341.503s
+    540.000s end, after 5 removals: 1 of crashed nodes, 4 of stalled or slow ones, 0 of running ones
+      a: running, health 0/8, counter 0, has removed b
+      b: crashed at 340.000s
+
+    """
+  with_tool(() => {
+    expect run_command("", input: script) == CommandResult { stdout: expected }
+  })
+}
+
+test "a suspicion that was cleared doesn't stretch the next" with scenarios {
+  script = """
+    nodes a b
+    at 10s stall b for 5s
+    at 40s crash b
+    run 2m
+    """
+  expected = """
+    56.902s a removes b (crashed at 40.000s)
+      counter 1 unrefuted since 40.902s, with 16s allowed for 1 accuser
+      accused by a (health 7/8): its own probe failed at 40.902s
+    120.000s end, after 1 removal: 1 of crashed nodes, 0 of stalled or slow ones, 0 of running ones
+      a: running, health 2/8, counter 0, has removed b
+      b: crashed at 40.000s
+
+    """
+  with_tool(() => {
+    expect run_command("", input: script) == CommandResult { stdout: expected }
+  })
+}
+
+test "a restore that's exactly ten minutes old doesn't count" with scenarios {
+  script = """
+    nodes a b
+    at 10s stall b for 20601ms
+    at 629s crash b
+    run 12m
+    """
+  expected = """
+    27.602s a removes b (stalled)
+      counter 0 unrefuted since 11.602s, with 16s allowed for 1 accuser
+      accused by a (health 7/8): its own probe failed at 11.602s
+    30.602s a restores b at counter 1
+    646.602s a removes b (crashed at 629.000s)
+      counter 1 unrefuted since 630.602s, with 16s allowed for 1 accuser
+      accused by a (health 7/8): its own probe failed at 630.602s
+    720.000s end, after 2 removals: 1 of crashed nodes, 1 of stalled or slow ones, 0 of running ones
+      a: running, health 2/8, counter 0, has removed b
+      b: crashed at 629.000s
+
+    """
+  with_tool(() => {
+    expect run_command("", input: script) == CommandResult { stdout: expected }
+  })
+}
+
+test "a restore that's a millisecond younger does" with scenarios {
+  script = """
+    nodes a b
+    at 10s stall b for 20602ms
+    at 629s crash b
+    run 12m
+    """
+  expected = """
+    27.602s a removes b (stalled)
+      counter 0 unrefuted since 11.602s, with 16s allowed for 1 accuser
+      accused by a (health 7/8): its own probe failed at 11.602s
+    30.603s a restores b at counter 1
+    662.602s a removes b (crashed at 629.000s)
+      counter 1 unrefuted since 630.602s, with 32s allowed for 1 accuser
+      stretched 2x, as a had lately restored b
+      accused by a (health 7/8): its own probe failed at 630.602s
+    720.000s end, after 2 removals: 1 of crashed nodes, 1 of stalled or slow ones, 0 of running ones
+      a: running, health 0/8, counter 0, has removed b
+      b: crashed at 629.000s
+
+    """
+  with_tool(() => {
+    expect run_command("", input: script) == CommandResult { stdout: expected }
+  })
+}
+
+test "the two factors multiply, and a stall is added afterwards" with scenarios {
+  script = """
+    nodes a b c
+    at 10s stall c for 30s
+    at 60s crash b,c
+    at 90s stall a for 10s
+    run 7m
+    """
+  expected = """
+    28.171s b removes c (stalled)
+      counter 0 unrefuted since 12.171s, with 16s allowed for 2 accusers
+      accused by b (health 7/8): its own probe failed at 12.171s
+      accused by a (health 7/8): heard from a at 13.306s
+    28.278s a removes c (stalled)
+      counter 0 unrefuted since 12.278s, with 16s allowed for 2 accusers
+      accused by b (health 7/8): heard from b at 12.278s
+      accused by a (health 7/8): its own probe failed at 12.602s
+    40.001s b restores c at counter 1
+    40.001s a restores c at counter 1
+    134.200s a removes b (crashed at 60.000s)
+      counter 0 unrefuted since 61.802s, with 64s allowed for 1 accuser
+      stretched 2x, as a itself had health 6/8
+      extended by 8.398s, as a itself was stalled
+      accused by a (health 6/8): its own probe failed at 61.802s
+    201.000s a removes c (crashed at 60.000s)
+      counter 1 unrefuted since 64.602s, with 128s allowed for 1 accuser
+      stretched 2x, as a itself had health 5/8
+      stretched 2x, as a had lately restored c
+      extended by 8.398s, as a itself was stalled
+      accused by a (health 5/8): its own probe failed at 64.602s
+    420.000s end, after 4 removals: 2 of crashed nodes, 2 of stalled or slow ones, 0 of running ones
+      a: running, health 0/8, counter 0, has removed b c
+      b: crashed at 60.000s
+      c: crashed at 60.000s
+
+    """
+  with_tool(() => {
+    expect run_command("", input: script) == CommandResult { stdout: expected }
+  })
+}
