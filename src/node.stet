@@ -6,7 +6,7 @@ import ./gossip { Gossip }
 import ./health { Health, after_probe, full_health, probe_timeout }
 import ./packet { Message, Packet }
 import ./probe { Probe, ProbeId }
-import ./roster { Peer, Roster, expired, extended, may_follow }
+import ./roster { Peer, Roster, expired, extended, is_stretched, may_follow, notes_restore }
 import ./rotation { Rotation }
 import ./rumor { Accuser, Counter, NodeId, Rumor }
 import ./suspicion { Testimony }
@@ -143,6 +143,13 @@ pub fn Node.receive(edit self, packet: Packet, now: Duration, edit out: Outbox) 
       @roster.peer(id) == extended((old @roster).peer(id), now - old @wake_at)
     }
   }
+
+  // A new suspicion goes by the health before this packet, and by the restores after it.
+  claim every id: NodeId {
+    is_stretched((old @roster).peer(id), @roster.peer(id), old @health, now)
+  }
+
+  claim every id: NodeId { notes_restore((old @roster).peer(id), @roster.peer(id), now) }
 
   // No packet removes anyone.
   claim every id: NodeId {
@@ -316,6 +323,15 @@ pub fn Node.tick(edit self, now: Duration, edit out: Outbox) {
           and testimony.heard_at == now
           and probe.counter == @roster.peer(probe.target).counter)
     }
+  }
+
+  // A new suspicion goes by the health after the probe's cost. The timer leaves restores alone.
+  claim every id: NodeId {
+    is_stretched((old @roster).peer(id), @roster.peer(id), @health, now)
+  }
+
+  claim every id: NodeId {
+    @roster.peer(id).restored_at == (old @roster).peer(id).restored_at
   }
 
   // A failed probe does accuse its target.

@@ -49,16 +49,34 @@ pub spec fn Peer.knows(self, rumor: Rumor) -> Bool {
   }
 }
 
-// A counter never falls. While it stays the same, a suspicion stays too, with all its evidence and
-// any time that was added, and its deadline can only come earlier by gaining an accuser.
+// A counter never falls. While it stays the same, a suspicion stays too, with its stretch, all its
+// evidence and any time that was added. Its deadline can only come earlier by gaining an accuser.
 pub spec fn may_follow(before: Peer, after: Peer) -> Bool {
   if after.counter != before.counter { return after.counter > before.counter }
   earlier = before.suspicion() else return true
   later = after.suspicion() else return false
   if not earlier.evidence.is_prefix_of(later.evidence) { return false }
-  if later.extension < earlier.extension { return false }
+  if later.stretch != earlier.stretch or later.extension < earlier.extension { return false }
   later.evidence.size > earlier.evidence.size
     or (later.evidence.size == earlier.evidence.size and later.deadline() >= earlier.deadline())
+}
+
+// Whether a suspicion that has begun since `before` is stretched by this health, and by the
+// restores that are less than ten minutes old.
+pub spec fn is_stretched(before: Peer, after: Peer, health: Health, now: Duration) -> Bool {
+  suspicion = after.suspicion() else return true
+  if after.counter == before.counter and before.suspicion() is not none { return true }
+  suspicion.stretch.health == health
+    and suspicion.stretch.restores == after.restored_at.filter(at => now - at < 10m).size
+}
+
+// Whether a restore has been noted just if there was one, and none that still counts is forgotten.
+pub spec fn notes_restore(before: Peer, after: Peer, now: Duration) -> Bool {
+  if before.standing is :removed(_) and after.standing is not :removed(_) {
+    after.restored_at == before.restored_at.filter(at => now - at < 10m) + [now]
+  } else {
+    after.restored_at == before.restored_at
+  }
 }
 
 pub type Roster {
@@ -128,6 +146,9 @@ pub fn Roster.hear(
         and testimony.source == source
         and testimony.heard_at == now)
   }
+
+  claim is_stretched(before, @peer(rumor.subject), health, now)
+  claim notes_restore(before, @peer(rumor.subject), now)
 
   // This node refutes every accusation against itself.
   claim if rumor.subject == @me and rumor.accuser is not none { @counter > rumor.counter }

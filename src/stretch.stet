@@ -19,7 +19,12 @@ pub table restore_factor(restores: Size) -> Int {
   else => 8
 }
 
-pub fn Stretch.factor(self) -> Int { health_factor(@health) * restore_factor(@restores) }
+pub fn Stretch.factor(self) -> Int {
+  claim result == [4, 4, 4, 4, 4, 2, 2, 1, 1][@health] * [1, 2, 4, 8][min(@restores, 3)]
+  claim 1 <= result <= 32
+
+  health_factor(@health) * restore_factor(@restores)
+}
 
 expect List.filled_by(9, health => health_factor(health)) == [4, 4, 4, 4, 4, 2, 2, 1, 1]
 expect List.filled_by(6, restores => restore_factor(restores)) == [1, 2, 4, 8, 8, 8]

@@ -43,10 +43,21 @@ table wait_factor(accusers: Int) -> Int {
 }
 
 pub fn Suspicion.wait(self) -> Duration {
-  claim result >= @shortest_wait
+  claim @shortest_wait <= result <= @shortest_wait * 256
   claim result == @shortest_wait * @stretch.factor() * [8, 4, 2, 1][@evidence.size - 1]
 
   @shortest_wait * @stretch.factor() * wait_factor(@evidence.size)
+}
+
+pub proof fn more_doubt_never_waits_less(
+  first: Testimony,
+  shortest_wait: Wait,
+  less: Stretch,
+  more: Stretch,
+) {
+  require more.health <= less.health and more.restores >= less.restores
+
+  claim Suspicion(first, shortest_wait, more).wait() >= Suspicion(first, shortest_wait, less).wait()
 }
 
 pub fn Suspicion.deadline(self) -> Duration {
