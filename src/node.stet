@@ -145,11 +145,9 @@ pub fn Node.receive(edit self, packet: Packet, now: Duration, edit out: Outbox) 
   }
 
   // A new suspicion goes by the health before this packet, and by the restores after it.
-  claim every id: NodeId {
-    is_stretched((old @roster).peer(id), @roster.peer(id), old @health, now)
-  }
+  claim every id: NodeId { is_stretched(id, old @roster, @roster, old @health, now) }
 
-  claim every id: NodeId { notes_restore((old @roster).peer(id), @roster.peer(id), now) }
+  claim every id: NodeId { notes_restore(id, old @roster, @roster, now) }
 
   // No packet removes anyone.
   claim every id: NodeId {
@@ -326,13 +324,9 @@ pub fn Node.tick(edit self, now: Duration, edit out: Outbox) {
   }
 
   // A new suspicion goes by the health after the probe's cost. The timer leaves restores alone.
-  claim every id: NodeId {
-    is_stretched((old @roster).peer(id), @roster.peer(id), @health, now)
-  }
+  claim every id: NodeId { is_stretched(id, old @roster, @roster, @health, now) }
 
-  claim every id: NodeId {
-    @roster.peer(id).restored_at == (old @roster).peer(id).restored_at
-  }
+  claim every id: NodeId { @roster.restores(id) == (old @roster).restores(id) }
 
   // A failed probe does accuse its target.
   claim if old @probe is some(probe) and has_failed(probe, now) and probe.target != @roster.me {

@@ -11,16 +11,7 @@ const restore_memory = 10m
 pub type Standing = trusted | suspected(Suspicion) | removed(Suspicion)
 
 // A standing is always about the counter beside it, which is the highest that was heard.
-pub data Peer {
-  counter: Counter = 0,
-  standing: Standing = :trusted,
-  // When this node restored the peer. Each restore drops those that no longer count.
-  restored_at: List<Duration> = [],
-}
-
-fn Peer.recent_restores(self, now: Duration) -> List<Duration> {
-  @restored_at.filter(at => now - at < restore_memory)
-}
+pub data Peer { counter: Counter = 0, standing: Standing = :trusted }
 
 pub fn Peer.suspicion(self) -> Suspicion? {
   match @standing {
@@ -63,19 +54,26 @@ pub spec fn may_follow(before: Peer, after: Peer) -> Bool {
 
 // Whether a suspicion that has begun since `before` is stretched by this health, and by the
 // restores that are less than ten minutes old.
-pub spec fn is_stretched(before: Peer, after: Peer, health: Health, now: Duration) -> Bool {
-  suspicion = after.suspicion() else return true
-  if after.counter == before.counter and before.suspicion() is not none { return true }
+pub spec fn is_stretched(
+  id: NodeId,
+  before: Roster,
+  after: Roster,
+  health: Health,
+  now: Duration,
+) -> Bool {
+  suspicion = after.peer(id).suspicion() else return true
+  earlier = before.peer(id)
+  if earlier.counter == after.peer(id).counter and earlier.suspicion() is not none { return true }
   suspicion.stretch.health == health
-    and suspicion.stretch.restores == after.restored_at.filter(at => now - at < 10m).size
+    and suspicion.stretch.restores == after.restores(id).filter(at => now - at < 10m).size
 }
 
 // Whether a restore has been noted just if there was one, and none that still counts is forgotten.
-pub spec fn notes_restore(before: Peer, after: Peer, now: Duration) -> Bool {
-  if before.standing is :removed(_) and after.standing is not :removed(_) {
-    after.restored_at == before.restored_at.filter(at => now - at < 10m) + [now]
+pub spec fn notes_restore(id: NodeId, before: Roster, after: Roster, now: Duration) -> Bool {
+  if before.has_removed(id) and not after.has_removed(id) {
+    after.restores(id) == before.restores(id).filter(at => now - at < 10m) + [now]
   } else {
-    after.restored_at == before.restored_at
+    after.restores(id) == before.restores(id)
   }
 }
 
@@ -85,6 +83,8 @@ pub type Roster {
   pub readonly counter: Counter = 0,
   // Every node starts out trusted at counter 0, and isn't stored until there's news of it.
   pub readonly peers: Map<NodeId, Peer> = Map(),
+  // When this node restored each peer. A restore drops those of that peer that no longer count.
+  restored_at: Map<NodeId, List<Duration>> = Map(),
 }
   // A node never suspects or removes itself.
   claim not @peers.has(@me)
@@ -101,6 +101,13 @@ pub fn Roster.new(me: NodeId, shortest_wait: Wait) -> Roster { Roster { me, shor
 pub fn Roster.peer(self, id: NodeId) -> Peer { @peers.get(id) else Peer {} }
 
 pub fn Roster.has_removed(self, id: NodeId) -> Bool { @peer(id).standing is :removed(_) }
+
+pub spec fn Roster.restores(self, id: NodeId) -> [Duration] { @restored_at.get(id) else [] }
+
+fn Roster.recent_restores(self, id: NodeId, now: Duration) -> List<Duration> {
+  times = @restored_at.get(id) else return []
+  times.filter(at => now - at < restore_memory)
+}
 
 // Takes in a rumor that `source` passed on. `health` is this node's own.
 pub fn Roster.hear(
@@ -147,8 +154,8 @@ pub fn Roster.hear(
         and testimony.heard_at == now)
   }
 
-  claim is_stretched(before, @peer(rumor.subject), health, now)
-  claim notes_restore(before, @peer(rumor.subject), now)
+  claim is_stretched(rumor.subject, old self, self, health, now)
+  claim every id: NodeId { notes_restore(id, old self, self, now) }
 
   // This node refutes every accusation against itself.
   claim if rumor.subject == @me and rumor.accuser is not none { @counter > rumor.counter }
@@ -173,41 +180,42 @@ pub fn Roster.hear(
   known = @peer(subject).counter
   if counter < known { return }
   if counter > known {
-    @peers.get_or_insert(subject, Peer {}).raise(subject, counter, now, edit events)
+    if @has_removed(subject) {
+      @restored_at[subject] = @recent_restores(subject, now) + [now]
+    }
+
+    @peers.get_or_insert(subject, Peer {}).raise(subject, counter, edit events)
   }
 
   if accuser is some(by) {
     testimony = Testimony { accuser: by, source, heard_at: now }
+    stretch = Stretch { health, restores: @recent_restores(subject, now).size }
     edit peer = @peers.get_or_insert(subject, Peer {})
-    peer.accuse(subject, testimony, @shortest_wait, health, edit events)
+    peer.accuse(subject, testimony, @shortest_wait, stretch, edit events)
   }
 }
 
-fn Peer.raise(edit self, id: NodeId, counter: Counter, now: Duration, edit events: List<Event>) {
+fn Peer.raise(edit self, id: NodeId, counter: Counter, edit events: List<Event>) {
   match @standing {
     :trusted => {}
     :suspected(_) => events.push(:cleared(id, counter))
-    :removed(_) => {
-      events.push(:restored(id, counter))
-      @restored_at = @recent_restores(now) + [now]
-    }
+    :removed(_) => events.push(:restored(id, counter))
   }
 
-  @counter = counter
-  @standing = :trusted
+  self = Peer { counter }
 }
 
+// Only a new suspicion takes the stretch. An open one keeps its own.
 fn Peer.accuse(
   edit self,
   id: NodeId,
   testimony: Testimony,
   shortest_wait: Wait,
-  health: Health,
+  stretch: Stretch,
   edit events: List<Event>,
 ) {
   match edit @standing {
     :trusted => {
-      stretch = Stretch { health, restores: @recent_restores(testimony.heard_at).size }
       suspicion = Suspicion(testimony, shortest_wait, stretch)
       events.push(:suspected(id, @counter, suspicion))
       @standing = :suspected(suspicion)
