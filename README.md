@@ -58,7 +58,12 @@ Each packet is checked against every fault in force, so one `*` is far quicker t
   300ms more for each point lost.
 - **Suspect.** Accusations ride on every packet. The shortest wait before a removal is
   2s × ⌈log₂ nodes⌉, which is 6s for five nodes. One accuser means 8 times that, two 4 times, three
-  twice, and four the shortest. Time that a node finds it spent stalled is added to the wait.
+  twice, and four the shortest.
+- **Stretch.** Two factors multiply that wait, and are fixed when the suspicion begins. One is for
+  the node's own health: 1 at 8 or 7, 2 at 6 or 5, and 4 below that. The other is for the times that
+  it restored that peer in the last ten minutes: 1 for none, 2 for one, 4 for two, and 8 for more.
+  A removal shows each factor above 1, as in `stretched 2x, as a itself had health 5/8`. Time that
+  a node finds it spent stalled is added afterwards.
 - **Refute.** A node that hears itself accused raises its counter. That cancels the suspicion
   wherever it's heard, and brings the node back if it was removed.
 
@@ -80,7 +85,13 @@ For one node, whatever packets it gets and whenever it runs:
   the node itself after a failed probe. Every such accuser is counted, until there are four, the
   peer is removed or its counter rises.
 - The shortest wait is 2s × ⌈log₂ nodes⌉, for two nodes or more. A deadline is 8, 4, 2 or 1 times
-  that after the first accusation was heard, for one to four accusers, plus any time that was added.
+  that, for one to four accusers, times both factors, after the first accusation was heard, plus any
+  time that was added. No wait is over 256 times the shortest.
+- A new suspicion's factors come from the node's health before the packet, or after its own failed
+  probe, and from its restores of that peer that are less than ten minutes old, including one by
+  that packet. Each restore is noted, and nothing else is. The factors never change while the
+  suspicion lasts.
+- Worse health, or more recent restores, never gives a new suspicion a shorter wait.
 - The rumors that gossip picks for a packet have only counters that the node knows, and accusers that
   it has counted.
 - No packet removes a peer. Only the timer does, when a suspicion with at least one accuser has
@@ -96,7 +107,8 @@ For one node, whatever packets it gets and whenever it runs:
 The proofs stop at `Node.new`, `Node.receive` and `Node.tick`, so they don't cover the driver that
 calls those, or the report. They take a packet at its word about who sent it and who accused whom.
 They cover the calls that return, and a forged counter of 2⁶³ − 1 would panic, though no script can
-make one. Times stop at about 36,000 years.
+make one. On a real network, packets would have to be authenticated. Times stop at about
+36,000 years.
 
 The build also refuses any use of the real clock or of unseeded random numbers, and any input or
 output outside src/main.stet.
@@ -107,6 +119,8 @@ output outside src/main.stet.
   cluster of 3 to 33 nodes and a mix of stalls, lag and loss on one machine. test/overload.sh tries
   one fixed mix on 65 and 300 nodes.
 - That every survivor removes a crashed node, on the same drawn clusters and on 300 nodes.
+- That one node of five that lags by 30s for 90s removes nobody, and that one that lags by 3s for ten
+  minutes is removed once by each peer. These run on many seeds.
 - That rumors spread, that a split heals, and that the accusers behind a removal really did accuse.
   These run on many seeds, and some on generated scripts of five nodes.
 - That removed survivors come back though some links stay broken, if one node can reach them all.
@@ -117,7 +131,21 @@ output outside src/main.stet.
 - Reading scripts, and the simulated network, whose lag and loss are compared with a plain model.
 - That a seed repeats its run, that a node's events tell all that it did, and the report's words.
 
-No deadline can tell a dead node from a silent one. A node that hears nothing for long enough, or
-hears everything very late, removes its peers from its own list. In an hour's run, loss of 25% starts
-to cost running nodes, and so does 20% with four nodes or fewer. With five or more, a node that lags
-by a quarter to a third of the shortest wait starts to be removed and restored over and over.
+## Limits
+
+No deadline can tell a dead node from a silent one. The figures for loss and lag were measured on
+runs of an hour, with up to 33 nodes.
+
+- **The longest possible wait** is 256 times the shortest: 8 for one accuser, 4 for health and 8 for
+  restores. That's 512s × ⌈log₂ nodes⌉, or 1536s (25m 36s) for five nodes, plus any time spent stalled.
+  So a crash is found later if that peer was lately restored, or if most of the cluster crashes at
+  once. The lone survivor of five waits 192s.
+- **Loss** of 30% starts to cost running nodes, about once in several hours. With four nodes or
+  fewer, that can start at 20% to 25%. At 50%, five nodes make some 20 removals an hour.
+- **Lag.** With five nodes or more, one that lags by a fifth to a third of the shortest wait starts
+  to be removed and restored. That recurs as its restores grow old. Each peer removes it about once
+  every ten minutes at half the shortest wait, twice at the whole of it, and three times at double.
+  At four times the shortest wait, which is 24s for five nodes, the stretch no longer covers the lag,
+  and it's removed again after each restore.
+- **Deafness.** A node that hears nothing for long enough, or hears everything very late, still
+  removes its peers from its own list. For one of five, that takes a steady lag of over 90s.
