@@ -211,6 +211,7 @@ pub fn Node.receive(edit self, packet: Packet, now: Duration, edit out: Outbox) 
       }
     }
 
+    // A rumor that's already known changes nothing, so the rest of the packet is still no news.
     invariant every id: NodeId {
       if has_no_news(packet.rumors, id, woken.peer(id)) { @roster.peer(id) == woken.peer(id) }
     }
