@@ -2,7 +2,7 @@ import ./faults { Fault, Group, Trouble }
 import ./packet { Message }
 import ./probe { ProbeId }
 import ./roster { Roster }
-import ./rumor { Rumor }
+import ./rumor { Rank, Rumor }
 import ./script { parse }
 
 data Run { entries: List<Entry>, endings: List<Ending> }
@@ -45,7 +45,7 @@ test "a node does nothing during a short stall, and then refutes in time" (seed:
   expect outcome.entries.all(entry => entry.node != NodeId(4) or not 10s <= entry.at < 15s)
   expect outcome.removals().is_empty()
   expect outcome.entries.any(entry => entry.event is :suspected(_, _, _))
-    == (outcome.endings[4].node.roster.counter > 0)
+    == (outcome.endings[4].node.roster.rank.counter > 0)
 }
 
 test "helpers get around one broken link" (seed: u64) {
@@ -115,7 +115,7 @@ test "a node that missed a refutation still learns of it, though it can't hear t
     ],
     1,
   )
-  expect outcome.removals().has((0, 1)) and outcome.endings[1].node.roster.counter > 0
+  expect outcome.removals().has((0, 1)) and outcome.endings[1].node.roster.rank.counter > 0
   expect outcome.is_whole()
 }
 
@@ -152,7 +152,7 @@ test "a refutation that arrives just at the deadline prevents the removal" {
   // Another packet may arrive at the same moment, ahead of the refutation.
   (a, b) = (NodeId(0), NodeId(1))
   for counter in each(0, 1)..=1 {
-    rumors: List<Rumor> = [Rumor { subject: b, counter }]
+    rumors: List<Rumor> = [Rumor { subject: b, rank: Rank { counter } }]
     ping = Packet { from: b, to: a, message: :ping(ProbeId { origin: b, number: 1 }), rumors }
     cluster.schedule(deadline, a, ping)
   }
@@ -197,12 +197,12 @@ fn script_lines(mishaps: Mishaps, run_length: Duration = 4m) -> Text {
 fn play_mishaps(mishaps: Mishaps, seed: u64) -> Run { play([script_lines(mishaps)], seed) }
 
 // Whether this node's own probe of the subject had failed by then.
-fn Run.had_accused(self, accuser: NodeId, subject: NodeId, counter: Int, by: Duration) -> Bool {
+fn Run.had_accused(self, accuser: NodeId, subject: NodeId, rank: Rank, by: Duration) -> Bool {
   @entries.any(entry => {
     entry.node == accuser
       and entry.at <= by
-      and entry.event is :suspected(id, at_counter, suspicion)
-      and (id, at_counter) == (subject, counter)
+      and entry.event is :suspected(id, at_rank, suspicion)
+      and (id, at_rank) == (subject, rank)
       and suspicion.evidence.any(each => each.source == accuser and each.accuser.id == accuser)
   })
 }
@@ -214,10 +214,10 @@ test "whatever goes wrong, each removal has real, distinct accusers and a full w
   outcome = play_mishaps(mishaps, seed)
   expect outcome.entries.map(entry => entry.at).is_sorted()
   for entry in outcome.entries {
-    :removed(subject, counter, suspicion) = entry.event else continue
+    :removed(subject, rank, suspicion) = entry.event else continue
     accusers = Set.of(suspicion.evidence.map(each => each.accuser.id))
     expect accusers.size == suspicion.evidence.size and not accusers.has(subject)
-    expect accusers.all(accuser => outcome.had_accused(accuser, subject, counter, entry.at))
+    expect accusers.all(accuser => outcome.had_accused(accuser, subject, rank, entry.at))
     expect entry.at - suspicion.evidence[0].heard_at >= [48s, 24s, 12s, 6s][accusers.size - 1]
   }
 }
@@ -287,20 +287,20 @@ test "whichever links stay broken, one helper that reaches everyone brings the s
 // health that it causes, and a failed probe's cost comes before its accusation.
 fn Run.expect_stretched_waits(self) {
   var healths = List.filled(5, 8), restores = List<(NodeId, NodeId, Duration)>()
-  var factors = Map<(NodeId, NodeId, Int), Int>()
+  var factors = Map<(NodeId, NodeId, Rank), Int>()
   for Entry { at, node, event } in @entries {
     match event {
       :health_changed(_, health) => healths[Int(node)] = health
       :restored(id, _) => restores.push((node, id, at))
-      :suspected(id, counter, suspicion) | :removed(id, counter, suspicion) => {
-        if not factors.has((node, id, counter)) {
+      :suspected(id, rank, suspicion) | :removed(id, rank, suspicion) => {
+        if not factors.has((node, id, rank)) {
           recent =
             restores.count(((who, whom, time)) => (who, whom) == (node, id) and time + 10m > at)
           for_health = [4, 4, 4, 4, 4, 2, 2, 1, 1][healths[Int(node)]]
-          factors[(node, id, counter)] = for_health << min(recent, 3)
+          factors[(node, id, rank)] = for_health << min(recent, 3)
         }
 
-        wait = [48s, 24s, 12s, 6s][suspicion.evidence.size - 1] * factors[(node, id, counter)]
+        wait = [48s, 24s, 12s, 6s][suspicion.evidence.size - 1] * factors[(node, id, rank)]
         expect suspicion.deadline() == suspicion.since + wait + suspicion.extension
       }
       :refuted(_) | :cleared(_, _) => {}
@@ -358,14 +358,14 @@ fn Follower.follow(edit self, event: Event) {
 }
 
 fn Run.expect_complete_events(self) {
-  var followers = List.filled(5, Follower {}), accused_at = Map<(NodeId, NodeId), Int>()
+  var followers = List.filled(5, Follower {}), accused_at = Map<(NodeId, NodeId), Rank>()
   for entry in @entries {
     followers[Int(entry.node)].follow(entry.event)
     match entry.event {
-      :suspected(id, counter, _) => accused_at[(entry.node, id)] = counter
-      :removed(id, counter, _) => expect accused_at.get((entry.node, id)) == counter
+      :suspected(id, rank, _) => accused_at[(entry.node, id)] = rank
+      :removed(id, rank, _) => expect accused_at.get((entry.node, id)) == rank
       :cleared(id, counter) | :restored(id, counter) => {
-        expect accused_at[(entry.node, id)] < counter <= followers[Int(id)].counter
+        expect accused_at[(entry.node, id)].counter < counter <= followers[Int(id)].counter
       }
       :health_changed(_, _) | :refuted(_) => {}
     }
@@ -380,7 +380,7 @@ fn Run.expect_complete_events(self) {
     })
 
     expect followers[index]
-      == Follower { health: ending.node.health, counter: roster.counter, beliefs }
+      == Follower { health: ending.node.health, counter: roster.rank.counter, beliefs }
   }
 }
 
@@ -390,7 +390,7 @@ test "whatever goes wrong, a node's events tell all that it did" (mishaps: Misha
 
 test "a node that's removed again and again is reported each time" {
   outcome = play(["at 0s slow e by {each(3, 5, 30)}s for 20m", "run 15m"], 1)
-  expect outcome.entries.any(entry => entry.event is :removed(_, counter, _) and counter >= 2)
+  expect outcome.entries.any(entry => entry.event is :removed(_, rank, _) and rank.counter >= 2)
   outcome.expect_complete_events()
 }
 

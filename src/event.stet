@@ -1,16 +1,16 @@
 // What a node tells its operator.
 import ./health { Health }
-import ./rumor { Counter, NodeId }
+import ./rumor { Counter, NodeId, Rank }
 import ./suspicion { Suspicion }
 
 pub type Event =
   | health_changed(before: Health, after: Health)
   // A suspicion began, or gained an accuser.
-  | suspected(subject: NodeId, counter: Counter, suspicion: Suspicion)
+  | suspected(subject: NodeId, rank: Rank, suspicion: Suspicion)
   // This node heard that it was accused, and raised its own counter.
   | refuted(counter: Counter)
   // A higher counter canceled a suspicion before its deadline.
   | cleared(subject: NodeId, counter: Counter)
-  | removed(subject: NodeId, counter: Counter, suspicion: Suspicion)
+  | removed(subject: NodeId, rank: Rank, suspicion: Suspicion)
   // A higher counter brought back a peer that was removed.
   | restored(subject: NodeId, counter: Counter)

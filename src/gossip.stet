@@ -7,33 +7,33 @@ pub type Retellings = Int where it >= 1
 
 pub type Gossip {
   retellings: Retellings,
-  // The peers whose counters are news, and how many more packets will carry each.
+  // The peers whose ranks are news, and how many more packets will carry each.
   fresh: Map<NodeId, Int> = Map(),
 }
 
 pub fn Gossip.new(retellings: Retellings) -> Gossip { Gossip { retellings } }
 
-// Call this before the roster hears the rumor. A counter is worth spreading if it's new, or if
+// Call this before the roster hears the rumor. A rank is worth spreading if it's new, or if
 // somebody is still passing on an accusation that it refutes.
 pub fn Gossip.notice(edit self, rumor: Rumor, roster: Roster) {
   if rumor.subject == roster.me { return }
-  known = roster.peer(rumor.subject).counter
-  if rumor.counter > known or (rumor.counter < known and rumor.accuser is not none) {
+  known = roster.peer(rumor.subject).rank
+  if rumor.rank > known or (rumor.rank < known and rumor.accuser is not none) {
     @fresh[rumor.subject] = @retellings
   }
 }
 
-// Whether the rumor has the counter that this node knows, and no accuser but one that it has
+// Whether the rumor has the rank that this node knows, and no accuser but one that it has
 // counted.
 spec fn is_believed(rumor: Rumor, roster: Roster) -> Bool {
-  if rumor == Rumor { subject: roster.me, counter: roster.counter } { return true }
+  if rumor == Rumor { subject: roster.me, rank: roster.rank } { return true }
   peer = roster.peer(rumor.subject)
-  rumor.counter == peer.counter
+  rumor.rank == peer.rank
     and (rumor.accuser is none
       or any testimony in peer.evidence() { rumor.accuser == testimony.accuser })
 }
 
-// Returns the sender's own counter, the fresh counters, and the accusations of every open
+// Returns the sender's own rank, the fresh ranks, and the accusations of every open
 // suspicion. Those are repeated until they're settled, so that a node which missed the refutation
 // is soon corrected.
 //
@@ -41,14 +41,14 @@ spec fn is_believed(rumor: Rumor, roster: Roster) -> Bool {
 // its accusations goes too. That's enough for it to refute, and leaves a helper with the longest
 // wait.
 pub fn Gossip.rumors_for(edit self, destination: NodeId, roster: Roster) -> List<Rumor> {
-  claim result.has(Rumor { subject: roster.me, counter: roster.counter })
+  claim result.has(Rumor { subject: roster.me, rank: roster.rank })
 
   // Passing a rumor on can't turn one accuser into several, or make up a refutation.
   claim every rumor in result { is_believed(rumor, roster) }
 
-  var rumors: List<Rumor> = [Rumor { subject: roster.me, counter: roster.counter }]
+  var rumors: List<Rumor> = [Rumor { subject: roster.me, rank: roster.rank }]
   for subject, edit left in @fresh {
-    rumors.push(Rumor { subject, counter: roster.peer(subject).counter })
+    rumors.push(Rumor { subject, rank: roster.peer(subject).rank })
     left -= 1
   }
 
@@ -62,7 +62,7 @@ pub fn Gossip.rumors_for(edit self, destination: NodeId, roster: Roster) -> List
     }
 
     for testimony in evidence {
-      rumors.push(Rumor { subject, counter: peer.counter, accuser: testimony.accuser })
+      rumors.push(Rumor { subject, rank: peer.rank, accuser: testimony.accuser })
     }
   }
 

@@ -1,12 +1,18 @@
 import ./event { Event }
-import ./rumor { Accuser }
+import ./rumor { Accuser, Rank }
 
 const me = NodeId(0)
 const peer = NodeId(1)
 const other = NodeId(2)
-const own_counter = Rumor { subject: me, counter: 0 }
-const accusation = Rumor { subject: peer, counter: 0, accuser: Accuser { id: other, health: 7 } }
-const refutation = Rumor { subject: peer, counter: 1 }
+const own_counter = Rumor { subject: me, rank: Rank { counter: 0 } }
+
+const accusation = Rumor {
+  subject: peer,
+  rank: Rank { counter: 0 },
+  accuser: Accuser { id: other, health: 7 },
+}
+
+const refutation = Rumor { subject: peer, rank: Rank { counter: 1 } }
 
 type Teller {
   roster: Roster = Roster(me, 1s),
@@ -46,6 +52,6 @@ test "a node's own refutation rides on every packet" {
   var teller = Teller {}
   teller.hear(Rumor { ..accusation, subject: me })
   for _ in 0..10 {
-    expect teller.tell(other) == [Rumor { subject: me, counter: 1 }]
+    expect teller.tell(other) == [Rumor { subject: me, rank: Rank { counter: 1 } }]
   }
 }

@@ -8,7 +8,7 @@ import ./packet { Message, Packet }
 import ./probe { Probe, ProbeId }
 import ./roster { Peer, Roster, expired, extended, is_stretched, may_follow, notes_restore }
 import ./rotation { Rotation }
-import ./rumor { Accuser, Counter, NodeId, Rumor }
+import ./rumor { Accuser, NodeId, Rank, Rumor }
 import ./suspicion { Testimony }
 
 // The time from the start of one probe to the next, unless the first is still going. Poor health
@@ -33,15 +33,15 @@ pub type Node {
 }
   // A probe always has the whole timeout that the node's health calls for.
   claim if @probe is some(probe) { probe.timeout == probe_timeout(@health) }
-  // A probe is about a counter that its target has reached, so its failure can't raise that.
-  claim if @probe is some(probe) { probe.counter <= @roster.peer(probe.target).counter }
+  // A probe is about a rank that its target has reached, so its failure can't raise that.
+  claim if @probe is some(probe) { probe.rank <= @roster.peer(probe.target).rank }
   // No two probes share an id, so a reply to an earlier one can't be taken for a later one's.
   claim if @probe is some(probe) {
     probe.id.origin == @roster.me and probe.id.number <= @pings_numbered
   }
   claim every method { @pings_numbered >= old @pings_numbered }
   // A node keeps its id and its shortest wait, and never takes back a refutation.
-  claim every method { @roster.counter >= old @roster.counter }
+  claim every method { @roster.rank >= old @roster.rank }
   claim every method { @roster.me == old @roster.me }
   claim every method { @roster.shortest_wait == old @roster.shortest_wait }
   claim every method {
@@ -77,22 +77,22 @@ pub fn Node.new(me: NodeId, cluster_size: Size, seed: u64) -> Node {
   }
 }
 
-// Whether one of the rumors says that `id` has reached this counter.
-spec fn tells_counter(rumors: [Rumor], id: NodeId, counter: Counter) -> Bool {
-  any rumor in rumors { rumor.subject == id and rumor.counter == counter }
+// Whether one of the rumors says that `id` has reached this rank.
+spec fn tells_rank(rumors: [Rumor], id: NodeId, rank: Rank) -> Bool {
+  any rumor in rumors { rumor.subject == id and rumor.rank == rank }
 }
 
-// Whether the testimony is one of the rumors, about `id` at this counter, heard just now.
+// Whether the testimony is one of the rumors, about `id` at this rank, heard just now.
 spec fn is_heard(
   testimony: Testimony,
   id: NodeId,
-  counter: Counter,
+  rank: Rank,
   rumors: [Rumor],
   source: NodeId,
   now: Duration,
 ) -> Bool {
   testimony.source == source and testimony.heard_at == now and any rumor in rumors {
-    rumor.subject == id and rumor.counter == counter and rumor.accuser == testimony.accuser
+    rumor.subject == id and rumor.rank == rank and rumor.accuser == testimony.accuser
   }
 }
 
@@ -107,32 +107,32 @@ spec fn is_reply(message: Message, probe: Probe?) -> Bool {
 // A driver that has both packets and a tick waiting gives the packets first, as they may hold the
 // answer or the refutation that the tick would give up on.
 pub fn Node.receive(edit self, packet: Packet, now: Duration, edit out: Outbox) {
-  // Whatever else a packet holds, no standing at a lower counter than one of its rumors survives.
+  // Whatever else a packet holds, no standing at a lower rank than one of its rumors survives.
   claim every rumor in packet.rumors {
-    rumor.subject == @roster.me or @roster.peer(rumor.subject).counter >= rumor.counter
+    rumor.subject == @roster.me or @roster.peer(rumor.subject).rank >= rumor.rank
   }
 
   // This node refutes every accusation against itself, whatever message it rides on.
   claim every rumor in packet.rumors {
-    if rumor.subject == @roster.me and rumor.accuser is not none { @roster.counter > rumor.counter }
+    if rumor.subject == @roster.me and rumor.accuser is not none { @roster.rank > rumor.rank }
   }
 
-  // A peer's counter only rises to one that the packet gives it.
+  // A peer's rank only rises to one that the packet gives it.
   claim every id: NodeId {
-    @roster.peer(id).counter == (old @roster).peer(id).counter
-      or tells_counter(packet.rumors, id, @roster.peer(id).counter)
+    @roster.peer(id).rank == (old @roster).peer(id).rank
+      or tells_rank(packet.rumors, id, @roster.peer(id).rank)
   }
 
-  // Each piece of evidence was either held already, at the same counter, or has just been heard at
-  // that counter. So a higher counter leaves nothing of an older suspicion.
+  // Each piece of evidence was either held already, at the same rank, or has just been heard at
+  // that rank. So a higher rank leaves nothing of an older suspicion.
   claim every id: NodeId {
     every testimony in @roster.peer(id).evidence() {
-      (old @roster).peer(id).holds(testimony, @roster.peer(id).counter)
-        or is_heard(testimony, id, @roster.peer(id).counter, packet.rumors, packet.from, now)
+      (old @roster).peer(id).holds(testimony, @roster.peer(id).rank)
+        or is_heard(testimony, id, @roster.peer(id).rank, packet.rumors, packet.from, now)
     }
   }
 
-  // No accusation is dropped, unless a higher counter refutes it or it's no longer needed.
+  // No accusation is dropped, unless a higher rank refutes it or it's no longer needed.
   claim every rumor in packet.rumors {
     rumor.subject == @roster.me or @roster.peer(rumor.subject).knows(rumor)
   }
@@ -154,7 +154,7 @@ pub fn Node.receive(edit self, packet: Packet, now: Duration, edit out: Outbox) 
     if @roster.has_removed(id) { (old @roster).has_removed(id) }
   }
 
-  // A higher counter brings back a peer that was removed.
+  // A higher rank brings back a peer that was removed.
   claim every id: NodeId {
     if @roster.has_removed(id) { @roster.peer(id) == (old @roster).peer(id) }
   }
@@ -185,13 +185,13 @@ pub fn Node.receive(edit self, packet: Packet, now: Duration, edit out: Outbox) 
       and after.silent_helpers() == probe.silent_helpers().filter(helper => helper != packet.from)
   }
 
-  // A ping is answered at once, with the counter that refutes any accusation that came with it.
+  // A ping is answered at once, with the rank that refutes any accusation that came with it.
   claim if packet.message is :ping(id) {
     out.packets.last() is some(reply)
       and reply.from == @roster.me
       and reply.to == packet.from
       and reply.message == :ack(id)
-      and reply.rumors.has(Rumor { subject: @roster.me, counter: @roster.counter })
+      and reply.rumors.has(Rumor { subject: @roster.me, rank: @roster.rank })
   }
 
   claim @has_alarm_in_time(now)
@@ -206,8 +206,8 @@ pub fn Node.receive(edit self, packet: Packet, now: Duration, edit out: Outbox) 
     // The claim about evidence is also proved without this, but only by a long search.
     invariant every id: NodeId {
       every testimony in @roster.peer(id).evidence() {
-        woken.peer(id).holds(testimony, @roster.peer(id).counter)
-          or is_heard(testimony, id, @roster.peer(id).counter, packet.rumors, packet.from, now)
+        woken.peer(id).holds(testimony, @roster.peer(id).rank)
+          or is_heard(testimony, id, @roster.peer(id).rank, packet.rumors, packet.from, now)
       }
     }
 
@@ -246,7 +246,7 @@ spec fn has_failed(probe: Probe?, now: Duration) -> Bool {
 // What this node has to say if the probe fails.
 spec fn Node.accusation(self, probe: Probe) -> Rumor {
   accuser = Accuser { id: @roster.me, health: @health }
-  Rumor { subject: probe.target, counter: probe.counter, accuser }
+  Rumor { subject: probe.target, rank: probe.rank, accuser }
 }
 
 // Does whatever has come due. It's safe to call this early.
@@ -267,7 +267,7 @@ pub fn Node.tick(edit self, now: Duration, edit out: Outbox) {
     probe.id.number > old @pings_numbered
       and probe.stage is :direct
       and probe.due() == now + probe_timeout(@health)
-      and probe.counter == @roster.peer(probe.target).counter
+      and probe.rank == @roster.peer(probe.target).rank
   }
 
   // A failed probe costs a point for the target and one for each silent helper. Nothing else does.
@@ -288,7 +288,7 @@ pub fn Node.tick(edit self, now: Duration, edit out: Outbox) {
   // Each removal is announced, with the evidence behind it.
   claim every id: NodeId {
     if @roster.peer(id).standing is :removed(suspicion) and not (old @roster).has_removed(id) {
-      out.events.has(:removed(id, @roster.peer(id).counter, suspicion))
+      out.events.has(:removed(id, @roster.peer(id).rank, suspicion))
     }
   }
 
@@ -312,15 +312,15 @@ pub fn Node.tick(edit self, now: Duration, edit out: Outbox) {
       == expired(extended((old @roster).peer(probe.target), now - old @wake_at), now)
   }
 
-  // The timer changes no counter, and the only evidence that it adds is this node's own, about the
-  // counter that the failed probe began with.
-  claim every id: NodeId { @roster.peer(id).counter == (old @roster).peer(id).counter }
+  // The timer changes no rank, and the only evidence that it adds is this node's own, about the
+  // rank that the failed probe began with.
+  claim every id: NodeId { @roster.peer(id).rank == (old @roster).peer(id).rank }
   claim if old @probe is some(probe) {
     every testimony in @roster.peer(probe.target).evidence() {
       (old @roster).peer(probe.target).evidence().has(testimony)
         or (testimony.accuser.id == @roster.me
           and testimony.heard_at == now
-          and probe.counter == @roster.peer(probe.target).counter)
+          and probe.rank == @roster.peer(probe.target).rank)
     }
   }
 
@@ -379,7 +379,7 @@ fn Node.start_probe(edit self, now: Duration, edit out: Outbox) {
     probe.id.number > old @pings_numbered
       and probe.stage is :direct
       and probe.due() == now + probe_timeout(@health)
-      and probe.counter == @roster.peer(probe.target).counter
+      and probe.rank == @roster.peer(probe.target).rank
   }
 
   @next_probe_at = now + probe_interval
@@ -387,7 +387,7 @@ fn Node.start_probe(edit self, now: Duration, edit out: Outbox) {
 
   target = @rotation.next_target(@roster) else return
   id = @next_probe_id()
-  @probe = Probe(id, target, @roster.peer(target).counter, @health, now)
+  @probe = Probe(id, target, @roster.peer(target).rank, @health, now)
   @send(target, :ping(id), edit out)
 }
 
@@ -428,8 +428,8 @@ fn Node.receive_ack(edit self, id: ProbeId, now: Duration, edit out: Outbox) {
 }
 
 fn Node.accuse_target(edit self, probe: Probe, now: Duration, edit out: Outbox) {
-  proved require probe.counter <= @roster.peer(probe.target).counter
-  claim @roster.peer(probe.target).counter == (old @roster).peer(probe.target).counter
+  proved require probe.rank <= @roster.peer(probe.target).rank
+  claim @roster.peer(probe.target).rank == (old @roster).peer(probe.target).rank
   claim every other: NodeId {
     other == probe.target or @roster.peer(other) == (old @roster).peer(other)
   }
@@ -438,12 +438,12 @@ fn Node.accuse_target(edit self, probe: Probe, now: Duration, edit out: Outbox) 
     (old @roster).peer(probe.target).evidence().has(testimony)
       or (testimony.accuser.id == @roster.me
         and testimony.heard_at == now
-        and probe.counter == @roster.peer(probe.target).counter)
+        and probe.rank == @roster.peer(probe.target).rank)
   }
 
   @finish_probe(probe.missed_if_unanswered(), edit out)
   accuser = Accuser { id: @roster.me, health: @health }
-  @hear(Rumor { subject: probe.target, counter: probe.counter, accuser }, @roster.me, now, edit out)
+  @hear(Rumor { subject: probe.target, rank: probe.rank, accuser }, @roster.me, now, edit out)
 }
 
 fn Node.finish_probe(edit self, missed: Size, edit out: Outbox) {

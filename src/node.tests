@@ -64,7 +64,8 @@ test "an unanswered probe accuses its target, and each silent helper costs more 
   for request in prober.wake().packets[..nacks] { prober.get(nack_for(request), start + 610ms) }
 
   expect prober.wake_at == start + 900ms
-  expect prober.wake().events is [:health_changed(8, health), :suspected(subject, 0, suspicion)]
+  expect prober.wake().events
+      is [:health_changed(8, health), :suspected(subject, Rank { counter: 0, .. }, suspicion)]
     and health == 4 + nacks
     and subject == target
     and suspicion.evidence.map(each => each.accuser) == [Accuser { id: NodeId(0), health }]
@@ -105,7 +106,11 @@ test "a counter that rises during a probe refutes that probe" {
   var prober = node(0)
   target = prober.wake().only_packet().to
   request = prober.wake().packets[0]
-  news = Packet { ..nack_for(request), rumors: [Rumor { subject: target, counter: 1 }] }
+  news = Packet {
+    ..nack_for(request),
+    rumors: [Rumor { subject: target, rank: Rank { counter: 1 } }],
+  }
+
   prober.get(news, prober.wake_at)
   expect prober.wake().events is [:health_changed(_, _)]
 }
@@ -125,15 +130,15 @@ test "rumors count whatever message they ride on" {
   message: Message = each(:ping(id), :ack(id), :retry(id, NodeId(2), 300ms), :nack(id))
   accuser = Accuser { id: NodeId(4), health: 8 }
   rumors: List<Rumor> = [
-    Rumor { subject: NodeId(0), counter: 0, accuser },
-    Rumor { subject: NodeId(3), counter: 0, accuser },
-    Rumor { subject: NodeId(3), counter: 0, accuser },
-    Rumor { subject: NodeId(3), counter: 1 },
-    Rumor { subject: NodeId(3), counter: 0, accuser },
+    Rumor { subject: NodeId(0), rank: Rank { counter: 0 }, accuser },
+    Rumor { subject: NodeId(3), rank: Rank { counter: 0 }, accuser },
+    Rumor { subject: NodeId(3), rank: Rank { counter: 0 }, accuser },
+    Rumor { subject: NodeId(3), rank: Rank { counter: 1 } },
+    Rumor { subject: NodeId(3), rank: Rank { counter: 0 }, accuser },
   ]
   var hearer = node(0)
   expect hearer.get(Packet { from: NodeId(1), to: NodeId(0), message, rumors }, 0s).events
-    is [:refuted(1), :suspected(_, 0, _), :cleared(_, 1)]
+    is [:refuted(1), :suspected(_, Rank { counter: 0, .. }, _), :cleared(_, 1)]
 }
 
 test "a stall extends a deadline once, however many packets were waiting" {
@@ -235,7 +240,7 @@ test "a helper gives each errand the time that was asked for, and nacks it once 
 test "every kind of packet carries the sender's counter and all of its open accusations" {
   accusations = List.filled_by(4, index => Rumor {
     subject: NodeId(9),
-    counter: 0,
+    rank: Rank { counter: 0 },
     accuser: Accuser { id: NodeId(index + 1), health: index },
   })
 
@@ -249,13 +254,13 @@ test "every kind of packet carries the sender's counter and all of its open accu
   expect sent.map(packet => packet.message)
     is [:ack(_), :ping(_), :nack(_), :ping(_), :retry(_, _, _), ..]
   for packet in sent {
-    expect packet.rumors == [Rumor { subject: NodeId(0), counter: 1 }] + accusations
+    expect packet.rumors == [Rumor { subject: NodeId(0), rank: Rank { counter: 1 } }] + accusations
   }
 }
 
 test "a node passes on a refutation, and more often in a larger cluster" {
   (size, retellings) = each((5, 9), (300, 27))
-  refutation = Rumor { subject: NodeId(2), counter: 1 }
+  refutation = Rumor { subject: NodeId(2), rank: Rank { counter: 1 } }
   var teller = Node(NodeId(0), size, seed: 1)
   replies = List.filled_by(50, number => {
     teller.get(from_1(:ping(probe_of_1(number)), [refutation]), 0s).only_packet()
@@ -268,7 +273,7 @@ test "a revisit tells the removed peer and one helper of a single accuser, and c
   gone = NodeId(4)
   accusations = List.filled_by(4, index => Rumor {
     subject: gone,
-    counter: 0,
+    rank: Rank { counter: 0 },
     accuser: Accuser { id: NodeId(index), health: 8 },
   })
 
@@ -297,7 +302,11 @@ test "a suspicion from a node's own probe goes by its health after that probe's 
 }
 
 fn accusation_of_4(by: Int) -> Rumor {
-  Rumor { subject: NodeId(4), counter: 0, accuser: Accuser { id: NodeId(by), health: 0 } }
+  Rumor {
+    subject: NodeId(4),
+    rank: Rank { counter: 0 },
+    accuser: Accuser { id: NodeId(by), health: 0 },
+  }
 }
 
 test "a suspicion from a packet goes by the health before that packet, for as long as it lasts" {

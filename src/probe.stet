@@ -1,6 +1,6 @@
 // One attempt to hear from a peer: first directly, and then through helpers.
 import ./health { Health, probe_timeout }
-import ./rumor { Counter, NodeId }
+import ./rumor { NodeId, Rank }
 
 // Replies quote this, so that a late one isn't taken for the answer to a later probe.
 pub data ProbeId { origin: NodeId, number: Int }
@@ -11,23 +11,17 @@ pub type Stage = direct | helped(asked_at: Duration, silent: List<NodeId>)
 pub type Probe {
   pub readonly id: ProbeId,
   pub readonly target: NodeId,
-  // The target's counter at the start. If it rises meanwhile, that already refutes this probe.
-  pub readonly counter: Counter,
+  // The target's rank at the start. If it rises meanwhile, that already refutes this probe.
+  pub readonly rank: Rank,
   pub readonly started_at: Duration,
   pub readonly timeout: Duration,
   pub readonly stage: Stage = :direct,
 }
 
-pub fn Probe.new(
-  id: ProbeId,
-  target: NodeId,
-  counter: Counter,
-  health: Health,
-  now: Duration,
-) -> Probe {
+pub fn Probe.new(id: ProbeId, target: NodeId, rank: Rank, health: Health, now: Duration) -> Probe {
   claim result.due() == now + probe_timeout(health)
 
-  Probe { id, target, counter, started_at: now, timeout: probe_timeout(health) }
+  Probe { id, target, rank, started_at: now, timeout: probe_timeout(health) }
 }
 
 // Whether this is still the same probe, at any stage.

@@ -1,5 +1,5 @@
 fn probe_at(now: Duration, health: Health = 8) -> Probe {
-  Probe(ProbeId { origin: NodeId(0), number: 1 }, NodeId(1), 0, health, now)
+  Probe(ProbeId { origin: NodeId(0), number: 1 }, NodeId(1), Rank {}, health, now)
 }
 
 test "only a direct answer within the timeout counts as no miss" {

@@ -20,18 +20,18 @@ pub fn Report.new(take names: List<Text>, is_tracing: Bool) -> Report {
 pub fn Report.record(edit self, entry: Entry, timeline: Timeline) -> Text {
   lead = "{clock(entry.at)} {@name(entry.node)}"
   match entry.event {
-    :removed(subject, counter, suspicion) => {
+    :removed(subject, rank, suspicion) => {
       condition = timeline.condition(subject)
       @tally.count(condition)
       "{lead} removes {@name(subject)} ({describe(condition)})\n"
-        + @evidence(entry.node, subject, counter, suspicion)
+        + @evidence(entry.node, subject, rank.counter, suspicion)
     }
     :restored(subject, counter) => "{lead} restores {@name(subject)} at counter {counter}\n"
     _ if not @is_tracing => ""
     :health_changed(before, after) => "{lead} goes from health {before} to {after}\n"
-    :suspected(subject, counter, suspicion) => {
+    :suspected(subject, rank, suspicion) => {
       accusers = suspicion.evidence.map(testimony => @name(testimony.accuser.id)).join(" ")
-      "{lead} suspects {@name(subject)} at counter {counter}"
+      "{lead} suspects {@name(subject)} at counter {rank.counter}"
         + " until {clock(suspicion.deadline())}, accused by {accusers}\n"
     }
     :refuted(counter) => "{lead} refutes with counter {counter}\n"
@@ -108,7 +108,7 @@ fn Report.final_state(self, ending: Ending) -> Text {
     }
   }
 
-  text += ", health {ending.node.health}/{full_health}, counter {roster.counter}"
+  text += ", health {ending.node.health}/{full_health}, counter {roster.rank.counter}"
   if not suspected.is_empty() { text += ", suspects {@name_list(suspected)}" }
   if not removed.is_empty() { text += ", has removed {@name_list(removed)}" }
   text

@@ -1,5 +1,5 @@
 import ./event { Event }
-import ./rumor { Accuser }
+import ./rumor { Accuser, Rank }
 import ./script
 
 const names: List<Text> = ["a", "b", "c", "d", "e"]
@@ -35,7 +35,10 @@ test "a removal shows all of its evidence" {
       accused by c (health 2/8): heard from b at 13.000s
 
     """
-  expect printed(:removed(NodeId(4), 3, full_case()), is_tracing: each(false, true)) == expected
+  expect printed(
+    :removed(NodeId(4), Rank { counter: 3 }, full_case()),
+    is_tracing: each(false, true),
+  ) == expected
 }
 
 test "a removal gives the stretched wait, then each factor, and then the stall" {
@@ -51,8 +54,8 @@ test "a removal gives the stretched wait, then each factor, and then the stall" 
       accused by b (health 7/8): heard from c at 10.000s
 
     """
-  expect printed(:removed(NodeId(4), 9, suspicion), is_tracing: false) == expected
-  expect printed(:suspected(NodeId(4), 9, suspicion), is_tracing: true)
+  expect printed(:removed(NodeId(4), Rank { counter: 9 }, suspicion), is_tracing: false) == expected
+  expect printed(:suspected(NodeId(4), Rank { counter: 9 }, suspicion), is_tracing: true)
     == "20.000s a suspects e at counter 9 until 1547.500s, accused by b\n"
 }
 
@@ -62,7 +65,10 @@ test "a restore is always shown, and the other events only in a trace" {
     == "20.000s a restores e at counter 3\n"
 
   traced: List<(Event, Text)> = [
-    (:suspected(e, 3, full_case()), "suspects e at counter 3 until 17.500s, accused by b a d c"),
+    (
+      :suspected(e, Rank { counter: 3 }, full_case()),
+      "suspects e at counter 3 until 17.500s, accused by b a d c",
+    ),
     (:cleared(e, 3), "clears e at counter 3"),
     (:refuted(3), "refutes with counter 3"),
     (:health_changed(6, 2), "goes from health 6 to 2"),
@@ -80,7 +86,7 @@ test "the summary counts every removal, by the condition of the node that was re
   var report = Report(names, is_tracing: false), timeline = Timeline(plan.faults)
   timeline.advance(20s)
   for subject in [1, 2, 3, 4, 4, 4] {
-    removal = Event.removed(NodeId(subject), 0, full_case())
+    removal = Event.removed(NodeId(subject), Rank { counter: 0 }, full_case())
     _ = report.record(Entry { at: 20s, node: NodeId(0), event: removal }, timeline)
   }
 

@@ -1,7 +1,7 @@
 // What one node believes about its peers, and how rumors and deadlines change that.
 import ./event { Event }
 import ./health { Health }
-import ./rumor { Counter, NodeId, Rumor }
+import ./rumor { NodeId, Rank, Rumor }
 import ./stretch { Stretch }
 import ./suspicion { Suspicion, Testimony, Wait, enough_accusers }
 
@@ -10,8 +10,8 @@ const restore_memory = 10m
 
 pub type Standing = trusted | suspected(Suspicion) | removed(Suspicion)
 
-// A standing is always about the counter beside it, which is the highest that was heard.
-pub data Peer { counter: Counter = 0, standing: Standing = :trusted }
+// A standing is always about the rank beside it, which is the highest that was heard.
+pub data Peer { rank: Rank = Rank {}, standing: Standing = :trusted }
 
 pub fn Peer.suspicion(self) -> Suspicion? {
   match @standing {
@@ -24,14 +24,14 @@ pub spec fn Peer.evidence(self) -> [Testimony] {
   if @suspicion() is some(suspicion) { suspicion.evidence } else { [] }
 }
 
-pub spec fn Peer.holds(self, testimony: Testimony, counter: Counter) -> Bool {
-  @counter == counter and @evidence().has(testimony)
+pub spec fn Peer.holds(self, testimony: Testimony, rank: Rank) -> Bool {
+  @rank == rank and @evidence().has(testimony)
 }
 
-// Whether a rumor about this peer has nothing to add: its counter is out of date, or its accuser is
+// Whether a rumor about this peer has nothing to add: its rank is out of date, or its accuser is
 // already counted or is no longer needed.
 pub spec fn Peer.knows(self, rumor: Rumor) -> Bool {
-  if rumor.counter != @counter { return rumor.counter < @counter }
+  if rumor.rank != @rank { return rumor.rank < @rank }
   accuser = rumor.accuser else return true
   match @standing {
     :trusted => false
@@ -40,10 +40,10 @@ pub spec fn Peer.knows(self, rumor: Rumor) -> Bool {
   }
 }
 
-// A counter never falls. While it stays the same, a suspicion stays too, with its stretch, all its
+// A rank never falls. While it stays the same, a suspicion stays too, with its stretch, all its
 // evidence and any time that was added. Its deadline can only come earlier by gaining an accuser.
 pub spec fn may_follow(before: Peer, after: Peer) -> Bool {
-  if after.counter != before.counter { return after.counter > before.counter }
+  if after.rank != before.rank { return after.rank > before.rank }
   earlier = before.suspicion() else return true
   later = after.suspicion() else return false
   if not earlier.evidence.is_prefix_of(later.evidence) { return false }
@@ -63,7 +63,7 @@ pub spec fn is_stretched(
 ) -> Bool {
   suspicion = after.peer(id).suspicion() else return true
   earlier = before.peer(id)
-  if earlier.counter == after.peer(id).counter and earlier.suspicion() is not none { return true }
+  if earlier.rank == after.peer(id).rank and earlier.suspicion() is not none { return true }
   suspicion.stretch.health == health
     and suspicion.stretch.restores == after.restores(id).filter(at => now - at < 10m).size
 }
@@ -80,8 +80,8 @@ pub spec fn notes_restore(id: NodeId, before: Roster, after: Roster, now: Durati
 pub type Roster {
   pub readonly me: NodeId,
   pub readonly shortest_wait: Wait,
-  pub readonly counter: Counter = 0,
-  // Every node starts out trusted at counter 0, and isn't stored until there's news of it.
+  pub readonly rank: Rank = Rank {},
+  // Every node starts out trusted at the lowest rank, and isn't stored until there's news of it.
   pub readonly peers: Map<NodeId, Peer> = Map(),
   // When this node restored each peer. A restore drops those of that peer that no longer count.
   restored_at: Map<NodeId, List<Duration>> = Map(),
@@ -120,9 +120,9 @@ pub fn Roster.hear(
 ) {
   spec before = (old self).peer(rumor.subject)
 
-  // A higher counter cancels whatever was held against the subject.
-  claim if rumor.subject != @me and rumor.counter > before.counter {
-    @peer(rumor.subject).counter == rumor.counter and match @peer(rumor.subject).standing {
+  // A higher rank cancels whatever was held against the subject.
+  claim if rumor.subject != @me and rumor.rank > before.rank {
+    @peer(rumor.subject).rank == rumor.rank and match @peer(rumor.subject).standing {
       :trusted => rumor.accuser is none
       :suspected(fresh) => fresh.since == now and fresh.evidence.size == 1
       :removed(_) => false
@@ -130,8 +130,8 @@ pub fn Roster.hear(
   }
 
   // Old news can't bring a suspicion back, and an accuser can't be counted again.
-  claim if rumor.counter < before.counter { @peer(rumor.subject) == before }
-  claim if rumor.counter == before.counter
+  claim if rumor.rank < before.rank { @peer(rumor.subject) == before }
+  claim if rumor.rank == before.rank
       and rumor.accuser is some(accuser)
       and before.suspicion() is some(suspicion)
       and suspicion.has_accuser(accuser.id) {
@@ -145,10 +145,10 @@ pub fn Roster.hear(
     if before.knows(other) { @peer(rumor.subject).knows(other) }
   }
 
-  // The only evidence that's added is this rumor's, and none is kept from a lower counter.
+  // The only evidence that's added is this rumor's, and none is kept from a lower rank.
   claim every testimony in @peer(rumor.subject).evidence() {
-    before.holds(testimony, @peer(rumor.subject).counter)
-      or (rumor.counter == @peer(rumor.subject).counter
+    before.holds(testimony, @peer(rumor.subject).rank)
+      or (rumor.rank == @peer(rumor.subject).rank
         and rumor.accuser == testimony.accuser
         and testimony.source == source
         and testimony.heard_at == now)
@@ -158,8 +158,8 @@ pub fn Roster.hear(
   claim every id: NodeId { notes_restore(id, old self, self, now) }
 
   // This node refutes every accusation against itself.
-  claim if rumor.subject == @me and rumor.accuser is not none { @counter > rumor.counter }
-  claim @counter >= old @counter and @me == old @me
+  claim if rumor.subject == @me and rumor.accuser is not none { @rank > rumor.rank }
+  claim @rank >= old @rank and @me == old @me
 
   // No rumor removes anyone, or touches anyone but its subject.
   claim if @has_removed(rumor.subject) { (old self).has_removed(rumor.subject) }
@@ -167,24 +167,24 @@ pub fn Roster.hear(
     other == rumor.subject or @peer(other) == (old self).peer(other)
   }
 
-  Rumor { subject, counter, accuser } = rumor
+  Rumor { subject, rank, accuser } = rumor
   if subject == @me {
-    if accuser is not none and counter >= @counter {
-      @counter = counter + 1
-      events.push(:refuted(@counter))
+    if accuser is not none and rank >= @rank {
+      @rank.counter = rank.counter + 1
+      events.push(:refuted(@rank.counter))
     }
 
     return
   }
 
-  known = @peer(subject).counter
-  if counter < known { return }
-  if counter > known {
+  known = @peer(subject).rank
+  if rank < known { return }
+  if rank > known {
     if @has_removed(subject) {
       @restored_at[subject] = @recent_restores(subject, now) + [now]
     }
 
-    @peers.get_or_insert(subject, Peer {}).raise(subject, counter, edit events)
+    @peers.get_or_insert(subject, Peer {}).raise(subject, rank, edit events)
   }
 
   if accuser is some(by) {
@@ -195,14 +195,14 @@ pub fn Roster.hear(
   }
 }
 
-fn Peer.raise(edit self, id: NodeId, counter: Counter, edit events: List<Event>) {
+fn Peer.raise(edit self, id: NodeId, rank: Rank, edit events: List<Event>) {
   match @standing {
     :trusted => {}
-    :suspected(_) => events.push(:cleared(id, counter))
-    :removed(_) => events.push(:restored(id, counter))
+    :suspected(_) => events.push(:cleared(id, rank.counter))
+    :removed(_) => events.push(:restored(id, rank.counter))
   }
 
-  self = Peer { counter }
+  self = Peer { rank }
 }
 
 // Only a new suspicion takes the stretch. An open one keeps its own.
@@ -217,11 +217,11 @@ fn Peer.accuse(
   match edit @standing {
     :trusted => {
       suspicion = Suspicion(testimony, shortest_wait, stretch)
-      events.push(:suspected(id, @counter, suspicion))
+      events.push(:suspected(id, @rank, suspicion))
       @standing = :suspected(suspicion)
     }
     :suspected(suspicion) => if suspicion.add(testimony) {
-      events.push(:suspected(id, @counter, suspicion))
+      events.push(:suspected(id, @rank, suspicion))
     }
     :removed(_) => {}
   }
@@ -242,13 +242,13 @@ pub fn Roster.remove_overdue(edit self, now: Duration, edit events: List<Event>)
   claim every id: NodeId { @peer(id).evidence() == (old self).peer(id).evidence() }
   claim every id: NodeId {
     if @peer(id).standing is :removed(suspicion) and not (old self).has_removed(id) {
-      events.has(:removed(id, @peer(id).counter, suspicion))
+      events.has(:removed(id, @peer(id).rank, suspicion))
     }
   }
 
   for id, edit peer in @peers {
     if peer.standing is :suspected(suspicion) and suspicion.deadline() <= now {
-      events.push(:removed(id, peer.counter, suspicion))
+      events.push(:removed(id, peer.rank, suspicion))
       peer.standing = :removed(suspicion)
     }
   }

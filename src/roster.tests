@@ -1,13 +1,13 @@
-import ./rumor { Accuser }
+import ./rumor { Accuser, Counter }
 
 const me = NodeId(0)
 const peer = NodeId(1)
 
 fn accusation(counter: Counter, accuser: Size, subject: NodeId = peer) -> Rumor {
-  Rumor { subject, counter, accuser: Accuser { id: NodeId(accuser), health: 8 } }
+  Rumor { subject, rank: Rank { counter }, accuser: Accuser { id: NodeId(accuser), health: 8 } }
 }
 
-fn refutation(counter: Counter) -> Rumor { Rumor { subject: peer, counter } }
+fn refutation(counter: Counter) -> Rumor { Rumor { subject: peer, rank: Rank { counter } } }
 
 fn Roster.told(edit self, rumor: Rumor, now: Duration = 0s) -> ignorable List<Event> {
   var events = List<Event>()
@@ -28,7 +28,7 @@ test "a suspect is removed at its deadline, once, with the evidence" {
   expect roster.told(accusation(0, 2), 12s).is_empty()
   expect roster.next_deadline() == 30s
   expect roster.reach(30s - 1us).is_empty()
-  expect roster.reach(30s) is [:removed(id, 0, suspicion)]
+  expect roster.reach(30s) is [:removed(id, Rank { counter: 0, .. }, suspicion)]
     and id == peer
     and suspicion.evidence.map(each => Int(each.accuser.id)) == [2, 3]
   expect roster.has_removed(peer) and roster.next_deadline() is none
@@ -41,7 +41,7 @@ test "only a higher counter cancels a suspicion, and the old accusation can't br
   expect roster.told(refutation(each(2, 3))).is_empty()
   expect roster.told(refutation(4)) == [:cleared(peer, 4)]
   expect roster.told(accusation(3, 5)).is_empty()
-  expect roster.peer(peer) == Peer { counter: 4 } and roster.reach(1h).is_empty()
+  expect roster.peer(peer) == Peer { rank: Rank { counter: 4 } } and roster.reach(1h).is_empty()
 }
 
 test "a refutation that overtakes its accusation still cancels it" {
@@ -54,7 +54,8 @@ test "an accusation at a higher counter starts over, without the old accusers" {
   var roster = Roster(me, 5s)
   for accuser in 2..6 { roster.told(accusation(0, accuser)) }
   expect roster.next_deadline() == 5s
-  expect roster.told(accusation(1, 2), 4s) is [:cleared(_, 1), :suspected(_, 1, _)]
+  expect roster.told(accusation(1, 2), 4s)
+    is [:cleared(_, 1), :suspected(_, Rank { counter: 1, .. }, _)]
   expect roster.next_deadline() == 44s
 }
 
@@ -70,14 +71,14 @@ test "a node raises its own counter once for each counter that it's accused at" 
   var roster = Roster(me, 5s)
   expect roster.told(accusation(0, 2, me)) == [:refuted(1)]
   expect roster.told(accusation(0, 3, me)).is_empty()
-  expect roster.told(Rumor { subject: me, counter: 1 }).is_empty()
+  expect roster.told(Rumor { subject: me, rank: Rank { counter: 1 } }).is_empty()
   expect roster.told(accusation(1, 3, me)) == [:refuted(2)]
   expect roster.next_deadline() is none
 }
 
 // Has the peer accused and removed, and then restores it at this time.
 fn Roster.restore(edit self, now: Duration) {
-  counter = @peer(peer).counter
+  counter = @peer(peer).rank.counter
   for accuser in 2..6 { @told(accusation(counter, accuser), now - 10s) }
   @reach(now)
   expect @told(refutation(counter + 1), now) == [:restored(peer, counter + 1)]
@@ -96,7 +97,8 @@ test "a restore by the accusation itself counts, and still does once it has grow
   var roster = Roster(me, 5m)
   roster.told(accusation(0, 2))
   roster.reach(1h)
-  expect roster.told(accusation(7, 2), 1h) is [:restored(_, 7), :suspected(_, 7, _)]
+  expect roster.told(accusation(7, 2), 1h)
+    is [:restored(_, 7), :suspected(_, Rank { counter: 7, .. }, _)]
   expect roster.next_deadline() == 1h + 80m
   roster.told(accusation(7, 3), 1h + 11m)
   expect roster.next_deadline() == 1h + 40m
@@ -130,6 +132,6 @@ test "in any order, the accusers that count are the distinct ones at the highest
   highest = heard.map(each => each.0).max() else 0
   accusers = Set.of(heard.filter_map(each => if each.0 == highest { each.1 } else { none }))
   deadlines: List<Duration?> = [none, 8s, 4s, 2s, 1s, 1s, 1s]
-  expect roster.peer(peer).counter == highest
+  expect roster.peer(peer).rank.counter == highest
   expect roster.next_deadline() == deadlines[accusers.size]
 }

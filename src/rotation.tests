@@ -1,13 +1,13 @@
 import ./event { Event }
-import ./rumor { Accuser, Rumor }
+import ./rumor { Accuser, Rank, Rumor }
 
 // Node 0's roster, in which node 1 is removed and node 2 is suspected.
 fn troubled_roster() -> Roster {
   var roster = Roster(NodeId(0), 1s), events = List<Event>()
   accuser = Accuser { id: NodeId(0), health: 8 }
-  roster.hear(Rumor { subject: NodeId(1), counter: 0, accuser }, accuser.id, 8, 0s, edit events)
+  roster.hear(Rumor { subject: NodeId(1), rank: Rank {}, accuser }, accuser.id, 8, 0s, edit events)
   roster.remove_overdue(1m, edit events)
-  roster.hear(Rumor { subject: NodeId(2), counter: 0, accuser }, accuser.id, 8, 1m, edit events)
+  roster.hear(Rumor { subject: NodeId(2), rank: Rank {}, accuser }, accuser.id, 8, 1m, edit events)
   roster
 }
 
@@ -36,7 +36,7 @@ test "the helpers are up to three trusted peers, other than the target" (seed: u
 fn Roster.remove(edit self, id: NodeId) {
   var events = List<Event>()
   accuser = Accuser { id: @me, health: 8 }
-  @hear(Rumor { subject: id, counter: 0, accuser }, @me, 8, 1m, edit events)
+  @hear(Rumor { subject: id, rank: Rank {}, accuser }, @me, 8, 1m, edit events)
   @remove_overdue(2m, edit events)
 }
 

@@ -7,9 +7,14 @@ pub type NodeId = distinct Int
 // A node's personal counter. Only the node itself raises it, and only to refute an accusation.
 pub type Counter = Int where it >= 0
 
+// How recent a piece of news about a node is. Of two ranks, the higher one is believed.
+pub data Rank { counter: Counter = 0 }
+
+pub Rank is Ordered
+
 // A node whose own probe went unanswered, and the health that it was left with.
 pub data Accuser { id: NodeId, health: Health }
 
-// Says that `subject` has reached `counter`, which refutes every accusation at a lower one. With an
+// Says that `subject` has reached `rank`, which refutes every accusation at a lower one. With an
 // accuser, it also says that the subject then failed to answer.
-pub data Rumor { subject: NodeId, counter: Counter, accuser: Accuser? = none }
+pub data Rumor { subject: NodeId, rank: Rank, accuser: Accuser? = none }
