@@ -303,7 +303,7 @@ fn Run.expect_stretched_waits(self) {
         wait = [48s, 24s, 12s, 6s][suspicion.evidence.size - 1] * factors[(node, id, rank)]
         expect suspicion.deadline() == suspicion.since + wait + suspicion.extension
       }
-      :refuted(_) | :cleared(_, _) => {}
+      :refuted(_) | :cleared(_, _) | :welcomed(_, _, _) => {}
     }
   }
 }
@@ -354,6 +354,8 @@ fn Follower.follow(edit self, event: Event) {
     :cleared(id, _) => @change(id, [:suspected], :trusted)
     :removed(id, _, _) => @change(id, [:suspected], :removed)
     :restored(id, _) => @change(id, [:removed], :trusted)
+    :welcomed(id, _, true) => @change(id, [:removed], :trusted)
+    :welcomed(id, _, false) => @change(id, [:trusted, :suspected], :trusted)
   }
 }
 
@@ -367,7 +369,7 @@ fn Run.expect_complete_events(self) {
       :cleared(id, counter) | :restored(id, counter) => {
         expect accused_at[(entry.node, id)].counter < counter <= followers[Int(id)].counter
       }
-      :health_changed(_, _) | :refuted(_) => {}
+      :health_changed(_, _) | :refuted(_) | :welcomed(_, _, _) => {}
     }
   }
 

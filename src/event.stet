@@ -1,6 +1,6 @@
 // What a node tells its operator.
 import ./health { Health }
-import ./rumor { Counter, NodeId, Rank }
+import ./rumor { Counter, Life, NodeId, Rank }
 import ./suspicion { Suspicion }
 
 pub type Event =
@@ -14,3 +14,5 @@ pub type Event =
   | removed(subject: NodeId, rank: Rank, suspicion: Suspicion)
   // A higher counter brought back a peer that was removed.
   | restored(subject: NodeId, counter: Counter)
+  // A later life is trusted afresh. `was_gone` says whether the peer had been removed.
+  | welcomed(subject: NodeId, life: Life, was_gone: Bool)

@@ -55,3 +55,15 @@ test "a node's own refutation rides on every packet" {
     expect teller.tell(other) == [Rumor { subject: me, rank: Rank { counter: 1 } }]
   }
 }
+
+test "a later life is retold as a refutation is" {
+  news = Rumor { subject: peer, rank: Rank { life: 2 } }
+  outdated = Rumor { ..accusation, rank: Rank { counter: 5 } }
+  var teller = Teller {}
+  for rumor in [news, outdated] {
+    teller.hear(rumor)
+    for _ in 0..2 { expect teller.tell(other) == [own_counter, news] }
+    teller.hear(each(news, refutation))
+    expect teller.tell(other) == [own_counter]
+  }
+}

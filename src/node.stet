@@ -8,7 +8,7 @@ import ./packet { Message, Packet }
 import ./probe { Probe, ProbeId }
 import ./roster { Peer, Roster, expired, extended, is_stretched, may_follow, notes_restore }
 import ./rotation { Rotation }
-import ./rumor { Accuser, NodeId, Rank, Rumor }
+import ./rumor { Accuser, Life, NodeId, Rank, Rumor }
 import ./suspicion { Testimony }
 
 // The time from the start of one probe to the next, unless the first is still going. Poor health
@@ -49,8 +49,14 @@ pub type Node {
   }
 
 // The cluster's ids run from 0 up to its size. Its nodes can share a seed, as each draws from a
-// stream of its own.
-pub fn Node.new(me: NodeId, cluster_size: Size, seed: u64) -> Node {
+// stream of its own. A later life starts just as the first did, and makes the same random choices.
+pub fn Node.new(
+  me: NodeId,
+  cluster_size: Size,
+  seed: u64,
+  life: Life = 1,
+  now: Duration = 0s,
+) -> Node {
   // The shortest wait is 2s × ⌈log₂ nodes⌉.
   claim every doublings in 1..=56 {
     if 1 << (doublings - 1) < cluster_size <= 1 << doublings {
@@ -67,9 +73,9 @@ pub fn Node.new(me: NodeId, cluster_size: Size, seed: u64) -> Node {
   spread = max(cluster_size - 1, 1).bit_width()
 
   // Nodes start at different times within the first interval, so that they don't probe in step.
-  first_probe_at = 1ms * rng.below(probe_interval.ms())
+  first_probe_at = now + 1ms * rng.below(probe_interval.ms())
   Node {
-    roster: Roster(me, shortest_wait: probe_interval * 2 * spread),
+    roster: Roster(me, shortest_wait: probe_interval * 2 * spread, life: life),
     wake_at: first_probe_at,
     gossip: Gossip(retellings: 3 * spread),
     rotation: Rotation(cluster_size, rng),
@@ -403,7 +409,7 @@ fn Node.revisit(edit self, removed: NodeId, edit out: Outbox) {
 
 fn Node.next_probe_id(edit self) -> ProbeId {
   @pings_numbered += 1
-  ProbeId { origin: @roster.me, number: @pings_numbered }
+  ProbeId { origin: @roster.me, life: @roster.rank.life, number: @pings_numbered }
 }
 
 fn Node.ask_helpers(edit self, take probe: Probe, now: Duration, edit out: Outbox) {

@@ -320,3 +320,34 @@ test "a suspicion from a packet goes by the health before that packet, for as lo
   prober.get(Packet { ..ack, rumors: [accusation_of_4(by: 2)] }, now)
   expect prober.wait_for(NodeId(4)) == wait / 2
 }
+
+test "a later life repeats the first one's choices, but takes none of its replies" {
+  var first = node(0), second = Node(NodeId(0), 5, seed: 1, life: 2, now: 1m)
+  expect second.wake_at == first.wake_at + 1m
+  ping = first.wake().only_packet()
+  requests = first.wake().packets
+  expect second.wake().only_packet().to == ping.to
+  expect second.wake().packets.map(request => request.to) == requests.map(request => request.to)
+
+  before = second.probe
+  second.get(each(reply_to(ping), nack_for(requests[0])), second.wake_at)
+  expect before is not none and second.probe == before
+}
+
+test "a probe of an earlier life doesn't accuse a later one" {
+  var prober = node(0)
+  target = prober.wake().only_packet().to
+  request = prober.wake().packets[0]
+  news = Rumor { subject: target, rank: Rank { life: 2 } }
+  prober.get(Packet { ..nack_for(request), rumors: [news] }, prober.wake_at)
+  expect prober.wake().events == [:health_changed(8, 5)]
+}
+
+test "an accuser counts once, though it accuses in two lives" {
+  var prober = Node(NodeId(0), 5, seed: 1, life: 2)
+  target = prober.wake().only_packet().to
+  earlier = Rumor { ..accusation_of_4(by: 0), subject: target }
+  prober.get(from_1(:ping(probe_of_1(1)), [earlier]), prober.wake_at)
+  prober.wake()
+  expect prober.wake().events == [:health_changed(8, 4)] and prober.wait_for(target) == 48s
+}

@@ -1,9 +1,10 @@
 // One attempt to hear from a peer: first directly, and then through helpers.
 import ./health { Health, probe_timeout }
-import ./rumor { NodeId, Rank }
+import ./rumor { Life, NodeId, Rank }
 
-// Replies quote this, so that a late one isn't taken for the answer to a later probe.
-pub data ProbeId { origin: NodeId, number: Int }
+// Replies quote this, so that a late one isn't taken for the answer to a later probe. Numbers start
+// again in each of the origin's lives.
+pub data ProbeId { origin: NodeId, life: Life = 1, number: Int }
 
 // `silent` holds the helpers that haven't replied.
 pub type Stage = direct | helped(asked_at: Duration, silent: List<NodeId>)

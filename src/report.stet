@@ -27,6 +27,9 @@ pub fn Report.record(edit self, entry: Entry, timeline: Timeline) -> Text {
         + @evidence(entry.node, subject, rank.counter, suspicion)
     }
     :restored(subject, counter) => "{lead} restores {@name(subject)} at counter {counter}\n"
+    :welcomed(subject, life, was_gone) => {
+      if was_gone or @is_tracing { "{lead} welcomes {@name(subject)} in life {life}\n" } else { "" }
+    }
     _ if not @is_tracing => ""
     :health_changed(before, after) => "{lead} goes from health {before} to {after}\n"
     :suspected(subject, rank, suspicion) => {

@@ -100,3 +100,10 @@ test "the summary writes all of its large counts the same way" {
     == "60.000s end, after 6,000 removals: "
       + "1,000 of crashed nodes, 2,000 of stalled or slow ones, 3,000 of running ones\n"
 }
+
+test "a welcome is shown if the peer was gone, and otherwise only in a trace" {
+  (e, line) = (NodeId(4), "20.000s a welcomes e in life 3\n")
+  expect printed(:welcomed(e, 3, true), is_tracing: each(false, true)) == line
+  expect printed(:welcomed(e, 3, false), is_tracing: true) == line
+  expect printed(:welcomed(e, 3, false), is_tracing: false) == ""
+}

@@ -1,7 +1,7 @@
 // What one node believes about its peers, and how rumors and deadlines change that.
 import ./event { Event }
 import ./health { Health }
-import ./rumor { NodeId, Rank, Rumor }
+import ./rumor { Life, NodeId, Rank, Rumor }
 import ./stretch { Stretch }
 import ./suspicion { Suspicion, Testimony, Wait, enough_accusers }
 
@@ -96,7 +96,9 @@ pub type Roster {
     every id: NodeId { may_follow((old self).peer(id), @peer(id)) }
   }
 
-pub fn Roster.new(me: NodeId, shortest_wait: Wait) -> Roster { Roster { me, shortest_wait } }
+pub fn Roster.new(me: NodeId, shortest_wait: Wait, life: Life = 1) -> Roster {
+  Roster { me, shortest_wait, rank: Rank { life } }
+}
 
 pub fn Roster.peer(self, id: NodeId) -> Peer { @peers.get(id) else Peer {} }
 
@@ -169,7 +171,7 @@ pub fn Roster.hear(
 
   Rumor { subject, rank, accuser } = rumor
   if subject == @me {
-    if accuser is not none and rank >= @rank {
+    if accuser is not none and rank.life == @rank.life and rank.counter >= @rank.counter {
       @rank.counter = rank.counter + 1
       events.push(:refuted(@rank.counter))
     }
@@ -180,7 +182,7 @@ pub fn Roster.hear(
   known = @peer(subject).rank
   if rank < known { return }
   if rank > known {
-    if @has_removed(subject) {
+    if @has_removed(subject) and rank.life == known.life {
       @restored_at[subject] = @recent_restores(subject, now) + [now]
     }
 
@@ -197,6 +199,7 @@ pub fn Roster.hear(
 
 fn Peer.raise(edit self, id: NodeId, rank: Rank, edit events: List<Event>) {
   match @standing {
+    _ if rank.life > @rank.life => events.push(:welcomed(id, rank.life, @standing is :removed(_)))
     :trusted => {}
     :suspected(_) => events.push(:cleared(id, rank.counter))
     :removed(_) => events.push(:restored(id, rank.counter))

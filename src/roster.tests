@@ -135,3 +135,29 @@ test "in any order, the accusers that count are the distinct ones at the highest
   expect roster.peer(peer).rank.counter == highest
   expect roster.next_deadline() == deadlines[accusers.size]
 }
+
+fn Rumor.in_life(self, life: Life) -> Rumor { Rumor { ..self, rank: Rank { ..@rank, life } } }
+
+test "a later life cancels a suspicion at any counter, and the earlier life is then ignored" {
+  var roster = Roster(me, 5s)
+  roster.told(accusation(7, 2))
+  expect roster.told(refutation(0).in_life(2)) == [:welcomed(peer, 2, false)]
+  expect roster.told(accusation(each(0, 7, 99), 3)).is_empty()
+  expect roster.peer(peer) == Peer { rank: Rank { life: 2 } }
+}
+
+test "a welcome neither counts as a restore nor wipes one out" {
+  var roster = Roster(me, 1s)
+  roster.restore(1m)
+  roster.told(accusation(1, 2), 1m)
+  roster.reach(2m)
+  expect roster.told(accusation(each(0, 5), 2).in_life(3), 2m)
+    is [:welcomed(_, 3, true), :suspected(_, _, _)]
+  expect roster.next_deadline() == 2m + 16s
+}
+
+test "a node refutes only the accusations against its present life" {
+  var roster = Roster(me, 5s, life: 2)
+  expect roster.told(accusation(each(0, 5), 2, me)).is_empty()
+  expect roster.told(accusation(0, 2, me).in_life(2)) == [:refuted(1)]
+}

@@ -4,13 +4,17 @@ import ./health { Health }
 // A node's position in the cluster, from 0.
 pub type NodeId = distinct Int
 
+// A node begins in life 1, and each start adds one.
+pub type Life = Int where it >= 1
+
 // A node's personal counter. Only the node itself raises it, and only to refute an accusation.
 pub type Counter = Int where it >= 0
 
-// How recent a piece of news about a node is. Of two ranks, the higher one is believed.
-pub data Rank { counter: Counter = 0 }
+// How recent a piece of news about a node is. Of two ranks, the higher one is believed. They're
+// compared field by field, so a later life outranks all of an earlier one.
+pub data Rank { life: Life = 1, counter: Counter = 0 }
 
-pub Rank is Ordered
+Rank is Ordered
 
 // A node whose own probe went unanswered, and the health that it was left with.
 pub data Accuser { id: NodeId, health: Health }
