@@ -34,6 +34,7 @@ fn is_earlier(a: Happening, b: Happening) -> Bool {
 type Cluster {
   machines: List<Machine>,
   timeline: Timeline,
+  seed: u64,
   rng: random.Rng,
   queue: Heap<Happening> = Heap(),
   scheduled: Int = 0,
@@ -42,7 +43,7 @@ type Cluster {
 // Passes each event to `observe` in order of time, with the faults that were then in force.
 pub fn run<E>(script: Script, seed: u64, observe: fn(Entry, Timeline) fails E) -> List<Ending> {
   var cluster = Cluster(script, seed)
-  while cluster.queue.pop(is_earlier) is some(next) and next.at < script.length {
+  while cluster.next_before(script.length) is some(next) {
     for event in cluster.handle(next) {
       observe(Entry { at: next.at, node: next.machine, event }, cluster.timeline)
     }
@@ -59,7 +60,8 @@ fn Cluster.new(script: Script, seed: u64) -> Cluster {
   size = script.names.size
   var cluster = Cluster {
     machines: List.filled_by(size, index => Machine { node: Node(NodeId(index), size, seed) }),
-    timeline: Timeline(script.faults),
+    timeline: Timeline(script.faults, size),
+    seed,
     rng: random.stream(seed, size),  // The nodes use the streams below this one.
   }
 
@@ -70,13 +72,34 @@ fn Cluster.new(script: Script, seed: u64) -> Cluster {
   cluster
 }
 
+// Takes the next happening off the queue, once every fault up to that moment has begun. Each begins
+// at its own time, since it may queue something earlier.
+fn Cluster.next_before(edit self, end: Duration) -> Happening? {
+  while @timeline.next_fault_at() is some(at) and at < end and at <= (@queue.peek()?.at else end) {
+    @advance(at)
+  }
+
+  if (try @queue.peek()).at < end { @queue.pop(is_earlier) } else { none }
+}
+
+fn Cluster.advance(edit self, now: Duration) {
+  for change in @timeline.advance(now) { @start(change.node, change.at) }
+}
+
+fn Cluster.start(edit self, id: NodeId, now: Duration) {
+  node = Node(id, @machines.size, @seed, @timeline.life(id), now)
+  wake_at = node.wake_at
+  @machines[Int(id)] = Machine { node }
+  @set_alarm(id, wake_at)
+}
+
 fn Cluster.handle(edit self, take happening: Happening) -> List<Event> {
   Happening { at: now, machine: id, packet, .. } = take happening
+  @advance(now)
   edit machine = @machines[Int(id)]
   is_alarm = packet is none
   if is_alarm and machine.alarm != now { return [] }
 
-  @timeline.advance(now)
   condition = @timeline.condition(id)
   if condition is :crashed(_) { return [] }
   if packet is some(arrived) { machine.inbox.push(arrived) }

@@ -136,9 +136,7 @@ test "an answer that arrives just as the timeout ends is in time" {
 // What happens up to and including this time.
 fn Cluster.run_through(edit self, end: Duration) -> ignorable List<Event> {
   var events = List<Event>()
-  while @queue.peek()?.at is some(at) and at <= end and @queue.pop(is_earlier) is some(next) {
-    events += @handle(next)
-  }
+  while @next_before(end + 1us) is some(next) { events += @handle(next) }
 
   events
 }
@@ -673,4 +671,21 @@ test "a node that lags by 30s for 90s removes none of its healthy peers" (seed: 
 test "a node that lags by 3s for ten minutes is removed once by each of the others" (seed: u64) {
   outcome = play(["at 10s slow e by 3s for 10m", "run 11m"], seed)
   expect outcome.removals() == [(0, 4), (1, 4), (2, 4), (3, 4)] and outcome.is_whole()
+}
+
+test "a restart loses the packets that had arrived, and reads one that arrives at that moment" {
+  (arrival, is_read) = each((1s, false), (3s - 1us, false), (3s, true), (4s, true))
+  script = "nodes a b\nat 0s crash b\nat 0s stall a for 5s\nat 2s crash a\nat 3s start a\nrun 1m"
+  var cluster = Cluster(parse(script), 1)
+  (a, b) = (NodeId(0), NodeId(1))
+  rumors: List<Rumor> = [Rumor { subject: b, rank: Rank { life: 2 } }]
+  ping = Packet { from: b, to: a, message: :ping(ProbeId { origin: b, number: 1 }), rumors }
+  cluster.schedule(arrival, a, ping)
+  expect cluster.run_through(5s - 1us).is_empty()
+  expect cluster.run_through(5s).has(:welcomed(b, 2, false)) == is_read
+}
+
+test "a node starts again though the whole cluster was down" (seed: u64) {
+  expect play(["at 1s crash *", "at 1m start a", "run 6m"], seed).removals()
+    == [(0, 1), (0, 2), (0, 3), (0, 4)]
 }

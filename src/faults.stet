@@ -1,5 +1,5 @@
 // The troubles that a script causes, and which of them are in force as time passes.
-import ./rumor { NodeId }
+import ./rumor { Life, NodeId }
 
 pub type Group = everyone | only(Set<NodeId>)
 
@@ -10,10 +10,18 @@ pub fn Group.has(self, id: NodeId) -> Bool {
   }
 }
 
+fn Group.members(self, cluster_size: Size) -> List<NodeId> {
+  match self {
+    :everyone => List.filled_by(cluster_size, index => NodeId(index))
+    :only(ids) => ids.keys()
+  }
+}
+
 pub type Percent = Int where 0 <= it <= 100
 
 pub type Trouble =
   | crash(Group)
+  | start(Group)
   | stall(Group, until: Duration)
   | slow(Group, lag: Duration, until: Duration)
   | lose(Percent, from: Group, to: Group, until: Duration)
@@ -24,36 +32,82 @@ pub data Fault { start: Duration, trouble: Trouble }
 // What's really so of a node, which none of its peers can see.
 pub type Condition = crashed(at: Duration) | stalled(until: Duration) | slow | running
 
+// One node's lives. `ends` says how each one ended, so it's one short while the node is up.
+type History { life: Life = 1, ends: List<Condition> = [] }
+
+fn History.is_up(self) -> Bool { @ends.size < @life }
+
+// A start that took effect, which the driver has to carry out.
+pub data Change { at: Duration, node: NodeId }
+
+Change is Ordered
+
 pub type Timeline {
   upcoming: List<Fault>,     // The next to start is last.
   active: List<Fault> = [],  // These are in the order that they started.
+  histories: List<History>,
 }
 
-pub fn Timeline.new(faults: [Fault]) -> Timeline {
-  Timeline { upcoming: faults.sorted_by(fault => fault.start).reversed() }
+pub fn Timeline.new(faults: [Fault], cluster_size: Size) -> Timeline {
+  // At any one moment, crashes act before starts.
+  in_order = faults.sorted_by(fault => (fault.start, fault.trouble is :start(_)))
+  Timeline { upcoming: in_order.reversed(), histories: List.filled(cluster_size, History {}) }
 }
 
-pub fn Timeline.advance(edit self, now: Duration) {
-  while @upcoming.last() is some(next) and next.start <= now {
-    @active.push(next)
-    _ = @upcoming.pop()
+pub fn Timeline.next_fault_at(self) -> Duration? { @upcoming.last()?.start }
+
+// Returns the changes since the last call, in the order that they act.
+pub fn Timeline.advance(edit self, now: Duration) -> ignorable List<Change> {
+  var changes = List<Change>()
+  while @next_fault_at() is some(at) and at <= now and @upcoming.pop() is some(fault) {
+    @begin(fault, edit changes)
   }
 
   @active.retain(fault => match fault.trouble {
-    :crash(_) => true
+    :crash(_) | :start(_) => false
     :stall(_, until) | :slow(_, _, until) | :lose(_, _, _, until) => now < until
   })
+
+  changes.sort()
+  changes
 }
 
-// Gives the worst that applies. Another stall may still be in force when this one ends.
-pub fn Timeline.condition(self, id: NodeId) -> Condition {
+fn Timeline.begin(edit self, take fault: Fault, edit changes: List<Change>) {
+  at = fault.start
+  match fault.trouble {
+    :crash(group) => for node in group.members(@histories.size) {
+      edit history = @histories[Int(node)]
+      if history.is_up() { history.ends.push(:crashed(at)) }
+    }
+    :start(group) => for node in group.members(@histories.size) {
+      edit history = @histories[Int(node)]
+      if history.is_up() { continue }
+      history.life += 1
+      changes.push(Change { at, node })
+    }
+    :stall(_, _) | :slow(_, _, _) | :lose(_, _, _, _) => @active.push(fault)
+  }
+}
+
+// The life that a node is in, or its last one if it's down.
+pub fn Timeline.life(self, id: NodeId) -> Life { @histories[Int(id)].life }
+
+pub fn Timeline.condition(self, id: NodeId) -> Condition { @condition_in(id, @life(id)) }
+
+// How that life ended, or how it's going if it hasn't.
+pub fn Timeline.condition_in(self, id: NodeId, life: Life) -> Condition {
+  @histories[Int(id)].ends.get(life - 1) else @machine_condition(id)
+}
+
+// Gives the worst that applies to the machine, whether or not its node is up. Another stall may
+// still be in force when this one ends.
+fn Timeline.machine_condition(self, id: NodeId) -> Condition {
   var worst = Condition.running
   for fault in @active {
     match fault.trouble {
-      :crash(group) => if group.has(id) { return :crashed(fault.start) }
       :stall(group, until) => if group.has(id) { worst = :stalled(until) }
       :slow(group, lag, _) => if group.has(id) and lag > 0s and worst is :running { worst = :slow }
-      :lose(_, _, _, _) => {}
+      :crash(_) | :start(_) | :lose(_, _, _, _) => {}
     }
   }
 

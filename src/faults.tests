@@ -4,7 +4,7 @@ const b = NodeId(1)
 fn just(id: NodeId) -> Group { :only(Set.of([id])) }
 
 fn at(now: Duration, faults: [Fault]) -> Timeline {
-  var timeline = Timeline(faults)
+  var timeline = Timeline(faults, 2)
   timeline.advance(now)
   timeline
 }
@@ -32,4 +32,18 @@ test "lags add up, and a loss applies in one direction" {
   ])
   expect timeline.lag(a) == 3s and timeline.lag(b) == 2s
   expect timeline.losses(a, b) == [30] and timeline.losses(b, a).is_empty()
+}
+
+test "a start begins a life only for a node that's down, and each life keeps its own end" {
+  timeline = at(5s, [
+    Fault { start: 0s, trouble: :slow(just(a), 1s, 1m) },
+    Fault { start: 1s, trouble: :start(:everyone) },
+    Fault { start: 1s, trouble: :crash(just(a)) },
+    Fault { start: 2s, trouble: :crash(just(a)) },
+    Fault { start: 3s, trouble: :crash(just(a)) },
+    Fault { start: 4s, trouble: :start(just(a)) },
+  ])
+  expect timeline.life(a) == 3 and timeline.life(b) == 1
+  expect [1, 2, 3].map(life => timeline.condition_in(a, life))
+    == [:crashed(1s), :crashed(2s), :slow]
 }

@@ -449,3 +449,36 @@ test "the two factors multiply, and a stall is added afterwards" with scenarios 
     expect run_command("", input: script) == CommandResult { stdout: expected }
   })
 }
+
+test "a late reply to an earlier life doesn't save a crashed peer" with scenarios {
+  script = """
+    nodes a b
+    at 0s slow a by 1s for 1.9s
+    at 2s crash *
+    at 2s start a
+    run 25s
+    """
+  expected = """
+    1.171s b goes from health 8 to 7
+    1.171s b suspects a at counter 0 until 17.171s, accused by b
+    1.602s a goes from health 8 to 7
+    1.602s a suspects b at counter 0 until 17.602s, accused by a
+    3.602s a goes from health 8 to 7
+    3.602s a suspects b at counter 0 until 19.602s, accused by a
+    5.502s a goes from health 7 to 6
+    8.202s a goes from health 6 to 5
+    11.802s a goes from health 5 to 4
+    16.302s a goes from health 4 to 3
+    19.602s a removes b (crashed at 2.000s)
+      counter 0 unrefuted since 3.602s, with 16s allowed for 1 accuser
+      accused by a (health 7/8): its own probe failed at 3.602s
+    21.702s a goes from health 3 to 2
+    25.000s end, after 1 removal: 1 of crashed nodes, 0 of stalled or slow ones, 0 of running ones
+      a: running, life 2, health 2/8, counter 0, has removed b
+      b: crashed at 2.000s
+
+    """
+  with_tool(() => {
+    expect run_command("--trace", input: script) == CommandResult { stdout: expected }
+  })
+}

@@ -1,5 +1,5 @@
 // Puts a run into words. The nodes can't know whether a removal was deserved, but the report can,
-// so it says what was really so of each node that was removed.
+// so it says what was really so of each life that was removed.
 import ./cluster { Ending, Entry }
 import ./faults { Condition, Timeline }
 import ./health { full_health }
@@ -21,7 +21,7 @@ pub fn Report.record(edit self, entry: Entry, timeline: Timeline) -> Text {
   lead = "{clock(entry.at)} {@name(entry.node)}"
   match entry.event {
     :removed(subject, rank, suspicion) => {
-      condition = timeline.condition(subject)
+      condition = timeline.condition_in(subject, rank.life)
       @tally.count(condition)
       "{lead} removes {@name(subject)} ({describe(condition)})\n"
         + @evidence(entry.node, subject, rank.counter, suspicion)
@@ -111,6 +111,7 @@ fn Report.final_state(self, ending: Ending) -> Text {
     }
   }
 
+  if roster.rank.life > 1 { text += ", life {roster.rank.life}" }
   text += ", health {ending.node.health}/{full_health}, counter {roster.rank.counter}"
   if not suspected.is_empty() { text += ", suspects {@name_list(suspected)}" }
   if not removed.is_empty() { text += ", has removed {@name_list(removed)}" }

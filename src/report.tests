@@ -21,7 +21,7 @@ fn full_case() -> Suspicion {
 // What's printed when a has this event at 20s, while e is running.
 fn printed(event: Event, is_tracing: Bool) -> Text {
   var report = Report(names, is_tracing)
-  report.record(Entry { at: 20s, node: NodeId(0), event }, Timeline([]))
+  report.record(Entry { at: 20s, node: NodeId(0), event }, Timeline([], names.size))
 }
 
 test "a removal shows all of its evidence" {
@@ -83,7 +83,7 @@ test "the summary counts every removal, by the condition of the node that was re
   plan = script.parse(
     "nodes a b c d e\nat 0s crash b\nat 0s stall c for 1m\nat 0s slow d by 1s for 1m\nrun 1m"
   )
-  var report = Report(names, is_tracing: false), timeline = Timeline(plan.faults)
+  var report = Report(names, is_tracing: false), timeline = Timeline(plan.faults, names.size)
   timeline.advance(20s)
   for subject in [1, 2, 3, 4, 4, 4] {
     removal = Event.removed(NodeId(subject), Rank { counter: 0 }, full_case())

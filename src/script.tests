@@ -6,10 +6,11 @@ test "a script with every kind of line" {
     nodes web-1 web-2
     nodes db
 
-    at 1m30s crash db  # for good
+    at 1m30s crash db  # with no warning
     at 5s stall web-1,web-2 for 1.5s
     at 0s slow * by 250ms for 1m
     at 10s lose 30% from db to * for 20s
+    at 100s start *
     run 2m
     """
   expect parse(text) == Script {
@@ -20,6 +21,7 @@ test "a script with every kind of line" {
       Fault { start: 5s, trouble: :stall(group([0, 1]), 6.5s) },
       Fault { start: 0s, trouble: :slow(:everyone, 250ms, 1m) },
       Fault { start: 10s, trouble: :lose(30, group([2]), :everyone, 30s) },
+      Fault { start: 100s, trouble: :start(:everyone) },
     ],
   }
 }
@@ -46,10 +48,13 @@ test complaint {
   "at 1s crash a b"                    => "expected `crash NODES`"
   "at 1s slow a for 1s"                => "expected `slow NODES by TIME for TIME`"
   "at 1s lose 5%"                      => "expected `lose N% from NODES to NODES for TIME`"
-  "at 1s melt a"                       => "expected `crash`, `stall`, `slow` or `lose`"
+  "at 1s melt a"                       => "expected `crash`, `start`, `stall`, `slow` or `lose`"
   "at 1s crash a,z"                    => "no `nodes` line above names `z`"
   "at 1s lose 101% from a to b for 1s" => "`101%` isn't a whole percentage from 0% to 100%"
   "at 1m crash a"                      => "the run is over before this fault starts"
+  "at 1s start"                        => "expected `start NODES`"
+  "at 1s start z"                      => "no `nodes` line above names `z`"
+  "at 1m start a"                      => "the run is over before this fault starts"
   "at 59s crash a"                     => "accepted"
 }
 
