@@ -301,7 +301,7 @@ fn Run.expect_stretched_waits(self) {
         wait = [48s, 24s, 12s, 6s][suspicion.evidence.size - 1] * factors[(node, id, rank)]
         expect suspicion.deadline() == suspicion.since + wait + suspicion.extension
       }
-      :refuted(_) | :cleared(_, _) | :welcomed(_, _, _) => {}
+      :refuted(_) | :cleared(_, _) | :welcomed(_, _, _) | :dropped(_, _) => {}
     }
   }
 }
@@ -324,7 +324,7 @@ test "a node with both factors at their highest still removes a crashed peer, af
     and entry.at - suspicion.since == 1536s
 }
 
-type Belief = trusted | suspected | removed
+type Belief = trusted | suspected | removed | dropped
 
 // What a node's operator would believe of it, from its events alone.
 type Follower {
@@ -352,8 +352,9 @@ fn Follower.follow(edit self, event: Event) {
     :cleared(id, _) => @change(id, [:suspected], :trusted)
     :removed(id, _, _) => @change(id, [:suspected], :removed)
     :restored(id, _) => @change(id, [:removed], :trusted)
-    :welcomed(id, _, true) => @change(id, [:removed], :trusted)
+    :welcomed(id, _, true) => @change(id, [:removed, :dropped], :trusted)
     :welcomed(id, _, false) => @change(id, [:trusted, :suspected], :trusted)
+    :dropped(id, _) => @change(id, Belief.all, :dropped)
   }
 }
 
@@ -367,7 +368,7 @@ fn Run.expect_complete_events(self) {
       :cleared(id, counter) | :restored(id, counter) => {
         expect accused_at[(entry.node, id)].counter < counter <= followers[Int(id)].counter
       }
-      :health_changed(_, _) | :refuted(_) | :welcomed(_, _, _) => {}
+      :health_changed(_, _) | :refuted(_) | :welcomed(_, _, _) | :dropped(_, _) => {}
     }
   }
 
@@ -377,6 +378,7 @@ fn Run.expect_complete_events(self) {
       :trusted => Belief.trusted
       :suspected(_) => Belief.suspected
       :removed(_) => Belief.removed
+      :dropped => Belief.dropped
     })
 
     expect followers[index]

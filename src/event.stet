@@ -14,5 +14,7 @@ pub type Event =
   | removed(subject: NodeId, rank: Rank, suspicion: Suspicion)
   // A higher counter brought back a peer that was removed.
   | restored(subject: NodeId, counter: Counter)
-  // A later life is trusted afresh. `was_gone` says whether the peer had been removed.
+  // A later life is trusted afresh. `was_gone` says whether the peer had been removed or dropped.
   | welcomed(subject: NodeId, life: Life, was_gone: Bool)
+  // The peer said goodbye in this life.
+  | dropped(subject: NodeId, life: Life)

@@ -58,7 +58,7 @@ pub fn Gossip.rumors_for(edit self, destination: NodeId, roster: Roster) -> List
     evidence = match peer.standing {
       :suspected(open) => open.evidence[..]
       :removed(closed) if subject == destination => closed.evidence[..1]
-      :removed(_) | :trusted => continue
+      :removed(_) | :trusted | :dropped => continue
     }
 
     for testimony in evidence {

@@ -56,8 +56,8 @@ test "a node's own refutation rides on every packet" {
   }
 }
 
-test "a later life is retold as a refutation is" {
-  news = Rumor { subject: peer, rank: Rank { life: 2 } }
+test "a later life or a goodbye is retold as a refutation is" {
+  news = Rumor { subject: peer, rank: each(Rank { life: 2 }, Rank { is_goodbye: true }) }
   outdated = Rumor { ..accusation, rank: Rank { counter: 5 } }
   var teller = Teller {}
   for rumor in [news, outdated] {

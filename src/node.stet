@@ -138,7 +138,7 @@ pub fn Node.receive(edit self, packet: Packet, now: Duration, edit out: Outbox) 
     }
   }
 
-  // No accusation is dropped, unless a higher rank refutes it or it's no longer needed.
+  // No accusation is ignored, unless a higher rank refutes it or it's no longer needed.
   claim every rumor in packet.rumors {
     rumor.subject == @roster.me or @roster.peer(rumor.subject).knows(rumor)
   }
@@ -239,6 +239,7 @@ pub fn Node.receive(edit self, packet: Packet, now: Duration, edit out: Outbox) 
     :nack(id) => if edit @probe is some(probe) and probe.id == id {
       probe.hear_failure(packet.from)
     }
+    :goodbye => {}
   }
 
   @set_alarm(now)
@@ -365,6 +366,12 @@ pub fn Node.tick(edit self, now: Duration, edit out: Outbox) {
   @set_alarm(now)
 }
 
+// Says goodbye to every other node. The driver runs this life no further.
+pub fn Node.leave(edit self, edit out: Outbox) {
+  @roster.say_goodbye()
+  for peer in @rotation.peers(@roster) { @send(peer, :goodbye, edit out) }
+}
+
 // A node that runs after its alarm knows that it was stalled for at least the difference.
 fn Node.notice_stall(edit self, now: Duration) {
   claim every id: NodeId {
@@ -389,7 +396,7 @@ fn Node.start_probe(edit self, now: Duration, edit out: Outbox) {
   }
 
   @next_probe_at = now + probe_interval
-  if @rotation.peer_to_revisit(@roster) is some(removed) { @revisit(removed, edit out) }
+  if @rotation.peer_to_revisit(@roster) is some(gone) { @revisit(gone, edit out) }
 
   target = @rotation.next_target(@roster) else return
   id = @next_probe_id()
@@ -397,13 +404,14 @@ fn Node.start_probe(edit self, now: Duration, edit out: Outbox) {
   @send(target, :ping(id), edit out)
 }
 
-// Gives a removed peer a chance to refute. One helper tries too, since the direct link may be
-// what's broken. No reply is expected, so missing one costs no health.
-fn Node.revisit(edit self, removed: NodeId, edit out: Outbox) {
+// Gives a removed peer a chance to refute, or a dropped one to show a later life. One helper tries
+// too, since the direct link may be what's broken. No reply is expected, so missing one costs no
+// health.
+fn Node.revisit(edit self, gone: NodeId, edit out: Outbox) {
   id = @next_probe_id()
-  @send(removed, :ping(id), edit out)
-  if @rotation.helpers(removed, @roster).first() is some(helper) {
-    @send(helper, :retry(id, removed, probe_timeout(@health)), edit out)
+  @send(gone, :ping(id), edit out)
+  if @rotation.helpers(gone, @roster).first() is some(helper) {
+    @send(helper, :retry(id, gone, probe_timeout(@health)), edit out)
   }
 }
 

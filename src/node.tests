@@ -351,3 +351,25 @@ test "an accuser counts once, though it accuses in two lives" {
   prober.wake()
   expect prober.wake().events == [:health_changed(8, 4)] and prober.wait_for(target) == 48s
 }
+
+fn goodbye_of(id: NodeId) -> Rumor { Rumor { subject: id, rank: Rank { is_goodbye: true } } }
+
+test "a leaving node tells every other in order, with its usual rumors, and gets no reply" {
+  var leaver = node(0), hearer = node(1), out = Outbox {}
+  heard: List<Rumor> = [goodbye_of(NodeId(2)), accusation_of_4(by: 3)]
+  leaver.get(from_1(:ping(probe_of_1(1)), heard), 0s)
+  leaver.leave(edit out)
+  expect out.packets.map(packet => Int(packet.to)) == [1, 2, 3, 4]
+  expect out.packets.all(packet => packet.rumors == [goodbye_of(NodeId(0))] + heard)
+
+  reaction = hearer.get(out.packets[0], 0s)
+  expect reaction.packets.is_empty() and reaction.events[0] == :dropped(NodeId(0), 1)
+}
+
+test "a probe whose target says goodbye runs its course and costs health, but accuses nobody" {
+  var prober = node(0)
+  target = prober.wake().only_packet().to
+  prober.get(Packet { ..from_1(:goodbye, [goodbye_of(target)]), from: target }, prober.wake_at)
+  expect prober.wake().packets.size == 3
+  expect prober.wake().events == [:health_changed(8, 4)]
+}

@@ -30,6 +30,7 @@ pub fn Report.record(edit self, entry: Entry, timeline: Timeline) -> Text {
     :welcomed(subject, life, was_gone) => {
       if was_gone or @is_tracing { "{lead} welcomes {@name(subject)} in life {life}\n" } else { "" }
     }
+    :dropped(subject, _) => "{lead} drops {@name(subject)}, which said goodbye\n"
     _ if not @is_tracing => ""
     :health_changed(before, after) => "{lead} goes from health {before} to {after}\n"
     :suspected(subject, rank, suspicion) => {
@@ -102,12 +103,13 @@ fn Report.final_state(self, ending: Ending) -> Text {
   var text = "{@name(roster.me)}: {describe(ending.condition)}"
   if ending.condition is :crashed(_) { return text }
 
-  var suspected = List<NodeId>(), removed = List<NodeId>()
+  var suspected = List<NodeId>(), removed = List<NodeId>(), dropped = List<NodeId>()
   for id, peer in roster.peers {
     match peer.standing {
       :trusted => {}
       :suspected(_) => suspected.push(id)
       :removed(_) => removed.push(id)
+      :dropped => dropped.push(id)
     }
   }
 
@@ -115,6 +117,7 @@ fn Report.final_state(self, ending: Ending) -> Text {
   text += ", health {ending.node.health}/{full_health}, counter {roster.rank.counter}"
   if not suspected.is_empty() { text += ", suspects {@name_list(suspected)}" }
   if not removed.is_empty() { text += ", has removed {@name_list(removed)}" }
+  if not dropped.is_empty() { text += ", has dropped {@name_list(dropped)}" }
   text
 }
 

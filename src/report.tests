@@ -107,3 +107,8 @@ test "a welcome is shown if the peer was gone, and otherwise only in a trace" {
   expect printed(:welcomed(e, 3, false), is_tracing: true) == line
   expect printed(:welcomed(e, 3, false), is_tracing: false) == ""
 }
+
+test "a drop is always shown" {
+  expect printed(:dropped(NodeId(4), 3), is_tracing: each(false, true))
+    == "20.000s a drops e, which said goodbye\n"
+}

@@ -8,17 +8,19 @@ import ./suspicion { Suspicion, Testimony, Wait, enough_accusers }
 // A restore stretches new suspicions of that peer until it's this old.
 const restore_memory = 10m
 
-pub type Standing = trusted | suspected(Suspicion) | removed(Suspicion)
+pub type Standing = trusted | suspected(Suspicion) | removed(Suspicion) | dropped
 
 // A standing is always about the rank beside it, which is the highest that was heard.
 pub data Peer { rank: Rank = Rank {}, standing: Standing = :trusted }
 
 pub fn Peer.suspicion(self) -> Suspicion? {
   match @standing {
-    :trusted => none
+    :trusted | :dropped => none
     :suspected(suspicion) | :removed(suspicion) => suspicion
   }
 }
+
+pub fn Peer.is_gone(self) -> Bool { @standing is :removed(_) | :dropped }
 
 pub spec fn Peer.evidence(self) -> [Testimony] {
   if @suspicion() is some(suspicion) { suspicion.evidence } else { [] }
@@ -36,7 +38,7 @@ pub spec fn Peer.knows(self, rumor: Rumor) -> Bool {
   match @standing {
     :trusted => false
     :suspected(suspicion) => suspicion.has_accuser(accuser.id) or suspicion.evidence.size == 4
-    :removed(_) => true
+    :removed(_) | :dropped => true
   }
 }
 
@@ -111,6 +113,8 @@ fn Roster.recent_restores(self, id: NodeId, now: Duration) -> List<Duration> {
   times.filter(at => now - at < restore_memory)
 }
 
+pub fn Roster.say_goodbye(edit self) { @rank.is_goodbye = true }
+
 // Takes in a rumor that `source` passed on. `health` is this node's own.
 pub fn Roster.hear(
   edit self,
@@ -128,6 +132,7 @@ pub fn Roster.hear(
       :trusted => rumor.accuser is none
       :suspected(fresh) => fresh.since == now and fresh.evidence.size == 1
       :removed(_) => false
+      :dropped => rumor.rank.is_goodbye
     }
   }
 
@@ -182,7 +187,7 @@ pub fn Roster.hear(
   known = @peer(subject).rank
   if rank < known { return }
   if rank > known {
-    if @has_removed(subject) and rank.life == known.life {
+    if @has_removed(subject) and rank.life == known.life and not rank.is_goodbye {
       @restored_at[subject] = @recent_restores(subject, now) + [now]
     }
 
@@ -199,13 +204,14 @@ pub fn Roster.hear(
 
 fn Peer.raise(edit self, id: NodeId, rank: Rank, edit events: List<Event>) {
   match @standing {
-    _ if rank.life > @rank.life => events.push(:welcomed(id, rank.life, @standing is :removed(_)))
-    :trusted => {}
+    _ if rank.is_goodbye => events.push(:dropped(id, rank.life))
+    _ if rank.life > @rank.life => events.push(:welcomed(id, rank.life, @is_gone()))
+    :trusted | :dropped => {}
     :suspected(_) => events.push(:cleared(id, rank.counter))
     :removed(_) => events.push(:restored(id, rank.counter))
   }
 
-  self = Peer { rank }
+  self = Peer { rank, standing: if rank.is_goodbye { :dropped } else { :trusted } }
 }
 
 // Only a new suspicion takes the stretch. An open one keeps its own.
@@ -226,7 +232,7 @@ fn Peer.accuse(
     :suspected(suspicion) => if suspicion.add(testimony) {
       events.push(:suspected(id, @rank, suspicion))
     }
-    :removed(_) => {}
+    :removed(_) | :dropped => {}
   }
 }
 

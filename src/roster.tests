@@ -161,3 +161,37 @@ test "a node refutes only the accusations against its present life" {
   expect roster.told(accusation(each(0, 5), 2, me)).is_empty()
   expect roster.told(accusation(0, 2, me).in_life(2)) == [:refuted(1)]
 }
+
+fn goodbye(life: Life) -> Rumor {
+  Rumor { subject: peer, rank: Rank { life, is_goodbye: true } }
+}
+
+test "a goodbye replaces a suspicion or a removal, and only a later life undoes it" {
+  life = each(1, 3)
+  var roster = Roster(me, 1s)
+  roster.told(accusation(7, 2))
+  roster.reach(each(0s, 1m))
+  expect roster.told(goodbye(life), 1m) == [:dropped(peer, life)]
+  for rumor in [goodbye(life), refutation(99).in_life(life), accusation(99, 3).in_life(life)] {
+    expect roster.told(rumor, 1m).is_empty()
+  }
+
+  expect roster.reach(2m).is_empty() and roster.peer(peer).standing is :dropped
+  expect roster.told(refutation(0).in_life(4), 2m) == [:welcomed(peer, 4, true)]
+  expect roster.told(goodbye(life), 2m).is_empty()
+
+  // Neither the drop nor the welcome was a restore.
+  roster.told(accusation(0, 2).in_life(4), 2m)
+  expect roster.next_deadline() == 2m + 8s
+}
+
+test "a later life's goodbye is reported, though the peer was already dropped" {
+  var roster = Roster(me, 1s)
+  for life in 1..=2 { expect roster.told(goodbye(life)) == [:dropped(peer, life)] }
+}
+
+test "a node ignores its own earlier goodbye" {
+  var roster = Roster(me, 1s, life: 2)
+  expect roster.told(Rumor { ..goodbye(1), subject: me }).is_empty()
+  expect roster == Roster(me, 1s, life: 2)
+}

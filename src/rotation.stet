@@ -12,22 +12,22 @@ pub fn Rotation.new(cluster_size: Size, rng: random.Rng) -> Rotation {
   Rotation { cluster_size, rng }
 }
 
-// Returns none if every peer has been removed.
+// Returns none if every peer has been removed or dropped.
 pub fn Rotation.next_target(edit self, roster: Roster) -> NodeId? {
   while @lap.pop() is some(id) {
-    if not roster.has_removed(id) { return id }
+    if not roster.peer(id).is_gone() { return id }
   }
 
-  @lap = @peers(roster).filter(id => not roster.has_removed(id))
+  @lap = @peers(roster).filter(id => not roster.peer(id).is_gone())
   @rng.shuffle(edit @lap)
   @lap.pop()
 }
 
-// Between laps, picks one removed peer to try again. Without that, two sides of a split that had
-// removed each other would never speak again.
+// Between laps, picks one removed or dropped peer to try again. Without that, two sides of a split
+// that had removed each other would never speak again.
 pub fn Rotation.peer_to_revisit(edit self, roster: Roster) -> NodeId? {
-  if @lap.any(id => not roster.has_removed(id)) { return none }
-  @rng.choice(@peers(roster).filter(id => roster.has_removed(id)))
+  if @lap.any(id => not roster.peer(id).is_gone()) { return none }
+  @rng.choice(@peers(roster).filter(id => roster.peer(id).is_gone()))
 }
 
 // Only trusted peers are asked, since a silent helper counts against the asker's own health.
@@ -36,6 +36,6 @@ pub fn Rotation.helpers(edit self, target: NodeId, roster: Roster) -> List<NodeI
   @rng.sample(trusted, min(helpers_per_probe, trusted.size))
 }
 
-fn Rotation.peers(self, roster: Roster) -> List<NodeId> {
+pub fn Rotation.peers(self, roster: Roster) -> List<NodeId> {
   List.filled_by(@cluster_size, index => NodeId(index)).filter(id => id != roster.me)
 }

@@ -91,3 +91,15 @@ test "whenever peers are removed, a revisit comes just when all the others have 
     if rotation.next_target(roster) is some(id) { probed.add(id) }
   }
 }
+
+test "a dropped peer is revisited, but isn't probed or asked to help" (seed: u32) {
+  var roster = Roster(NodeId(0), 1s), rotation = Rotation(3, random.new(seed))
+  var events = List<Event>()
+  goodbye = Rumor { subject: NodeId(1), rank: Rank { is_goodbye: true } }
+  roster.hear(goodbye, NodeId(1), 8, 0s, edit events)
+  for _ in 0..3 {
+    expect rotation.peer_to_revisit(roster) == NodeId(1)
+    expect rotation.next_target(roster) == NodeId(2)
+    expect rotation.helpers(NodeId(2), roster).is_empty()
+  }
+}

@@ -11,8 +11,9 @@ pub type Life = Int where it >= 1
 pub type Counter = Int where it >= 0
 
 // How recent a piece of news about a node is. Of two ranks, the higher one is believed. They're
-// compared field by field, so a later life outranks all of an earlier one.
-pub data Rank { life: Life = 1, counter: Counter = 0 }
+// compared field by field, so a later life outranks all of an earlier one, and a goodbye outranks
+// every counter of its life.
+pub data Rank { life: Life = 1, is_goodbye: Bool = false, counter: Counter = 0 }
 
 Rank is Ordered
 
