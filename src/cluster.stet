@@ -83,7 +83,19 @@ fn Cluster.next_before(edit self, end: Duration) -> Happening? {
 }
 
 fn Cluster.advance(edit self, now: Duration) {
-  for change in @timeline.advance(now) { @start(change.node, change.at) }
+  for change in @timeline.advance(now) {
+    match change.action {
+      :leave => @leave(change.node, change.at)
+      :start => @start(change.node, change.at)
+    }
+  }
+}
+
+fn Cluster.leave(edit self, id: NodeId, now: Duration) {
+  if @timeline.machine_condition(id) is :stalled(_) { return }
+  var out = Outbox {}
+  @machines[Int(id)].node.leave(edit out)
+  for sent in take out.packets { @transmit(sent, now) }
 }
 
 fn Cluster.start(edit self, id: NodeId, now: Duration) {
@@ -101,7 +113,7 @@ fn Cluster.handle(edit self, take happening: Happening) -> List<Event> {
   if is_alarm and machine.alarm != now { return [] }
 
   condition = @timeline.condition(id)
-  if condition is :crashed(_) { return [] }
+  if condition is :crashed(_) | :left(_) { return [] }
   if packet is some(arrived) { machine.inbox.push(arrived) }
   if condition is :stalled(until) {
     @set_alarm(id, until)

@@ -21,6 +21,7 @@ pub type Percent = Int where 0 <= it <= 100
 
 pub type Trouble =
   | crash(Group)
+  | leave(Group)
   | start(Group)
   | stall(Group, until: Duration)
   | slow(Group, lag: Duration, until: Duration)
@@ -30,17 +31,30 @@ pub type Trouble =
 pub data Fault { start: Duration, trouble: Trouble }
 
 // What's really so of a node, which none of its peers can see.
-pub type Condition = crashed(at: Duration) | stalled(until: Duration) | slow | running
+pub type Condition =
+  | crashed(at: Duration)
+  | left(at: Duration)
+  | stalled(until: Duration)
+  | slow
+  | running
 
 // One node's lives. `ends` says how each one ended, so it's one short while the node is up.
 type History { life: Life = 1, ends: List<Condition> = [] }
 
 fn History.is_up(self) -> Bool { @ends.size < @life }
 
-// A start that took effect, which the driver has to carry out.
-pub data Change { at: Duration, node: NodeId }
+pub type Action = leave | start
 
-Change is Ordered
+// A leave or a start that took effect, which the driver has to carry out. A crash needs nothing
+// done.
+pub data Change { at: Duration, action: Action, node: NodeId }
+
+// The order in which troubles begin at any one moment.
+table turn(trouble: Trouble) -> Int {
+  :leave(_) => 1
+  :start(_) => 2
+  else      => 0
+}
 
 pub type Timeline {
   upcoming: List<Fault>,     // The next to start is last.
@@ -49,8 +63,7 @@ pub type Timeline {
 }
 
 pub fn Timeline.new(faults: [Fault], cluster_size: Size) -> Timeline {
-  // At any one moment, crashes act before starts.
-  in_order = faults.sorted_by(fault => (fault.start, fault.trouble is :start(_)))
+  in_order = faults.sorted_by(fault => (fault.start, turn(fault.trouble)))
   Timeline { upcoming: in_order.reversed(), histories: List.filled(cluster_size, History {}) }
 }
 
@@ -64,11 +77,11 @@ pub fn Timeline.advance(edit self, now: Duration) -> ignorable List<Change> {
   }
 
   @active.retain(fault => match fault.trouble {
-    :crash(_) | :start(_) => false
+    :crash(_) | :leave(_) | :start(_) => false
     :stall(_, until) | :slow(_, _, until) | :lose(_, _, _, until) => now < until
   })
 
-  changes.sort()
+  changes.sort_by(change => (change.at, change.action is :start, change.node))
   changes
 }
 
@@ -79,11 +92,17 @@ fn Timeline.begin(edit self, take fault: Fault, edit changes: List<Change>) {
       edit history = @histories[Int(node)]
       if history.is_up() { history.ends.push(:crashed(at)) }
     }
+    :leave(group) => for node in group.members(@histories.size) {
+      edit history = @histories[Int(node)]
+      if not history.is_up() { continue }
+      history.ends.push(:left(at))
+      changes.push(Change { at, action: :leave, node })
+    }
     :start(group) => for node in group.members(@histories.size) {
       edit history = @histories[Int(node)]
       if history.is_up() { continue }
       history.life += 1
-      changes.push(Change { at, node })
+      changes.push(Change { at, action: :start, node })
     }
     :stall(_, _) | :slow(_, _, _) | :lose(_, _, _, _) => @active.push(fault)
   }
@@ -101,13 +120,13 @@ pub fn Timeline.condition_in(self, id: NodeId, life: Life) -> Condition {
 
 // Gives the worst that applies to the machine, whether or not its node is up. Another stall may
 // still be in force when this one ends.
-fn Timeline.machine_condition(self, id: NodeId) -> Condition {
+pub fn Timeline.machine_condition(self, id: NodeId) -> Condition {
   var worst = Condition.running
   for fault in @active {
     match fault.trouble {
       :stall(group, until) => if group.has(id) { worst = :stalled(until) }
       :slow(group, lag, _) => if group.has(id) and lag > 0s and worst is :running { worst = :slow }
-      :crash(_) | :start(_) | :lose(_, _, _, _) => {}
+      :crash(_) | :leave(_) | :start(_) | :lose(_, _, _, _) => {}
     }
   }
 

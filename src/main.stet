@@ -8,12 +8,12 @@ import ./cluster
 import ./report { Report }
 import ./script { Script, ScriptError }
 
-// Runs a script of crashes, stalls and packet loss against a simulated cluster, and reports each
-// removal with its evidence. With no SCRIPT, it reads standard input.
+// Runs a script of crashes, restarts, stalls and packet loss against a simulated cluster, and
+// reports each removal with its evidence. With no SCRIPT, it reads standard input.
 data Options {
   script: cli.File?,
   seed: u64 = 1,  // decides probe order, latency and which packets are lost
-  trace: Bool,    // also print each suspicion, refutation and change of health
+  trace: Bool,    // also print each suspicion, refutation, welcome and change of health
 }
 
 Options is cli.Cli { script as "SCRIPT" }

@@ -2,6 +2,7 @@
 import server/scenarios { CommandResult, run_command, start_command }
 
 const crash_script: [u8] = embed "../examples/crash.txt"
+const deploy_script: [u8] = embed "../examples/deploy.txt"
 
 fn with_tool(scene: fn()) {
   scenarios.run(main, autostart: false, () => {
@@ -476,6 +477,229 @@ test "a late reply to an earlier life doesn't save a crashed peer" with scenario
     25.000s end, after 1 removal: 1 of crashed nodes, 0 of stalled or slow ones, 0 of running ones
       a: running, life 2, health 2/8, counter 0, has removed b
       b: crashed at 2.000s
+
+    """
+  with_tool(() => {
+    expect run_command("--trace", input: script) == CommandResult { stdout: expected }
+  })
+}
+
+test "a rolling deploy removes nobody" with scenarios {
+  expected = """
+    10.006s c drops a, which said goodbye
+    10.008s b drops a, which said goodbye
+    30.276s b welcomes a in life 2
+    30.285s c welcomes a in life 2
+    40.003s a drops b, which said goodbye
+    40.007s c drops b, which said goodbye
+    60.275s c welcomes b in life 2
+    60.715s a welcomes b in life 2
+    70.010s a drops c, which said goodbye
+    70.010s b drops c, which said goodbye
+    90.274s b welcomes c in life 2
+    90.289s a welcomes c in life 2
+    120.000s end, after 0 removals: 0 of crashed nodes, 0 of stalled or slow ones, 0 of running ones
+      a: running, life 2, health 8/8, counter 0
+      b: running, life 2, health 8/8, counter 0
+      c: running, life 2, health 8/8, counter 0
+
+    """
+  with_tool(() => {
+    scenarios.write_file("deploy.txt", deploy_script)
+    expect run_command("deploy.txt") == CommandResult { stdout: expected }
+  })
+}
+
+test "a welcome isn't a restore, and an earlier restore still counts" with scenarios {
+  script = """
+    nodes a b
+    at 10s stall b for 25s
+    at 50s crash b
+    at 100s start b
+    at 120s crash b
+    at 130s leave b
+    run 3m
+    """
+  expected = """
+    27.602s a removes b (stalled)
+      counter 0 unrefuted since 11.602s, with 16s allowed for 1 accuser
+      accused by a (health 7/8): its own probe failed at 11.602s
+    35.001s a restores b at counter 1
+    83.602s a removes b (crashed at 50.000s)
+      counter 1 unrefuted since 51.602s, with 32s allowed for 1 accuser
+      stretched 2x, as a had lately restored b
+      accused by a (health 7/8): its own probe failed at 51.602s
+    100.279s a welcomes b in life 2
+    153.202s a removes b (crashed at 120.000s)
+      counter 0 unrefuted since 121.202s, with 32s allowed for 1 accuser
+      stretched 2x, as a had lately restored b
+      accused by a (health 7/8): its own probe failed at 121.202s
+    180.000s end, after 3 removals: 2 of crashed nodes, 1 of stalled or slow ones, 0 of running ones
+      a: running, health 0/8, counter 0, has removed b
+      b: crashed at 120.000s
+
+    """
+  with_tool(() => {
+    expect run_command("", input: script) == CommandResult { stdout: expected }
+  })
+}
+
+test "a crash acts before a leave and a start at the same moment" with scenarios {
+  script = """
+    nodes a b c
+    at 10s crash c
+    at 15s start *
+    at 30s start c
+    at 30s leave c
+    at 30s crash c
+    run 40s
+    """
+  expected = """
+    12.171s b goes from health 8 to 7
+    12.171s b suspects c at counter 0 until 44.171s, accused by b
+    12.278s a suspects c at counter 0 until 44.278s, accused by b
+    12.288s b goes from health 7 to 8
+    12.602s a goes from health 8 to 7
+    12.602s a suspects c at counter 0 until 28.278s, accused by b a
+    13.306s b suspects c at counter 0 until 28.171s, accused by b a
+    14.171s b goes from health 8 to 7
+    14.502s a goes from health 7 to 6
+    14.514s a goes from health 6 to 7
+    15.423s a welcomes c in life 2
+    15.482s b welcomes c in life 2
+    15.518s a goes from health 7 to 8
+    16.071s b goes from health 7 to 6
+    16.081s b goes from health 6 to 7
+    17.084s b goes from health 7 to 8
+    30.430s a welcomes c in life 3
+    31.076s b welcomes c in life 3
+    40.000s end, after 0 removals: 0 of crashed nodes, 0 of stalled or slow ones, 0 of running ones
+      a: running, health 8/8, counter 0
+      b: running, health 8/8, counter 0
+      c: running, life 3, health 8/8, counter 0
+
+    """
+  with_tool(() => {
+    expect run_command("--trace", input: script) == CommandResult { stdout: expected }
+  })
+}
+
+test "a goodbye that reaches one node is retold to the rest" with scenarios {
+  script = """
+    nodes a b c d e
+    at 10s lose 100% from c to a,b,d for 1s
+    at 10s leave c
+    run 2m
+    """
+  expected = """
+    10.005s e drops c, which said goodbye
+    10.421s b drops c, which said goodbye
+    10.710s a drops c, which said goodbye
+    11.859s d drops c, which said goodbye
+    120.000s end, after 0 removals: 0 of crashed nodes, 0 of stalled or slow ones, 0 of running ones
+      a: running, health 8/8, counter 0, has dropped c
+      b: running, health 8/8, counter 0, has dropped c
+      c: left at 10.000s
+      d: running, health 8/8, counter 0, has dropped c
+      e: running, health 8/8, counter 0, has dropped c
+
+    """
+  with_tool(() => {
+    expect run_command("", input: script) == CommandResult { stdout: expected }
+  })
+}
+
+test "a restarted node learns afresh who is down" with scenarios {
+  script = """
+    nodes a b c d e
+    at 10s leave c
+    at 10s crash d
+    at 60s crash a
+    at 60s start a
+    run 4m
+    """
+  expected = """
+    10.003s b drops c, which said goodbye
+    10.005s a drops c, which said goodbye
+    10.005s e drops c, which said goodbye
+    23.171s b removes d (crashed at 10.000s)
+      counter 0 unrefuted since 11.171s, with 12s allowed for 3 accusers
+      accused by b (health 7/8): its own probe failed at 11.171s
+      accused by e (health 7/8): heard from e at 13.426s
+      accused by a (health 7/8): heard from a at 14.711s
+    23.275s a removes d (crashed at 10.000s)
+      counter 0 unrefuted since 11.275s, with 12s allowed for 3 accusers
+      accused by b (health 7/8): heard from b at 11.275s
+      accused by e (health 7/8): heard from b at 13.580s
+      accused by a (health 7/8): its own probe failed at 14.602s
+    23.280s e removes d (crashed at 10.000s)
+      counter 0 unrefuted since 11.280s, with 12s allowed for 3 accusers
+      accused by b (health 7/8): heard from b at 11.280s
+      accused by e (health 7/8): its own probe failed at 13.319s
+      accused by a (health 7/8): heard from a at 15.432s
+    64.408s a drops c, which said goodbye
+    84.079s a removes d (crashed at 10.000s)
+      counter 0 unrefuted since 60.079s, with 24s allowed for 2 accusers
+      accused by b (health 7/8): heard from b at 60.079s
+      accused by a (health 6/8): its own probe failed at 61.602s
+    240.000s end, after 4 removals: 4 of crashed nodes, 0 of stalled or slow ones, 0 of running ones
+      a: running, life 2, health 8/8, counter 0, has removed d, has dropped c
+      b: running, health 8/8, counter 0, has removed d, has dropped c
+      c: left at 10.000s
+      d: crashed at 10.000s
+      e: running, health 8/8, counter 0, has removed d, has dropped c
+
+    """
+  with_tool(() => {
+    expect run_command("", input: script) == CommandResult { stdout: expected }
+  })
+}
+
+test "a stalled node leaves without a goodbye, and its stall outlasts the restart" with scenarios {
+  script = """
+    nodes a b c
+    at 9s stall c for 40s
+    at 10s leave c
+    at 20s start c
+    run 1m
+    """
+  expected = """
+    26.602s a removes c (left at 10.000s)
+      counter 0 unrefuted since 10.602s, with 16s allowed for 2 accusers
+      accused by a (health 7/8): its own probe failed at 10.602s
+      accused by b (health 7/8): heard from b at 12.278s
+    26.708s b removes c (left at 10.000s)
+      counter 0 unrefuted since 10.708s, with 16s allowed for 2 accusers
+      accused by a (health 7/8): heard from a at 10.708s
+      accused by b (health 7/8): its own probe failed at 12.171s
+    49.001s b welcomes c in life 2
+    49.001s a welcomes c in life 2
+    60.000s end, after 2 removals: 2 of crashed nodes, 0 of stalled or slow ones, 0 of running ones
+      a: running, health 8/8, counter 0
+      b: running, health 8/8, counter 0
+      c: running, life 2, health 8/8, counter 0
+
+    """
+  with_tool(() => {
+    expect run_command("", input: script) == CommandResult { stdout: expected }
+  })
+}
+
+test "a goodbye that's overtaken by the next life drops nobody" with scenarios {
+  script = """
+    nodes a b c
+    at 10s slow c by 5s for 1ms
+    at 10s leave c
+    at 11s start c
+    run 30s
+    """
+  expected = """
+    11.283s b welcomes c in life 2
+    11.424s a welcomes c in life 2
+    30.000s end, after 0 removals: 0 of crashed nodes, 0 of stalled or slow ones, 0 of running ones
+      a: running, health 8/8, counter 0
+      b: running, health 8/8, counter 0
+      c: running, life 2, health 8/8, counter 0
 
     """
   with_tool(() => {

@@ -45,7 +45,7 @@ pub fn Report.record(edit self, entry: Entry, timeline: Timeline) -> Text {
 
 fn Tally.count(edit self, condition: Condition) {
   match condition {
-    :crashed(_) => @crashed += 1
+    :crashed(_) | :left(_) => @crashed += 1
     :stalled(_) | :slow => @impaired += 1
     :running => @running += 1
   }
@@ -101,7 +101,7 @@ pub fn Report.summary(self, length: Duration, endings: [Ending]) -> Text {
 fn Report.final_state(self, ending: Ending) -> Text {
   roster = ending.node.roster
   var text = "{@name(roster.me)}: {describe(ending.condition)}"
-  if ending.condition is :crashed(_) { return text }
+  if ending.condition is :crashed(_) | :left(_) { return text }
 
   var suspected = List<NodeId>(), removed = List<NodeId>(), dropped = List<NodeId>()
   for id, peer in roster.peers {
@@ -128,6 +128,7 @@ fn Report.name_list(self, ids: [NodeId]) -> Text { ids.sorted().map(id => @name(
 fn describe(condition: Condition) -> Text {
   match condition {
     :crashed(at) => "crashed at {clock(at)}"
+    :left(at) => "left at {clock(at)}"
     :stalled(_) => "stalled"
     :slow => "slow"
     :running => "running"

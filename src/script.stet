@@ -75,6 +75,7 @@ fn Draft.add_node(edit self, name: Str) {
 fn Draft.read_trouble(self, words: [Str], start: Duration) -> Trouble {
   match words {
     ["crash", nodes] => :crash(@read_group(nodes))
+    ["leave", nodes] => :leave(@read_group(nodes))
     ["start", nodes] => :start(@read_group(nodes))
     ["stall", nodes, "for", length] => :stall(@read_group(nodes), start + read_time(length))
     ["slow", nodes, "by", lag, "for", length] => {
@@ -89,11 +90,12 @@ fn Draft.read_trouble(self, words: [Str], start: Duration) -> Trouble {
 
 table usage(fault: Str) -> Str {
   "crash" => "`crash NODES`"
+  "leave" => "`leave NODES`"
   "start" => "`start NODES`"
   "stall" => "`stall NODES for TIME`"
   "slow"  => "`slow NODES by TIME for TIME`"
   "lose"  => "`lose N% from NODES to NODES for TIME`"
-  else    => "`crash`, `start`, `stall`, `slow` or `lose`"
+  else    => "`crash`, `leave`, `start`, `stall`, `slow` or `lose`"
 }
 
 fn Draft.read_group(self, word: Str) -> Group {

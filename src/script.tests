@@ -11,6 +11,7 @@ test "a script with every kind of line" {
     at 0s slow * by 250ms for 1m
     at 10s lose 30% from db to * for 20s
     at 100s start *
+    at 110s leave web-2,db
     run 2m
     """
   expect parse(text) == Script {
@@ -22,6 +23,7 @@ test "a script with every kind of line" {
       Fault { start: 0s, trouble: :slow(:everyone, 250ms, 1m) },
       Fault { start: 10s, trouble: :lose(30, group([2]), :everyone, 30s) },
       Fault { start: 100s, trouble: :start(:everyone) },
+      Fault { start: 110s, trouble: :leave(group([1, 2])) },
     ],
   }
 }
@@ -48,13 +50,16 @@ test complaint {
   "at 1s crash a b"                    => "expected `crash NODES`"
   "at 1s slow a for 1s"                => "expected `slow NODES by TIME for TIME`"
   "at 1s lose 5%"                      => "expected `lose N% from NODES to NODES for TIME`"
-  "at 1s melt a"                       => "expected `crash`, `start`, `stall`, `slow` or `lose`"
+  "at 1s melt a"                       => "expected `crash`, `leave`, `start`, `stall`, `slow` or `lose`"
   "at 1s crash a,z"                    => "no `nodes` line above names `z`"
   "at 1s lose 101% from a to b for 1s" => "`101%` isn't a whole percentage from 0% to 100%"
   "at 1m crash a"                      => "the run is over before this fault starts"
   "at 1s start"                        => "expected `start NODES`"
   "at 1s start z"                      => "no `nodes` line above names `z`"
   "at 1m start a"                      => "the run is over before this fault starts"
+  "at 1s leave a b"                    => "expected `leave NODES`"
+  "at 1s leave z"                      => "no `nodes` line above names `z`"
+  "at 1m leave a"                      => "the run is over before this fault starts"
   "at 59s crash a"                     => "accepted"
 }
 
