@@ -372,18 +372,18 @@ fn Run.expect_complete_events(self) {
     }
   }
 
-  for index, ending in @endings {
-    roster = ending.node.roster
-    beliefs = List.filled_by(5, id => match roster.peer(NodeId(id)).standing {
-      :trusted => Belief.trusted
-      :suspected(_) => Belief.suspected
-      :removed(_) => Belief.removed
-      :dropped => Belief.dropped
-    })
+  for index, ending in @endings { followers[index].expect_same_as(ending.node) }
+}
 
-    expect followers[index]
-      == Follower { health: ending.node.health, counter: roster.rank.counter, beliefs }
-  }
+fn Follower.expect_same_as(self, node: Node) {
+  beliefs = List.filled_by(5, id => match node.roster.peer(NodeId(id)).standing {
+    :trusted => Belief.trusted
+    :suspected(_) => Belief.suspected
+    :removed(_) => Belief.removed
+    :dropped => Belief.dropped
+  })
+
+  expect self == Follower { health: node.health, counter: node.roster.rank.counter, beliefs }
 }
 
 test "whatever goes wrong, a node's events tell all that it did" (mishaps: Mishaps, seed: u64) {
@@ -690,4 +690,165 @@ test "a restart loses the packets that had arrived, and reads one that arrives a
 test "a node starts again though the whole cluster was down" (seed: u64) {
   expect play(["at 1s crash *", "at 1m start a", "run 6m"], seed).removals()
     == [(0, 1), (0, 2), (0, 3), (0, 4)]
+}
+
+// These are in the order that they act at any one moment.
+type Verb = crash | leave | start
+
+// A script's line, for one node or for all. With `back_after`, a start follows it.
+data Switch { at: Second, verb: Verb, name: Name?, back_after: Second? }
+type Switches = List<Switch> where it.size <= 10
+
+// Faults among the nodes a to e, which also leave and start. All of it is over by 2m.
+data Rehearsal { mishaps: Mishaps, switches: Switches }
+
+fn Rehearsal.switch_lines(self) -> List<(Duration, Verb, Name?)> {
+  var lines = List<(Duration, Verb, Name?)>()
+  for Switch { at, verb, name, back_after } in @switches {
+    if back_after is some(gap) { lines.push((1s * (at + gap), :start, name)) }
+    lines.push((1s * at, verb, name))
+  }
+
+  lines
+}
+
+fn Rehearsal.script(self, length: Duration) -> Text {
+  lines = @switch_lines().map(((at, verb, name)) => "\nat {at} {verb.name} {group(name)}")
+  script_lines(@mishaps, length) + lines.join("")
+}
+
+data Span { from: Duration, end: Condition? = none }
+
+// A plain model of a node's lives up to this time.
+fn Rehearsal.lives(self, id: NodeId, now: Duration) -> List<Span> {
+  var lines = @switch_lines(), lives: List<Span> = [Span { from: 0s }]
+  for (start, mishap) in @mishaps {
+    if mishap is :crash(name) { lines.push((1s * start, :crash, name)) }
+  }
+
+  for (at, verb, name) in lines.sorted_by(line => (line.0, Int(line.1))) {
+    if at > now or (name is some(one) and Int(one) != Int(id)) { continue }
+    last = lives.size - 1
+    is_up = lives[last].end is none
+    match verb {
+      :crash => if is_up { lives[last].end = :crashed(at) }
+      :leave => if is_up { lives[last].end = :left(at) }
+      :start => if not is_up { lives.push(Span { from: at }) }
+    }
+  }
+
+  lives
+}
+
+fn Rehearsal.is_up(self, id: NodeId, now: Duration) -> Bool {
+  @lives(id, now).any(life => life.end is none)
+}
+
+const five_ids = List.filled_by(5, index => NodeId(index))
+
+test "in any order of lines, each life begins and ends as in the plain model" (plan: Rehearsal) {
+  var timeline = quiet_cluster(plan.script(4m), 1).timeline
+  for second in 0..=121 {
+    timeline.advance(1s * second)
+    for id in five_ids {
+      lives = plan.lives(id, 1s * second)
+      expect timeline.life(id) == lives.size
+      for index, life in lives {
+        expect timeline.condition_in(id, index + 1)
+          == (life.end else timeline.machine_condition(id))
+      }
+    }
+  }
+}
+
+test "through any restarts, no node goes back to an earlier life, or drops one that didn't leave" (
+  plan: Rehearsal,
+  seed: u64,
+) {
+  // The latest life of each peer that each life of a node has heard of.
+  var latest = Map<(NodeId, Int, NodeId), Int>()
+  for Entry { at, node, event } in play([plan.script(4m)], seed).entries {
+    expect plan.is_up(node, at)
+    (subject, life) = match event {
+      :suspected(id, rank, _) | :removed(id, rank, _) => (id, rank.life)
+      :welcomed(id, number, _) | :dropped(id, number) => (id, number)
+      :health_changed(_, _) | :refuted(_) | :cleared(_, _) | :restored(_, _) => continue
+    }
+
+    lives = plan.lives(subject, at)
+    key = (node, plan.lives(node, at).size, subject)
+    expect (latest.get(key) else 1) <= life <= lives.size
+    latest[key] = life
+    if event is :dropped(_, _) {
+      expect lives[life - 1].end is some(:left(left_at))
+        and not in_force(plan.mishaps, left_at)
+          .any(mishap => mishap is :stall(name, _) and Int(name) == Int(subject))
+    }
+  }
+}
+
+test "after any restarts, those that are up trust each other, and remove or drop the rest" (
+  plan: Rehearsal,
+  seed: u64,
+) {
+  up = five_ids.filter(id => plan.is_up(id, 2m))
+
+  // The longer run leaves time for the longest possible wait.
+  (soon, later) = (play([plan.script(4m)], seed), play([plan.script(30m)], seed))
+  for me in up {
+    for id in five_ids {
+      peers = [soon, later].map(outcome => outcome.endings[Int(me)].node.roster.peer(id))
+      if up.has(id) {
+        expect peers.all(peer => peer.standing is :trusted)
+      } else {
+        expect peers[1].standing is :removed(_) | :dropped
+      }
+    }
+  }
+}
+
+test "through any restarts, a node's last life has all its events, and just its own stretches" (
+  plan: Rehearsal,
+  lag: Second,
+  seed: u64,
+) {
+  var outcome = play([plan.script(5m), "at 0s slow e by {lag}s for 1h"], seed)
+  lives = five_ids.map(id => plan.lives(id, 2m))
+  outcome.entries.retain(entry => lives[Int(entry.node)].all(life => life.from <= entry.at))
+  outcome.expect_stretched_waits()
+
+  var followers = List.filled(5, Follower {})
+  for entry in outcome.entries { followers[Int(entry.node)].follow(entry.event) }
+  for index, ending in outcome.endings { followers[index].expect_same_as(ending.node) }
+}
+
+test "leaves and starts at one moment act in the nodes' order, however they're written" (
+  seed: u64,
+) {
+  in_order = ["at 5s leave a,b,d", "at 5s start a,b", "at 5s slow a by 1s for 1s", "run 1m"]
+  mixed = [
+    "at 5s slow a by 1s for 1s",
+    "at 5s start b,a",
+    "at 5s leave d,b",
+    "at 5s leave a",
+    "run 1m",
+  ]
+  entries = play(in_order, seed).entries
+  expect entries.size > 0 and entries == play(mixed, seed).entries
+}
+
+test "at any size, and despite an overloaded machine, a rolling deploy costs no healthy node" (
+  overload: Overload,
+  downtime: Tenths,
+  seed: u64,
+) {
+  var faults = overload.faults()
+  for index in 0..overload.size {
+    (start, one) = (12s * index, Group.only(Set.of([NodeId(index)])))
+    faults.push(Fault { start, trouble: :leave(one) })
+    faults.push(Fault { start: start + 1s * downtime, trouble: :start(one) })
+  }
+
+  outcome = play_faults(overload.size, faults, overload_length + 2m, seed)
+  expect outcome.removals_among_the_healthy(overload.machine()).is_empty() and outcome.is_whole()
 }

@@ -706,3 +706,19 @@ test "a goodbye that's overtaken by the next life drops nobody" with scenarios {
     expect run_command("--trace", input: script) == CommandResult { stdout: expected }
   })
 }
+
+test "a closing line gives the life first, and dropped peers last" with scenarios {
+  script = """
+    nodes a b c d
+    at 0s crash a,b
+    at 0s start a
+    at 5s leave d
+    at 5m crash c
+    run 310s
+    """
+  with_tool(() => {
+    expect run_command("", input: script).stdout.contains(
+      "  a: running, life 2, health 4/8, counter 0, suspects c, has removed b, has dropped d\n"
+    )
+  })
+}
