@@ -1,7 +1,7 @@
 // Chooses the rumors that ride on each packet. They're read from the roster as the packet leaves,
 // so a node never repeats something that it has stopped believing.
 import ./roster { Roster }
-import ./rumor { NodeId, Rumor }
+import ./rumor { NodeId, Rank, Rumor }
 
 pub type Retellings = Int where it >= 1
 
@@ -13,11 +13,9 @@ pub type Gossip {
 
 pub fn Gossip.new(retellings: Retellings) -> Gossip { Gossip { retellings } }
 
-// Call this before the roster hears the rumor. A rank is worth spreading if it's new, or if
+// `known` is the peer's rank before the rumor. A rank is worth spreading if it's new, or if
 // somebody is still passing on an accusation that it refutes.
-pub fn Gossip.notice(edit self, rumor: Rumor, roster: Roster) {
-  if rumor.subject == roster.me { return }
-  known = roster.peer(rumor.subject).rank
+pub fn Gossip.notice(edit self, rumor: Rumor, known: Rank) {
   if rumor.rank > known or (rumor.rank < known and rumor.accuser is not none) {
     @fresh[rumor.subject] = @retellings
   }

@@ -21,8 +21,8 @@ type Teller {
 }
 
 fn Teller.hear(edit self, rumor: Rumor) {
-  @gossip.notice(rumor, @roster)
-  @roster.hear(rumor, other, health: 8, 0s, edit @events)
+  known = @roster.hear(rumor, other, health: 8, 0s, edit @events) else return
+  @gossip.notice(rumor, known)
 }
 
 fn Teller.tell(edit self, receiver: NodeId) -> List<Rumor> { @gossip.rumors_for(receiver, @roster) }

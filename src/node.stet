@@ -468,8 +468,8 @@ fn Node.finish_probe(edit self, missed: Size, edit out: Outbox) {
 }
 
 fn Node.hear(edit self, rumor: Rumor, source: NodeId, now: Duration, edit out: Outbox) {
-  @gossip.notice(rumor, @roster)
-  @roster.hear(rumor, source, @health, now, edit out.events)
+  known = @roster.hear(rumor, source, @health, now, edit out.events) else return
+  @gossip.notice(rumor, known)
 }
 
 fn Node.send(edit self, to: NodeId, message: Message, edit out: Outbox) {

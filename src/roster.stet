@@ -115,7 +115,8 @@ fn Roster.recent_restores(self, id: NodeId, now: Duration) -> List<Duration> {
 
 pub fn Roster.say_goodbye(edit self) { @rank.is_goodbye = true }
 
-// Takes in a rumor that `source` passed on. `health` is this node's own.
+// Takes in a rumor that `source` passed on. `health` is this node's own. Returns the rank that the
+// subject had before, or none if the subject is this node.
 pub fn Roster.hear(
   edit self,
   rumor: Rumor,
@@ -123,7 +124,7 @@ pub fn Roster.hear(
   health: Health,
   now: Duration,
   edit events: List<Event>,
-) {
+) -> ignorable Rank? {
   spec before = (old self).peer(rumor.subject)
 
   // A higher rank cancels whatever was held against the subject.
@@ -181,11 +182,11 @@ pub fn Roster.hear(
       events.push(:refuted(@rank.counter))
     }
 
-    return
+    return none
   }
 
   known = @peer(subject).rank
-  if rank < known { return }
+  if rank < known { return known }
   if rank > known {
     if @has_removed(subject) and rank.life == known.life and not rank.is_goodbye {
       @restored_at[subject] = @recent_restores(subject, now) + [now]
@@ -200,6 +201,8 @@ pub fn Roster.hear(
     edit peer = @peers.get_or_insert(subject, Peer {})
     peer.accuse(subject, testimony, @shortest_wait, stretch, edit events)
   }
+
+  known
 }
 
 fn Peer.raise(edit self, id: NodeId, rank: Rank, edit events: List<Event>) {
