@@ -37,12 +37,16 @@ pub type Node {
   claim if @probe is some(probe) { probe.rank <= @roster.peer(probe.target).rank }
   // No two probes share an id, so a reply to an earlier one can't be taken for a later one's.
   claim if @probe is some(probe) {
-    probe.id.origin == @roster.me and probe.id.number <= @pings_numbered
+    probe.id.origin == @roster.me
+      and probe.id.life == @roster.rank.life
+      and probe.id.number <= @pings_numbered
   }
   claim every method { @pings_numbered >= old @pings_numbered }
-  // A node keeps its id and its shortest wait, and never takes back a refutation.
+  // A node keeps its id, its life and its shortest wait, and never takes back a refutation.
   claim every method { @roster.rank >= old @roster.rank }
-  claim every method { @roster.me == old @roster.me }
+  claim every method {
+    @roster.me == old @roster.me and @roster.rank.life == old @roster.rank.life
+  }
   claim every method { @roster.shortest_wait == old @roster.shortest_wait }
   claim every method {
     every id: NodeId { may_follow((old @roster).peer(id), @roster.peer(id)) }
@@ -65,6 +69,7 @@ pub fn Node.new(
   }
 
   claim result.roster.me == me and result.roster.peers.is_empty() and result.health == 8
+  claim result.roster.rank == Rank { life }
 
   var rng = random.stream(seed, Int(me))
 
@@ -88,6 +93,16 @@ spec fn tells_rank(rumors: [Rumor], id: NodeId, rank: Rank) -> Bool {
   any rumor in rumors { rumor.subject == id and rumor.rank == rank }
 }
 
+spec fn tells_goodbye(rumors: [Rumor], id: NodeId, life: Life) -> Bool {
+  any rumor in rumors {
+    rumor.subject == id and rumor.rank.life == life and rumor.rank.is_goodbye
+  }
+}
+
+spec fn is_of_earlier_lives(rumors: [Rumor], id: NodeId, life: Life) -> Bool {
+  every rumor in rumors { rumor.subject != id or rumor.rank.life < life }
+}
+
 // Whether the testimony is one of the rumors, about `id` at this rank, heard just now.
 spec fn is_heard(
   testimony: Testimony,
@@ -106,6 +121,19 @@ spec fn has_no_news(rumors: [Rumor], id: NodeId, peer: Peer) -> Bool {
   every rumor in rumors { rumor.subject != id or peer.knows(rumor) }
 }
 
+// Whether the rumors refute a removal, and then also end that life. Gossip never picks both, since
+// it gives each peer just one rank.
+spec fn is_restored_in_passing(rumors: [Rumor], id: NodeId, before: Peer, after: Peer) -> Bool {
+  before.standing is :removed(_)
+    and (after.rank.life > before.rank.life or after.rank.is_goodbye)
+    and any rumor in rumors {
+      rumor.subject == id
+        and rumor.rank.life == before.rank.life
+        and not rumor.rank.is_goodbye
+        and rumor.rank.counter > before.rank.counter
+    }
+}
+
 spec fn is_reply(message: Message, probe: Probe?) -> Bool {
   probe is some(current) and (message == :ack(current.id) or message == :nack(current.id))
 }
@@ -118,9 +146,41 @@ pub fn Node.receive(edit self, packet: Packet, now: Duration, edit out: Outbox) 
     rumor.subject == @roster.me or @roster.peer(rumor.subject).rank >= rumor.rank
   }
 
-  // This node refutes every accusation against itself, whatever message it rides on.
+  // This node refutes every accusation against its present life, whatever message it rides on.
   claim every rumor in packet.rumors {
-    if rumor.subject == @roster.me and rumor.accuser is not none { @roster.rank > rumor.rank }
+    if @roster.is_accused_by(rumor) { @roster.rank.counter > rumor.rank.counter }
+  }
+
+  // It refutes nothing else, and no packet makes it say goodbye.
+  claim @roster.rank == old @roster.rank
+    or any rumor in packet.rumors { @roster.is_accused_by(rumor) }
+  claim @roster.rank.is_goodbye == old @roster.rank.is_goodbye
+
+  // Nothing about an earlier life of a peer makes this node suspect, remove or drop it.
+  claim every id: NodeId {
+    if is_of_earlier_lives(packet.rumors, id, (old @roster).peer(id).rank.life) {
+      @roster.peer(id) == extended((old @roster).peer(id), now - old @wake_at)
+    }
+  }
+
+  // Nobody is dropped without a goodbye in that life.
+  claim every id: NodeId {
+    if @roster.peer(id).standing is :dropped and @roster.peer(id) != (old @roster).peer(id) {
+      tells_goodbye(packet.rumors, id, @roster.peer(id).rank.life)
+    }
+  }
+
+  // A goodbye drops a peer at once, and only a later life undoes it.
+  claim every id: NodeId {
+    if id != @roster.me and tells_goodbye(packet.rumors, id, @roster.peer(id).rank.life) {
+      @roster.peer(id).standing is :dropped
+    }
+  }
+
+  claim every id: NodeId {
+    if (old @roster).peer(id).standing is :dropped and @roster.peer(id).standing is not :dropped {
+      @roster.peer(id).rank.life > (old @roster).peer(id).rank.life
+    }
   }
 
   // A peer's rank only rises to one that the packet gives it.
@@ -153,7 +213,10 @@ pub fn Node.receive(edit self, packet: Packet, now: Duration, edit out: Outbox) 
   // A new suspicion goes by the health before this packet, and by the restores after it.
   claim every id: NodeId { is_stretched(id, old @roster, @roster, old @health, now) }
 
-  claim every id: NodeId { notes_restore(id, old @roster, @roster, now) }
+  claim every id: NodeId {
+    notes_restore(id, old @roster, @roster, now)
+      or is_restored_in_passing(packet.rumors, id, (old @roster).peer(id), @roster.peer(id))
+  }
 
   // No packet removes anyone.
   claim every id: NodeId {
@@ -224,6 +287,25 @@ pub fn Node.receive(edit self, packet: Packet, now: Duration, edit out: Outbox) 
 
     invariant every id: NodeId {
       if @roster.has_removed(id) { @roster.peer(id) == (old @roster).peer(id) }
+    }
+
+    invariant every id: NodeId { may_follow((old @roster).peer(id), @roster.peer(id)) }
+
+    // These two lead from a restore to the refutation behind it, which the last one needs.
+    invariant every id: NodeId {
+      @roster.peer(id).rank == (old @roster).peer(id).rank
+        or tells_rank(packet.rumors, id, @roster.peer(id).rank)
+    }
+
+    invariant every id: NodeId {
+      if (old @roster).has_removed(id) and not @roster.has_removed(id) {
+        @roster.peer(id).rank > (old @roster).peer(id).rank
+      }
+    }
+
+    invariant every id: NodeId {
+      notes_restore(id, old @roster, @roster, now)
+        or is_restored_in_passing(packet.rumors, id, (old @roster).peer(id), @roster.peer(id))
     }
 
     @hear(rumor, packet.from, now, edit out)
@@ -298,6 +380,13 @@ pub fn Node.tick(edit self, now: Duration, edit out: Outbox) {
       out.events.has(:removed(id, @roster.peer(id).rank, suspicion))
     }
   }
+
+  // The timer drops nobody, undoes no drop and says no goodbye.
+  claim every id: NodeId {
+    (@roster.peer(id).standing is :dropped) == ((old @roster).peer(id).standing is :dropped)
+  }
+
+  claim @roster.rank.is_goodbye == old @roster.rank.is_goodbye
 
   // No suspect outstays its deadline.
   claim every id: NodeId {

@@ -71,8 +71,11 @@ pub spec fn is_stretched(
 }
 
 // Whether a restore has been noted just if there was one, and none that still counts is forgotten.
+// Neither a welcome nor a drop is a restore.
 pub spec fn notes_restore(id: NodeId, before: Roster, after: Roster, now: Duration) -> Bool {
-  if before.has_removed(id) and not after.has_removed(id) {
+  if before.has_removed(id)
+      and after.peer(id).standing is :trusted | :suspected(_)
+      and after.peer(id).rank.life == before.peer(id).rank.life {
     after.restores(id) == before.restores(id).filter(at => now - at < 10m) + [now]
   } else {
     after.restores(id) == before.restores(id)
@@ -90,6 +93,8 @@ pub type Roster {
 }
   // A node never suspects or removes itself.
   claim not @peers.has(@me)
+  // A peer is dropped just when the latest news of it is a goodbye.
+  claim every _, peer in @peers { (peer.standing is :dropped) == peer.rank.is_goodbye }
   // Every suspect's wait is worked out from the same shortest one.
   claim every _, peer in @peers {
     if peer.suspicion() is some(suspicion) { suspicion.shortest_wait == @shortest_wait }
@@ -105,6 +110,10 @@ pub fn Roster.new(me: NodeId, shortest_wait: Wait, life: Life = 1) -> Roster {
 pub fn Roster.peer(self, id: NodeId) -> Peer { @peers.get(id) else Peer {} }
 
 pub fn Roster.has_removed(self, id: NodeId) -> Bool { @peer(id).standing is :removed(_) }
+
+pub spec fn Roster.is_accused_by(self, rumor: Rumor) -> Bool {
+  rumor.subject == @me and rumor.rank.life == @rank.life and rumor.accuser is not none
+}
 
 pub spec fn Roster.restores(self, id: NodeId) -> [Duration] { @restored_at.get(id) else [] }
 
@@ -165,8 +174,14 @@ pub fn Roster.hear(
   claim is_stretched(rumor.subject, old self, self, health, now)
   claim every id: NodeId { notes_restore(id, old self, self, now) }
 
-  // This node refutes every accusation against itself.
-  claim if rumor.subject == @me and rumor.accuser is not none { @rank > rumor.rank }
+  // This node refutes every accusation against its present life, and nothing else.
+  claim if (old self).is_accused_by(rumor) {
+    @rank.counter > rumor.rank.counter
+  } else {
+    @rank == old @rank
+  }
+
+  claim @rank == Rank { ..old @rank, counter: @rank.counter }
   claim @rank >= old @rank and @me == old @me
 
   // No rumor removes anyone, or touches anyone but its subject.

@@ -23,3 +23,9 @@ pub data Accuser { id: NodeId, health: Health }
 // Says that `subject` has reached `rank`, which refutes every accusation at a lower one. With an
 // accuser, it also says that the subject then failed to answer.
 pub data Rumor { subject: NodeId, rank: Rank, accuser: Accuser? = none }
+
+pub proof fn lives_outrank_goodbyes_which_outrank_counters(a: Rank, b: Rank) {
+  claim if a.life > b.life { a > b }
+  claim if a.life == b.life and a.is_goodbye and not b.is_goodbye { a > b }
+  claim if a.life == b.life and a.is_goodbye == b.is_goodbye { (a > b) == (a.counter > b.counter) }
+}
