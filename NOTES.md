@@ -3,6 +3,9 @@
 ## Open questions
 - Does a goodbye packet carry the leaver's other rumors? The ticket doesn't say. It does here, since
   accusations ride on every packet.
+- Does a revisit of a dropped peer carry its goodbye, as one of a removed peer carries an accusation?
+  It doesn't here, since the ticket names just two times when a goodbye is retold. The ticket's cases
+  pass either way.
 - Should the complaint about an unknown fault name `leave` and `start`? It does here. "Prints just
   what it does today" is taken to be about the report.
 

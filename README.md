@@ -1,8 +1,8 @@
 # doubt
 
 Gossip membership in which a node that notices its own slowness grows more patient, while
-independent accusations shorten a suspect's wait. The command runs a script of crashes, stalls and
-packet loss on a simulated network, and reports each removal with its evidence.
+independent accusations shorten a suspect's wait. The command runs a script of crashes, restarts,
+stalls and packet loss on a simulated network, and reports each removal with its evidence.
 
     stet build
     tmp/main examples/crash.txt
@@ -22,8 +22,9 @@ packet loss on a simulated network, and reports each removal with its evidence.
   c: crashed at 10.000s
 ```
 
-Each removal says, in parentheses, what was really so of the removed node at that moment. To watch
-an overloaded machine lose health, and its accusations get refuted:
+Each removal says, in parentheses, what was really so of the removed node at that moment, or how
+the removed life had ended. To watch an overloaded machine lose health, and its accusations get
+refuted:
 
     tmp/main examples/overload.txt --trace
 
@@ -36,7 +37,9 @@ removed.
 
 ```
 nodes a b c d e                        # before any line that names them
-at 10s crash c                         # for good
+at 10s crash c                         # stops without a word
+at 10s leave b                         # says goodbye, and stops
+at 15s start b,c                       # after a crash or a leave
 at 20s stall d for 5s                  # does nothing, while its packets queue up
 at 30s slow e by 2s for 1m             # each packet to or from it is this late
 at 40s lose 30% from a,b to * for 20s  # one direction only
@@ -44,10 +47,49 @@ run 3m
 ```
 
 Wherever a fault names a node, it can have a list with commas, or `*` for all. Faults can overlap,
-and come in any order.
+and come in any order. At any one moment, crashes act first, then leaves, then starts.
 
 A thousand nodes take seconds to run. Memory grows with the square of their number, to 2 GB at 10,000.
 Each packet is checked against every fault in force, so one `*` is far quicker than a line per link.
+A leave sends a packet to every node, so `leave *` takes 1.5 GB at 3,000. Restarting a thousand nodes,
+one each second, takes about 40 seconds to run.
+
+## A rolling deploy
+
+This is examples/deploy.txt:
+
+```
+# Each server in turn says goodbye, and is back 20 seconds later.
+nodes a b c
+at 10s leave a
+at 30s start a
+at 40s leave b
+at 60s start b
+at 70s leave c
+at 90s start c
+run 2m
+```
+
+    tmp/main examples/deploy.txt
+
+```
+10.006s c drops a, which said goodbye
+10.008s b drops a, which said goodbye
+30.276s b welcomes a in life 2
+30.285s c welcomes a in life 2
+40.003s a drops b, which said goodbye
+40.007s c drops b, which said goodbye
+60.275s c welcomes b in life 2
+60.715s a welcomes b in life 2
+70.010s a drops c, which said goodbye
+70.010s b drops c, which said goodbye
+90.274s b welcomes c in life 2
+90.289s a welcomes c in life 2
+120.000s end, after 0 removals: 0 of crashed nodes, 0 of stalled or slow ones, 0 of running ones
+  a: running, life 2, health 8/8, counter 0
+  b: running, life 2, health 8/8, counter 0
+  c: running, life 2, health 8/8, counter 0
+```
 
 ## The rules that each node follows
 
@@ -66,34 +108,46 @@ Each packet is checked against every fault in force, so one `*` is far quicker t
   a node finds it spent stalled is added afterwards.
 - **Refute.** A node that hears itself accused raises its counter. That cancels the suspicion
   wherever it's heard, and brings the node back if it was removed.
+- **Leave.** A leaving node sends every other node a goodbye. Whoever hears it, directly or by
+  gossip, drops that peer at once, in place of any suspicion or removal.
+- **Start.** A node starts in its next life, and remembers nothing else. A later life outranks every
+  counter, accusation and goodbye of an earlier one, so whoever hears of it welcomes the node back.
+  A welcome isn't a restore, and stretches no wait.
 
 These are in src/node.stet and what it imports, which use no clock or network. src/cluster.stet
 drives them.
 
 ## What's proved
 
-For one node, whatever packets it gets and whenever it runs:
+For one life of one node, whatever packets it gets and whenever it runs:
 
 - A suspicion's deadline only comes earlier when it gains an accuser, and no accuser counts twice.
   A repeated or outdated accusation changes neither the evidence nor the deadline, which then only
   moves by the time that the node finds it spent stalled.
-- A higher counter leaves nothing of the older suspicion, even if that had ended in a removal, and
-  an old accusation can't bring it back. A peer's counter only rises to one that a packet gave.
-- A node that hears an accusation against itself, on any kind of packet, ends up with a higher
-  counter than the accusation's. It answers each ping at once, with that counter.
-- Each accuser that a node counts was either named in a packet, at the peer's current counter, or is
-  the node itself after a failed probe. Every such accuser is counted, until there are four, the
-  peer is removed or its counter rises.
+- A higher counter, a goodbye or a later life leaves nothing of the older suspicion, even if that had
+  ended in a removal, and an old accusation can't bring it back. A peer's life and counter only
+  move on to ones that a packet gave.
+- Once a node has heard of a peer's life, nothing about an earlier one, in a packet or from its own
+  failed probe, makes it suspect, remove or drop that peer.
+- A peer is dropped only when a packet holds its goodbye for that life, and then at once, unless a
+  later life is known. Only a later life undoes it. No packet or timer makes a node say goodbye.
+- A node that hears an accusation against its present life, on any kind of packet, ends up with a
+  higher counter than the accusation's. No other packet raises its counter. It answers each ping at
+  once, with that counter.
+- Each accuser that a node counts was either named in a packet, at the peer's current life and
+  counter, or is the node itself after a failed probe. Every such accuser is counted, until there are
+  four, the peer is removed or dropped, or its life or counter rises.
 - The shortest wait is 2s × ⌈log₂ nodes⌉, for two nodes or more. A deadline is 8, 4, 2 or 1 times
   that, for one to four accusers, times both factors, after the first accusation was heard, plus any
   time that was added. No wait is over 256 times the shortest.
 - A new suspicion's factors come from the node's health before the packet, or after its own failed
   probe, and from its restores of that peer that are less than ten minutes old, including one by
-  that packet. Each restore is noted, and nothing else is. The factors never change while the
-  suspicion lasts.
+  that packet. The factors never change while the suspicion lasts.
+- Each restore is noted, and nothing else is, so no welcome or drop. This leaves out a packet that
+  both refutes a removal and ends that life, which gossip never picks.
 - Worse health, or more recent restores, never gives a new suspicion a shorter wait.
-- The rumors that gossip picks for a packet have only counters that the node knows, and accusers that
-  it has counted.
+- The rumors that gossip picks for a packet have only lives, counters and goodbyes that the node
+  knows, and accusers that it has counted.
 - No packet removes a peer. Only the timer does, when a suspicion with at least one accuser has
   reached its deadline, and then it always does, and emits an event with the evidence. The timer is
   set for no later than the next deadline, or for now if that has passed. Once it has run, it's set
@@ -102,13 +156,13 @@ For one node, whatever packets it gets and whenever it runs:
   timeout of the node's health, its helpers get twice that, and only an answer ends it early.
 - Health rises by one for a prompt answer, and falls by one for a late or indirect one. A failed
   probe costs one, and one more for each helper that it was still waiting for. Nothing else changes
-  health, and a reply to an earlier probe doesn't count for the current one.
+  health, and a reply to an earlier probe, of this life or another, doesn't count for the current one.
 
-The proofs stop at `Node.new`, `Node.receive` and `Node.tick`, so they don't cover the driver that
-calls those, or the report. They take a packet at its word about who sent it and who accused whom.
-They cover the calls that return, and a forged counter of 2⁶³ − 1 would panic, though no script can
-make one. On a real network, packets would have to be authenticated. Times stop at about
-36,000 years.
+The proofs stop at `Node.new`, `Node.receive`, `Node.tick` and `Node.leave`, so they don't cover the
+driver that calls those, or the report. They take a packet at its word about who sent it, who accused
+whom and who said goodbye. They cover the calls that return, and a forged counter of 2⁶³ − 1 would
+panic, though no script can make one. On a real network, packets would have to be authenticated.
+Times stop at about 36,000 years.
 
 The build also refuses any use of the real clock or of unseeded random numbers, and any input or
 output outside src/main.stet.
@@ -125,6 +179,12 @@ output outside src/main.stet.
   These run on many seeds, and some on generated scripts of five nodes.
 - That removed survivors come back though some links stay broken, if one node can reach them all.
   This runs on generated scripts of five nodes.
+- That after any crashes, leaves and starts, the nodes that are up come to trust each other, and to
+  remove or drop the rest, and that each dropped life really did leave. These run on generated
+  scripts of five nodes, whose lives are compared with a plain model.
+- That a rolling deploy costs no healthy node, on the drawn clusters with an overloaded machine.
+  test/deploy.sh restarts 300 nodes at 5% loss.
+- Whom a goodbye is sent to, how it and a later life are retold, and what a restart forgets.
 - Choosing whom to probe and which helpers to wait for, starting a probe every second, a helper's
   own duties, that gossip leaves no rumor out, and that a packet carries just what gossip picked.
 - The exact lengths of timeouts, and that a new accuser adds no time to a deadline.
@@ -147,5 +207,8 @@ runs of an hour, with up to 33 nodes.
   every ten minutes at half the shortest wait, twice at the whole of it, and three times at double.
   At four times the shortest wait, which is 24s for five nodes, the stretch no longer covers the lag,
   and it's removed again after each restore.
+- **Restarts forget.** A restarted node has to find out again who is down, which can take a lap of
+  its probes. If nobody tells it of a dead peer's later life, it removes life 1, and the parentheses
+  say how that one ended.
 - **Deafness.** A node that hears nothing for long enough, or hears everything very late, still
   removes its peers from its own list. For one of five, that takes a steady lag of over 90s.
