@@ -1,19 +1,16 @@
 # Notes
 
 ## Open questions
-- Does a goodbye packet carry the leaver's other rumors? The ticket doesn't say. It does here, since
-  accusations ride on every packet.
-- Does a revisit of a dropped peer carry its goodbye, as one of a removed peer carries an accusation?
-  It doesn't here, since the ticket names just two times when a goodbye is retold. The ticket's cases
-  pass either way.
-- Should the complaint about an unknown fault name `leave` and `start`? It does here. "Prints just
-  what it does today" is taken to be about the report.
+- What should a script do if its timeouts get shorter as health gets worse? `timeout 1s at health 8`
+  alone would leave 600ms at health 7. The ticket allows that, but rule 3, from SPEC.md, forbids it.
+  The rule is kept, and such a script is refused as a mistake. The other way to keep it is to raise
+  the shorter timeouts, but then a run would use times that the script didn't ask for.
 
 ## Rules that must always hold
 1. A suspicion's deadline shortens only for distinct accusers, however often one repeats itself, and
    never because the node got better or a restore grew old. An accuser is the same in every life.
 2. A refutation with a higher counter always cancels an older suspicion of that life.
-3. A node's worsening health never shortens its probe timeout.
+3. A node's worsening health never shortens its probe timeout, whatever the script sets.
 4. Nobody is removed without an accuser, or before the deadline to refute has passed.
 5. One overloaded machine doesn't make the healthy ones remove each other.
 6. A node that stays down is removed or dropped in the end by every node that keeps running.
@@ -23,12 +20,16 @@
    drop that peer. Its own restart forgets what it had heard.
 10. Nobody is dropped without having said goodbye in that life.
 11. Once the faults are over, every node that's up comes to trust all the others that are up.
+12. A probe's helpers always get twice as long as its target did.
 
 ## Other rules
 - A packet takes 1 to 10 ms, plus any lag, so packets can overtake each other. Loss and lag are
   decided as it's sent. Overlapping lags add up, and overlapping losses are separate chances.
 - A fault is in force from its start up to, but not including, its end. One that would start when
   the run is already over is a mistake in the script.
+- The order of the timeouts is judged once the whole script is read, so a later line can mend it. The
+  complaint names the best two neighboring healths that clash, and the later line that set either.
+- A `timeout` line with a bad time or health is a mistake, even if a later line replaces it.
 - The report calls a node slow only while its lag is above zero, and rounds times down to the
   millisecond.
 - A node's name is made of ASCII letters, digits, `-`, `_` and `.`.
@@ -45,7 +46,8 @@
 - A welcome isn't a restore, and leaves earlier restores counting. Only the trace shows it, unless
   the peer was removed or dropped.
 - A leaving node sends one goodbye to every other node, in `nodes` order, even to those that it has
-  removed or dropped. It gets no reply. A stalled node leaves without any.
+  removed or dropped. It carries the leaver's other rumors, and gets no reply. A stalled node leaves
+  without any.
 - A drop replaces any suspicion or removal, and is neither a removal, a restore nor a welcome. The
   goodbye of a later life is reported even if the peer was already dropped.
 - A dropped peer isn't probed or asked to help. A probe that's under way runs its course and costs
@@ -65,7 +67,9 @@
 - A removal isn't passed on. Each node removes a peer when its own deadline passes.
 - Each time that a node has probed all its peers, it pings one that it has removed or dropped, both
   directly and through one helper. If it was removed, each is told the first accusation, so the
-  helper may suspect that peer until it refutes.
+  helper may suspect that peer until it refutes. If it was dropped, the revisit doesn't carry its
+  goodbye.
+- A helper waits the asker's timeout for the target, and not its own, also in a revisit.
 - A removal's parentheses describe the life that was removed. If that has ended, by a crash or a
   leave, it counts under crashed nodes, even if the node is up again.
 - The summary counts a removal for each node that made it, and again if it's repeated after a restore.
