@@ -99,7 +99,7 @@ fn Cluster.leave(edit self, id: NodeId, now: Duration) {
 }
 
 fn Cluster.start(edit self, id: NodeId, now: Duration) {
-  node = Node(id, @machines.size, @seed, @timeline.life(id), now)
+  node = Node(id, @machines.size, @seed, life: @timeline.life(id), now: now)
   wake_at = node.wake_at
   @machines[Int(id)] = Machine { node }
   @set_alarm(id, wake_at)

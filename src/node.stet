@@ -3,13 +3,14 @@
 import random
 import ./event { Event }
 import ./gossip { Gossip }
-import ./health { Health, after_probe, full_health, probe_timeout }
+import ./health { Health, after_probe, full_health }
 import ./packet { Message, Packet }
 import ./probe { Probe, ProbeId }
 import ./roster { Peer, Roster, expired, extended, is_stretched, may_follow, notes_restore }
 import ./rotation { Rotation }
 import ./rumor { Accuser, Life, NodeId, Rank, Rumor }
 import ./suspicion { Testimony }
+import ./timeouts { Timeouts, usual_timeouts }
 
 // The time from the start of one probe to the next, unless the first is still going. Poor health
 // doesn't stretch it, since refutations ride on probes and would then miss their deadlines.
@@ -24,6 +25,7 @@ pub type Node {
   pub readonly roster: Roster,
   pub readonly health: Health = full_health,
   pub readonly wake_at: Duration,
+  timeouts: Timeouts,
   gossip: Gossip,
   rotation: Rotation,
   probe: Probe? = none,
@@ -32,7 +34,7 @@ pub type Node {
   errands: List<Errand> = [],
 }
   // A probe always has the whole timeout that the node's health calls for.
-  claim if @probe is some(probe) { probe.timeout == probe_timeout(@health) }
+  claim if @probe is some(probe) { probe.timeout == @timeouts.at(@health) }
   // A probe is about a rank that its target has reached, so its failure can't raise that.
   claim if @probe is some(probe) { probe.rank <= @roster.peer(probe.target).rank }
   // No two probes share an id, so a reply to an earlier one can't be taken for a later one's.
@@ -58,6 +60,7 @@ pub fn Node.new(
   me: NodeId,
   cluster_size: Size,
   seed: u64,
+  timeouts: Timeouts = usual_timeouts,
   life: Life = 1,
   now: Duration = 0s,
 ) -> Node {
@@ -82,6 +85,7 @@ pub fn Node.new(
   Node {
     roster: Roster(me, shortest_wait: probe_interval * 2 * spread, life: life),
     wake_at: first_probe_at,
+    timeouts,
     gossip: Gossip(retellings: 3 * spread),
     rotation: Rotation(cluster_size, rng),
     next_probe_at: first_probe_at,
@@ -348,14 +352,14 @@ pub fn Node.tick(edit self, now: Duration, edit out: Outbox) {
     @probe is some(after)
       and after.continues(probe)
       and after.stage is not :direct
-      and after.due() == now + probe_timeout(@health) * 2
+      and after.due() == now + @timeouts.at(@health) * 2
   }
 
   // A new probe has an unused id, and the whole timeout from now.
   claim if @probe is some(probe) and (old @probe is none or has_failed(old @probe, now)) {
     probe.id.number > old @pings_numbered
       and probe.stage is :direct
-      and probe.due() == now + probe_timeout(@health)
+      and probe.due() == now + @timeouts.at(@health)
       and probe.rank == @roster.peer(probe.target).rank
   }
 
@@ -480,7 +484,7 @@ fn Node.start_probe(edit self, now: Duration, edit out: Outbox) {
   claim if @probe is some(probe) {
     probe.id.number > old @pings_numbered
       and probe.stage is :direct
-      and probe.due() == now + probe_timeout(@health)
+      and probe.due() == now + @timeouts.at(@health)
       and probe.rank == @roster.peer(probe.target).rank
   }
 
@@ -489,7 +493,7 @@ fn Node.start_probe(edit self, now: Duration, edit out: Outbox) {
 
   target = @rotation.next_target(@roster) else return
   id = @next_probe_id()
-  @probe = Probe(id, target, @roster.peer(target).rank, @health, now)
+  @probe = Probe(id, target, @roster.peer(target).rank, @timeouts.at(@health), now)
   @send(target, :ping(id), edit out)
 }
 
@@ -500,7 +504,7 @@ fn Node.revisit(edit self, gone: NodeId, edit out: Outbox) {
   id = @next_probe_id()
   @send(gone, :ping(id), edit out)
   if @rotation.helpers(gone, @roster).first() is some(helper) {
-    @send(helper, :retry(id, gone, probe_timeout(@health)), edit out)
+    @send(helper, :retry(id, gone, @timeouts.at(@health)), edit out)
   }
 }
 

@@ -1,3 +1,5 @@
+import ./timeouts { no_choices }
+
 fn node(id: Int) -> Node { Node(NodeId(id), 5, seed: 1) }
 
 fn Node.wake(edit self) -> ignorable Outbox {
@@ -372,4 +374,35 @@ test "a probe whose target says goodbye runs its course and costs health, but ac
   prober.get(Packet { ..from_1(:goodbye, [goodbye_of(target)]), from: target }, prober.wake_at)
   expect prober.wake().packets.size == 3
   expect prober.wake().events == [:health_changed(8, 4)]
+}
+
+// A node at this health, whose timeout is 100ms at health 8, and 350ms more for each point lost.
+fn tuned_node(health: Health) -> Node {
+  var choices = no_choices
+  for lost in 0..=8 { choices[8 - lost] = 100ms + 350ms * lost }
+  Node { ..Node(NodeId(0), 5, seed: 1, timeouts: Timeouts(choices)), health }
+}
+
+test "a probe has the chosen timeout, each helper waits that, and the asker waits twice that" {
+  (health, timeout) = each((8, 100ms), (5, 1150ms), (0, 2900ms))
+  var prober = tuned_node(health)
+  start = prober.wake_at
+  prober.wake()
+  expect prober.wake_at == start + timeout
+
+  requests = prober.wake().packets
+  expect requests.size == 3 and prober.wake_at == start + timeout * 3
+  for request in requests {
+    var helper = node(Int(request.to))
+    helper.get(request, 0s)
+    expect helper.nacks_at(timeout - 1us).is_empty() and helper.nacks_at(timeout) == [1]
+  }
+}
+
+test "a revisit gives its helper the chosen timeout" {
+  (health, timeout) = each((8, 100ms), (5, 1150ms))
+  var asker = tuned_node(health)
+  asker.get(from_1(:goodbye, [goodbye_of(NodeId(1))]), 0s)
+  [_, request, _] = asker.wake().packets else panic("expected a revisit and a probe")
+  expect request.message is :retry(_, target, wait) and (target, wait) == (NodeId(1), timeout)
 }

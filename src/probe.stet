@@ -1,5 +1,4 @@
 // One attempt to hear from a peer: first directly, and then through helpers.
-import ./health { Health, probe_timeout }
 import ./rumor { Life, NodeId, Rank }
 
 // Replies quote this, so that a late one isn't taken for the answer to a later probe. Numbers start
@@ -19,10 +18,16 @@ pub type Probe {
   pub readonly stage: Stage = :direct,
 }
 
-pub fn Probe.new(id: ProbeId, target: NodeId, rank: Rank, health: Health, now: Duration) -> Probe {
-  claim result.due() == now + probe_timeout(health)
+pub fn Probe.new(
+  id: ProbeId,
+  target: NodeId,
+  rank: Rank,
+  timeout: Duration,
+  now: Duration,
+) -> Probe {
+  claim result.due() == now + timeout
 
-  Probe { id, target, rank, started_at: now, timeout: probe_timeout(health) }
+  Probe { id, target, rank, started_at: now, timeout }
 }
 
 // Whether this is still the same probe, at any stage.

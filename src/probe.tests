@@ -1,5 +1,5 @@
-fn probe_at(now: Duration, health: Health = 8) -> Probe {
-  Probe(ProbeId { origin: NodeId(0), number: 1 }, NodeId(1), Rank {}, health, now)
+fn probe_at(now: Duration, timeout: Duration = 300ms) -> Probe {
+  Probe(ProbeId { origin: NodeId(0), number: 1 }, NodeId(1), Rank {}, timeout, now)
 }
 
 test "only a direct answer within the timeout counts as no miss" {
@@ -10,7 +10,7 @@ test "only a direct answer within the timeout counts as no miss" {
 }
 
 test "helpers get twice the timeout, from when they're asked" {
-  var probe = probe_at(10s, health: 7)
+  var probe = probe_at(10s, timeout: 600ms)
   expect probe.due() == 10.6s
   probe.ask([NodeId(2)], 30s)
   expect probe.due() == 31.2s
