@@ -7,6 +7,7 @@ import ./node { Node, Outbox }
 import ./packet { Packet }
 import ./rumor { NodeId }
 import ./script { Script }
+import ./timeouts { Timeouts }
 
 const shortest_latency_ms = 1
 const longest_latency_ms = 10
@@ -35,6 +36,7 @@ type Cluster {
   machines: List<Machine>,
   timeline: Timeline,
   seed: u64,
+  timeouts: Timeouts,
   rng: random.Rng,
   queue: Heap<Happening> = Heap(),
   scheduled: Int = 0,
@@ -59,9 +61,12 @@ pub fn run<E>(script: Script, seed: u64, observe: fn(Entry, Timeline) fails E) -
 fn Cluster.new(script: Script, seed: u64) -> Cluster {
   size = script.names.size
   var cluster = Cluster {
-    machines: List.filled_by(size, index => Machine { node: Node(NodeId(index), size, seed) }),
+    machines: List.filled_by(size, index => Machine {
+      node: Node(NodeId(index), size, seed, script.timeouts),
+    }),
     timeline: Timeline(script.faults, size),
     seed,
+    timeouts: script.timeouts,
     rng: random.stream(seed, size),  // The nodes use the streams below this one.
   }
 
@@ -99,7 +104,7 @@ fn Cluster.leave(edit self, id: NodeId, now: Duration) {
 }
 
 fn Cluster.start(edit self, id: NodeId, now: Duration) {
-  node = Node(id, @machines.size, @seed, life: @timeline.life(id), now: now)
+  node = Node(id, @machines.size, @seed, @timeouts, @timeline.life(id), now)
   wake_at = node.wake_at
   @machines[Int(id)] = Machine { node }
   @set_alarm(id, wake_at)

@@ -1,10 +1,17 @@
 // Reads a script. README.md describes the format.
 import time
 import ./faults { Fault, Group, Percent, Trouble }
+import ./health { Health, full_health }
 import ./rumor { NodeId }
+import ./timeouts { Choices, Timeout, Timeouts, no_choices, usual_timeouts }
 
 // A node's id is its position in `names`.
-pub data Script { names: List<Text>, length: Duration, faults: List<Fault> }
+pub data Script {
+  names: List<Text>,
+  length: Duration,
+  faults: List<Fault>,
+  timeouts: Timeouts = usual_timeouts,
+}
 
 // `line` is none for something that the whole script lacks.
 pub data ScriptError { line: Int?, message: Text }
@@ -16,6 +23,8 @@ type Draft {
   ids: Map<Text, NodeId> = Map(),
   length: Duration? = none,
   faults: List<(Int, Fault)> = [],  // Each has its line number.
+  choices: Choices = no_choices,
+  chosen_on: [Int; full_health + 1] = [0; full_health + 1],  // Each health's last line, or 0.
 }
 
 const name_characters =
@@ -41,7 +50,23 @@ pub fn parse(text: Str) -> Script {
     }
   }
 
-  Script { names: draft.ids.keys(), length, faults: draft.faults.map(each => each.1) }
+  Script {
+    names: draft.ids.keys(),
+    length,
+    faults: draft.faults.map(each => each.1),
+    timeouts: draft.timeouts(),
+  }
+}
+
+// This waits for the whole script, since a later line can mend what an earlier one left.
+fn Draft.timeouts(self) -> Timeouts {
+  Timeouts(@choices) catch e {
+    fail ScriptError {
+      line: max(@chosen_on[e.better], @chosen_on[e.worse]),
+      message: "worse health can't shorten the timeout"
+        + ", but it would be {e.from} at health {e.better} and {e.to} at health {e.worse}",
+    }
+  }
 }
 
 fn Draft.read_line(edit self, words: [Str], line: Int) {
@@ -56,7 +81,17 @@ fn Draft.read_line(edit self, words: [Str], line: Int) {
       start = read_time(at)
       @faults.push((line, Fault { start, trouble: @read_trouble(words[2..], start) }))
     }
-    else => fail Mistake { message: "expected `nodes NAME...`, `run TIME` or `at TIME FAULT`" }
+    ["timeout", length, "at", "health", healths] => {
+      timeout = read_timeout(length)
+      for health in read_healths(healths) {
+        @choices[health] = timeout
+        @chosen_on[health] = line
+      }
+    }
+    else => fail Mistake {
+      message: "expected `nodes NAME...`, `run TIME`, `at TIME FAULT`"
+        + " or `timeout TIME at health HEALTHS`",
+    }
   }
 }
 
@@ -112,6 +147,21 @@ fn Draft.read_group(self, word: Str) -> Group {
 fn read_time(word: Str) -> Duration {
   if time.parse_duration(word) is some(length) and length >= 0s { return length }
   fail Mistake { message: "`{word}` isn't a time, such as 250ms, 1.5s or 2m" }
+}
+
+fn read_timeout(word: Str) -> Timeout {
+  Timeout.of(read_time(word))
+    else fail Mistake { message: "`{word}` isn't a timeout from 100ms to 3s" }
+}
+
+fn read_healths(word: Str) -> List<Health> {
+  if word == "*" { return List.filled_by(full_health + 1, health => health) }
+  word.split(',').map(read_health)
+}
+
+fn read_health(word: Str) -> Health {
+  if word.parse_digits(10) is some(number) and Health.of(number) is some(health) { return health }
+  fail Mistake { message: "`{word}` isn't a health, which is a whole number from 0 to 8" }
 }
 
 fn read_percent(word: Str) -> Percent {

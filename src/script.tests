@@ -12,6 +12,7 @@ test "a script with every kind of line" {
     at 10s lose 30% from db to * for 20s
     at 100s start *
     at 110s leave web-2,db
+    timeout 0.5s at health 8,7
     run 2m
     """
   expect parse(text) == Script {
@@ -25,8 +26,12 @@ test "a script with every kind of line" {
       Fault { start: 100s, trouble: :start(:everyone) },
       Fault { start: 110s, trouble: :leave(group([1, 2])) },
     ],
+    timeouts: Timeouts([none, none, none, none, none, none, none, 500ms, 500ms]),
   }
 }
+
+const unknown_line =
+  "expected `nodes NAME...`, `run TIME`, `at TIME FAULT` or `timeout TIME at health HEALTHS`"
 
 // The message for a script whose third line is this one.
 fn complaint(line: Str) -> Text {
@@ -39,8 +44,8 @@ fn complaint(line: Str) -> Text {
 }
 
 test complaint {
-  "crash a"                            => "expected `nodes NAME...`, `run TIME` or `at TIME FAULT`"
-  "nodes"                              => "expected `nodes NAME...`, `run TIME` or `at TIME FAULT`"
+  "crash a"                            => unknown_line
+  "nodes"                              => unknown_line
   "nodes a"                            => "there's already a node named `a`"
   "nodes c,d"                          => "`c,d` isn't a name: use letters, digits, `-`, `_` and `.`"
   "run 2m"                             => "there's already a `run` line"
@@ -61,9 +66,55 @@ test complaint {
   "at 1s leave z"                      => "no `nodes` line above names `z`"
   "at 1m leave a"                      => "the run is over before this fault starts"
   "at 59s crash a"                     => "accepted"
+  "timeout"                            => unknown_line
+  "timeout 1s"                         => unknown_line
+  "timeout 1s at health"               => unknown_line
+  "timeout 1s at level 8"              => unknown_line
+  "timeout 1s for health 8"            => unknown_line
+  "timeout 1s at health 6, 7"          => unknown_line
+  "timeout 300 at health 8"            => "`300` isn't a time, such as 250ms, 1.5s or 2m"
+  "timeout 99999us at health *"        => "`99999us` isn't a timeout from 100ms to 3s"
+  "timeout 3000001us at health *"      => "`3000001us` isn't a timeout from 100ms to 3s"
+  "timeout 100ms at health *"          => "accepted"
+  "timeout 3s at health *"             => "accepted"
+  "timeout 3s at health 0,0"           => "accepted"
 }
 
 test "a script needs nodes and a length" {
   expect parse("run 1m") fails ScriptError { line: none, message: "there's no `nodes` line" }
   expect parse("nodes a") fails ScriptError { line: none, message: "there's no `run` line" }
+}
+
+test "a health is a whole number from 0 to 8, and `*` stands alone" {
+  (healths, wrong) = each(
+    ("9", "9"),
+    ("-1", "-1"),
+    ("+8", "+8"),
+    ("8.0", "8.0"),
+    ("8,", ""),
+    ("*,8", "*"),
+    ("a", "a"),
+    ("18446744073709551624", "18446744073709551624"),
+  )
+  expect complaint("timeout 300ms at health {healths}")
+    == "`{wrong}` isn't a health, which is a whole number from 0 to 8"
+}
+
+test "timeouts that worse health would shorten are a mistake in the later line that set them" {
+  (lines, line, clash) = each(
+    ("timeout 1s at health 8", 1, "1s at health 8 and 600ms at health 7"),
+    ("\ntimeout 2s at health 0", 2, "2.4s at health 1 and 2s at health 0"),
+    ("timeout 1s at health *\ntimeout 2s at health 4", 2, "2s at health 4 and 1s at health 3"),
+    ("timeout 2s at health *\ntimeout 1s at health 4", 2, "2s at health 5 and 1s at health 4"),
+    ("timeout 1s at health 8\ntimeout 1s at health 0", 1, "1s at health 8 and 600ms at health 7"),
+  )
+  message = "worse health can't shorten the timeout, but it would be {clash}"
+  expect parse("{lines}\nnodes a\nrun 1m") fails ScriptError(e)
+    and e == ScriptError { line, message }
+}
+
+test "a later line can mend the order of the timeouts, but not a bad line" {
+  rest = "\ntimeout 1s at health 6,7,8\nnodes a\nrun 1m"
+  expect parse("timeout 3s at health 8" + rest).timeouts.at(8) == 1s
+  expect parse("timeout 4s at health 8" + rest) fails ScriptError { line: some(1), .. }
 }
