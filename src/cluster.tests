@@ -4,6 +4,7 @@ import ./probe { ProbeId }
 import ./roster { Roster }
 import ./rumor { Rank, Rumor }
 import ./script { parse }
+import ./timeouts { no_choices, usual_timeouts }
 
 data Run { entries: List<Entry>, endings: List<Ending> }
 
@@ -601,9 +602,15 @@ fn Overload.faults(self) -> List<Fault> {
   faults
 }
 
-fn play_faults(size: Size, faults: [Fault], length: Duration, seed: u64) -> Run {
+fn play_faults(
+  size: Size,
+  faults: [Fault],
+  length: Duration,
+  seed: u64,
+  timeouts: Timeouts = usual_timeouts,
+) -> Run {
   var entries = List<Entry>()
-  plan = Script { names: List.filled_by(size, index => "n{index}"), length, faults }
+  plan = Script { names: List.filled_by(size, index => "n{index}"), length, faults, timeouts }
   endings = run(plan, seed, (entry, _) => entries.push(entry))
   Run { entries, endings }
 }
@@ -787,14 +794,12 @@ test "through any restarts, no node goes back to an earlier life, or drops one t
   }
 }
 
-test "after any restarts, those that are up trust each other, and remove or drop the rest" (
-  plan: Rehearsal,
-  seed: u64,
-) {
-  up = five_ids.filter(id => plan.is_up(id, 2m))
+// `play_for` runs this plan for a given time.
+fn Rehearsal.expect_to_settle(self, play_for: fn(Duration) -> Run) {
+  up = five_ids.filter(id => @is_up(id, 2m))
 
   // The longer run leaves time for the longest possible wait.
-  (soon, later) = (play([plan.script(4m)], seed), play([plan.script(30m)], seed))
+  (soon, later) = (play_for(4m), play_for(30m))
   for me in up {
     for id in five_ids {
       peers = [soon, later].map(outcome => outcome.endings[Int(me)].node.roster.peer(id))
@@ -805,6 +810,13 @@ test "after any restarts, those that are up trust each other, and remove or drop
       }
     }
   }
+}
+
+test "after any restarts, those that are up trust each other, and remove or drop the rest" (
+  plan: Rehearsal,
+  seed: u64,
+) {
+  plan.expect_to_settle(length => play([plan.script(length)], seed))
 }
 
 test "through any restarts, a node's last life has all its events, and just its own stretches" (
@@ -851,4 +863,45 @@ test "at any size, and despite an overloaded machine, a rolling deploy costs no 
 
   outcome = play_faults(overload.size, faults, overload_length + 2m, seed)
   expect outcome.removals_among_the_healthy(overload.machine()).is_empty() and outcome.is_whole()
+}
+
+type TimeoutMillis = Int where 100 <= it <= 3000
+
+// Timeouts that a script may set: one for every health, or nine, with the longest at the worst.
+type Tuning = fixed(TimeoutMillis) | graded([TimeoutMillis; 9])
+
+fn Tuning.timeouts(self) -> Timeouts {
+  best_first = match self {
+    :fixed(millis) => List.filled(9, millis)
+    :graded(all) => all.sorted()
+  }
+
+  var choices = no_choices
+  for lost, millis in best_first { choices[8 - lost] = 1ms * millis }
+  Timeouts(choices)
+}
+
+fn Tuning.lines(self) -> Text {
+  timeouts = @timeouts()
+  List.filled_by(9, health => "timeout {timeouts.at(health)} at health {health}").join("\n")
+}
+
+test "with any timeouts, an overloaded machine doesn't make the healthy ones remove each other" (
+  tuning: Tuning,
+  overload: Overload,
+  seed: u64,
+) {
+  outcome =
+    play_faults(overload.size, overload.faults(), overload_length + 2m, seed, tuning.timeouts())
+  expect outcome.removals_among_the_healthy(overload.machine()).is_empty()
+  expect outcome.accusers_of_the_healthy(overload.machine()).all(id => id == overload.machine())
+  expect outcome.is_whole()
+}
+
+test "with any timeouts and restarts, those that are up trust each other, and remove or drop the rest" (
+  tuning: Tuning,
+  plan: Rehearsal,
+  seed: u64,
+) {
+  plan.expect_to_settle(length => play([plan.script(length), tuning.lines()], seed))
 }

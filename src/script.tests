@@ -118,3 +118,34 @@ test "a later line can mend the order of the timeouts, but not a bad line" {
   expect parse("timeout 3s at health 8" + rest).timeouts.at(8) == 1s
   expect parse("timeout 4s at health 8" + rest) fails ScriptError { line: some(1), .. }
 }
+
+// A line's time, in tenths of a second, and its healths, or none for `*`.
+data TimeoutLine { tenths: Tenths, healths: Healths? }
+type Tenths = Int where 1 <= it <= 30
+type Healths = List<Health> where 1 <= it.size <= 4
+
+// A plain model, which looks for the last line that names this health.
+fn modeled_timeout(lines: [TimeoutLine], health: Int) -> Duration {
+  last = lines.last_where(
+    line => line.healths is none or (line.healths is some(list) and list.has(health))
+  )
+  if last is some(line) { 100ms * line.tenths } else { 2700ms - 300ms * health }
+}
+
+test "any timeout lines give the plain model's timeouts, unless worse health would shorten those" (
+  lines: List<TimeoutLine>,
+) {
+  var text = "nodes a\nrun 1m"
+  for TimeoutLine { tenths, healths } in lines {
+    named = if healths is some(list) { list.map(health => "{health}").join(",") } else { "*" }
+    text += "\ntimeout {tenths * 100}ms at health {named}"
+  }
+
+  best_first = List.filled_by(9, lost => modeled_timeout(lines, 8 - lost))
+  if best_first.is_sorted() {
+    timeouts = parse(text).timeouts
+    expect List.filled_by(9, lost => timeouts.at(8 - lost)) == best_first
+  } else {
+    expect parse(text) fails ScriptError { line: some(_), .. }
+  }
+}
