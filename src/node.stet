@@ -44,12 +44,14 @@ pub type Node {
       and probe.id.number <= @pings_numbered
   }
   claim every method { @pings_numbered >= old @pings_numbered }
-  // A node keeps its id, its life and its shortest wait, and never takes back a refutation.
+  // A node keeps its id, its life, its shortest wait and its timeouts, and never takes back a
+  // refutation.
   claim every method { @roster.rank >= old @roster.rank }
   claim every method {
     @roster.me == old @roster.me and @roster.rank.life == old @roster.rank.life
   }
   claim every method { @roster.shortest_wait == old @roster.shortest_wait }
+  claim every method { @timeouts == old @timeouts }
   claim every method {
     every id: NodeId { may_follow((old @roster).peer(id), @roster.peer(id)) }
   }
@@ -73,6 +75,7 @@ pub fn Node.new(
 
   claim result.roster.me == me and result.roster.peers.is_empty() and result.health == 8
   claim result.roster.rank == Rank { life }
+  claim result.timeouts == timeouts
 
   var rng = random.stream(seed, Int(me))
 
@@ -353,6 +356,7 @@ pub fn Node.tick(edit self, now: Duration, edit out: Outbox) {
       and after.continues(probe)
       and after.stage is not :direct
       and after.due() == now + @timeouts.at(@health) * 2
+      and after.due() == now + (probe.due() - probe.started_at) * 2
   }
 
   // A new probe has an unused id, and the whole timeout from now.

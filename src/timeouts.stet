@@ -19,7 +19,18 @@ pub const usual_timeouts = Timeouts(no_choices)
 
 fn usual_timeout(health: Health) -> Timeout { 300ms * (1 + full_health - health) }
 
+spec fn asked_for(choices: Choices, health: Health) -> Duration {
+  if choices[health] is some(timeout) { timeout } else { 2700ms - 300ms * health }
+}
+
 pub fn Timeouts.new(choices: Choices) -> Timeouts {
+  // Each health gets just what was asked for, and only a shortening is refused.
+  claim if succeeds {
+    every health: Health { result.at(health) == asked_for(choices, health) }
+  }
+
+  claim fails == any health in 0..8 { asked_for(choices, health) < asked_for(choices, health + 1) }
+
   var by_health: [Timeout; full_health + 1] = [usual_timeout(full_health); full_health + 1]
   for health in 0..=full_health {
     by_health[health] = choices[health] else usual_timeout(health)
@@ -35,6 +46,12 @@ pub fn Timeouts.new(choices: Choices) -> Timeouts {
 }
 
 pub fn Timeouts.at(self, health: Health) -> Timeout { @by_health[health] }
+
+pub proof fn worse_health_never_waits_less(timeouts: Timeouts, better: Health, worse: Health) {
+  require worse < better
+
+  claim 100ms <= timeouts.at(better) <= timeouts.at(worse) <= 3s
+}
 
 pub proof fn worse_health_usually_waits_longer(better: Health, worse: Health) {
   require worse < better
