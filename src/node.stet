@@ -458,6 +458,9 @@ pub fn Node.tick(edit self, now: Duration, edit out: Outbox) {
     }
   }
 
+  // So any probe that the claim calls new is started below. Without this, that takes a long search.
+  prove if old @probe is none or has_failed(old @probe, now) { @probe is none }
+
   @roster.remove_overdue(now, edit out.events)
   if @probe is none and @next_probe_at <= now { @start_probe(now, edit out) }
   @set_alarm(now)
