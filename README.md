@@ -43,6 +43,7 @@ at 15s start b,c                       # after a crash or a leave
 at 20s stall d for 5s                  # does nothing, while its packets queue up
 at 30s slow e by 2s for 1m             # each packet to or from it is this late
 at 40s lose 30% from a,b to * for 20s  # one direction only
+timeout 600ms at health 8              # the probe timeout, as described below
 run 3m
 ```
 
@@ -53,6 +54,30 @@ A thousand nodes take seconds to run. Memory grows with the square of their numb
 Each packet is checked against every fault in force, so one `*` is far quicker than a line per link.
 A leave sends a packet to every node, so `leave *` takes 1.5 GB at 3,000. Restarting a thousand nodes,
 one each second, takes about 40 seconds to run.
+
+## Setting the probe timeout
+
+Nodes take a round trip that's over the timeout for their own poor health. So with five nodes and
+`slow * by 100ms`, the last of them takes some 25s to remove a crashed peer. The first of these
+lines brings that down to about 9s:
+
+```
+timeout 600ms at health 8
+timeout 2s at health 3,4
+```
+
+Each sets the timeout that every node uses at those healths, for the whole run and in every life. The
+time runs from 100ms to 3s. A health is a whole number from 0 to 8, and a line takes one, a list with
+commas, or `*` for all nine. These lines can come anywhere, even before `nodes`, and if several name
+one health, the last wins. A health that none names keeps its usual timeout:
+
+| Health  | 8     | 7     | 6     | 5    | 4    | 3    | 2    | 1    | 0    |
+|---------|-------|-------|-------|------|------|------|------|------|------|
+| Timeout | 300ms | 600ms | 900ms | 1.2s | 1.5s | 1.8s | 2.1s | 2.4s | 2.7s |
+
+**Worse health can never have a shorter timeout,** so a script that ends up with one is a mistake.
+`timeout 1s at health 8` alone is refused, as it leaves 600ms at health 7. Write
+`timeout 1s at health 6,7,8`, or `timeout 1s at health *` for one fixed timeout.
 
 ## A rolling deploy
 
@@ -94,10 +119,11 @@ run 2m
 ## The rules that each node follows
 
 - **Probe.** Every second, once its last probe is over, a node pings one peer. If the timeout passes,
-  it asks up to three helpers to try, and waits twice as long again. Then it accuses the peer.
+  it asks up to three helpers to try for that same time, and waits twice as long for them. Then it
+  accuses the peer.
 - **Health** runs from 8 down to 0. It falls by one for each expected reply that's missed, the
   target's or a helper's, and rises by one for a prompt answer. The timeout is 300ms at 8, and
-  300ms more for each point lost.
+  300ms more for each point lost, unless the script sets another.
 - **Suspect.** Accusations ride on every packet. The shortest wait before a removal is
   2s × ⌈log₂ nodes⌉, which is 6s for five nodes. One accuser means 8 times that, two 4 times, three
   twice, and four the shortest.
@@ -152,8 +178,13 @@ For one life of one node, whatever packets it gets and whenever it runs:
   reached its deadline, and then it always does, and emits an event with the evidence. The timer is
   set for no later than the next deadline, or for now if that has passed. Once it has run, it's set
   for a later time.
-- Worse health always means a longer probe timeout, between 300ms and 2.7s. A probe has the
-  timeout of the node's health, its helpers get twice that, and only an answer ends it early.
+- A node's probe timeouts never change, and are all from 100ms to 3s. Worse health never means a
+  shorter one, and with the usual timeouts it always means a longer one.
+- Each health has the timeout that was chosen for it, or else the usual one. A choice is refused
+  just when worse health would shorten the timeout. Reading it from a script, and handing it to each
+  life of each node, are only tested.
+- A probe has the timeout of the node's health, the node then waits twice that for its helpers, and
+  only an answer ends it early.
 - Health rises by one for a prompt answer, and falls by one for a late or indirect one. A failed
   probe costs one, and one more for each helper that it was still waiting for. Nothing else changes
   health, and a reply to an earlier probe, of this life or another, doesn't count for the current one.
@@ -187,14 +218,18 @@ output outside src/main.stet.
 - Whom a goodbye is sent to, how it and a later life are retold, and what a restart forgets.
 - Choosing whom to probe and which helpers to wait for, starting a probe every second, a helper's
   own duties, that gossip leaves no rumor out, and that a packet carries just what gossip picked.
-- The exact lengths of timeouts, and that a new accuser adds no time to a deadline.
-- Reading scripts, and the simulated network, whose lag and loss are compared with a plain model.
+- That a helper waits the asker's timeout, also in a revisit, and that a new accuser adds no time to a
+  deadline.
+- That an overloaded machine costs no healthy node under drawn timeouts too, and that five nodes
+  still settle after restarts. The other runs above use the usual timeouts.
+- Reading scripts, and the simulated network. Timeout lines, lag and loss are compared with plain
+  models.
 - That a seed repeats its run, that a node's events tell all that it did, and the report's words.
 
 ## Limits
 
 No deadline can tell a dead node from a silent one. The figures for loss and lag were measured on
-runs of an hour, with up to 33 nodes.
+runs of an hour, with up to 33 nodes and the usual timeouts.
 
 - **The longest possible wait** is 256 times the shortest: 8 for one accuser, 4 for health and 8 for
   restores. That's 512s × ⌈log₂ nodes⌉, or 1536s (25m 36s) for five nodes, plus any time spent stalled.
