@@ -145,55 +145,70 @@ drives them.
 
 ## What's proved
 
-For one life of one node, whatever packets it gets and whenever it runs:
+These hold for one life of one node, whatever packets it gets and whenever it runs.
+
+**Accusations**
 
 - A suspicion's deadline only comes earlier when it gains an accuser, and no accuser counts twice.
-  A repeated or outdated accusation changes neither the evidence nor the deadline, which then only
-  moves by the time that the node finds it spent stalled.
-- A higher counter, a goodbye or a later life leaves nothing of the older suspicion, even if that had
-  ended in a removal, and an old accusation can't bring it back. A peer's life and counter only
-  move on to ones that a packet gave.
-- Once a node has heard of a peer's life, nothing about an earlier one, in a packet or from its own
-  failed probe, makes it suspect, remove or drop that peer.
-- A peer is dropped only when a packet holds its goodbye for that life, and then at once, unless a
-  later life is known. Only a later life undoes it. No packet or timer makes a node say goodbye.
-- A node that hears an accusation against its present life, on any kind of packet, ends up with a
-  higher counter than the accusation's. No other packet raises its counter. It answers each ping at
-  once, with that counter.
-- Each accuser that a node counts was either named in a packet, at the peer's current life and
-  counter, or is the node itself after a failed probe. Every such accuser is counted, until there are
-  four, the peer is removed or dropped, or its life or counter rises.
-- The shortest wait is 2s × ⌈log₂ nodes⌉, for two nodes or more. A deadline is 8, 4, 2 or 1 times
-  that, for one to four accusers, times both factors, after the first accusation was heard, plus any
-  time that was added. No wait is over 256 times the shortest.
-- A new suspicion's factors come from the node's health before the packet, or after its own failed
-  probe, and from its restores of that peer that are less than ten minutes old, including one by
-  that packet. The factors never change while the suspicion lasts.
-- Each restore is noted, and nothing else is, so no welcome or drop. This leaves out a packet that
-  both refutes a removal and ends that life, which gossip never picks.
+- A repeated or outdated accusation changes neither the evidence nor the deadline.
+- No accuser is made up. Each was named in a packet, at the peer's current life and counter, or is
+  the node itself after a failed probe.
+- Every such accuser is counted, up to four, unless the peer is already removed or dropped.
+- Gossip picks only lives, counters and goodbyes that the node knows, and accusers that it has counted.
+
+**Refutations, goodbyes and restarts**
+
+- A node that hears its present life accused, on any kind of packet, ends up with a higher counter
+  than the accusation's. No other packet raises its counter. It answers each ping at once, with that
+  counter.
+- A higher counter, a goodbye or a later life cancels an older suspicion or removal, and an old
+  accusation can't bring it back. A peer's life and counter only rise, and only to what a packet gave.
+- Once a node has heard of a peer's life, nothing about an earlier one makes it suspect, remove or
+  drop that peer.
+- A node drops a peer as soon as it hears its goodbye, unless it knows of a later life, and at no other
+  time. Only a later life undoes a drop. No packet or timer makes a node say goodbye.
+
+**Waits and removals**
+
+- The shortest wait is 2s × ⌈log₂ nodes⌉, for two nodes or more. A suspect's wait is 8, 4, 2 or 1
+  times that, for one to four accusers, times the factors for health and restores. So it's never over
+  256 times the shortest.
+- A deadline is never sooner than the whole wait after the first accusation was heard. That it's later
+  by just the time that the node spent stalled is only tested.
+- Both factors are fixed when a suspicion begins. One goes by the node's health before it read the
+  accusation, or after its own failed probe. The other goes by its restores of that peer in the last
+  ten minutes, including one by the accusing packet.
 - Worse health, or more recent restores, never gives a new suspicion a shorter wait.
-- The rumors that gossip picks for a packet have only lives, counters and goodbyes that the node
-  knows, and accusers that it has counted.
-- No packet removes a peer. Only the timer does, when a suspicion with at least one accuser has
-  reached its deadline, and then it always does, and emits an event with the evidence. The timer is
-  set for no later than the next deadline, or for now if that has passed. Once it has run, it's set
-  for a later time.
+- Every restore counts toward that factor, and no welcome or drop does. This leaves out a packet that
+  both restores a peer and ends that life, which gossip never picks.
+- No packet removes a peer. The node's timer does, just when a suspicion with at least one accuser has
+  reached its deadline, and it announces the removal with the evidence.
+- The timer is set for no later than the next deadline, or for now if that has passed. Once it has
+  run, it's set for a later time.
+
+**Timeouts and health**
+
 - A node's probe timeouts never change, and are all from 100ms to 3s. Worse health never means a
   shorter one, and with the usual timeouts it always means a longer one.
 - Each health has the timeout that was chosen for it, or else the usual one. A choice is refused
   just when worse health would shorten the timeout. Reading it from a script, and handing it to each
   life of each node, are only tested.
-- A probe has the timeout of the node's health, the node then waits twice that for its helpers, and
-  only an answer ends it early.
+- A node gives a probe's target the timeout for its own health, and then gives the helpers twice that.
+  Only an answer ends a probe early.
 - Health rises by one for a prompt answer, and falls by one for a late or indirect one. A failed
-  probe costs one, and one more for each helper that it was still waiting for. Nothing else changes
-  health, and a reply to an earlier probe, of this life or another, doesn't count for the current one.
+  probe costs one, and one more for each helper that stayed silent. Nothing else changes health.
+- A reply to an earlier probe, of this life or another, doesn't count for the current one.
 
-The proofs stop at `Node.new`, `Node.receive`, `Node.tick` and `Node.leave`, so they don't cover the
-driver that calls those, or the report. They take a packet at its word about who sent it, who accused
-whom and who said goodbye. They cover the calls that return, and a forged counter of 2⁶³ − 1 would
-panic, though no script can make one. On a real network, packets would have to be authenticated.
-Times stop at about 36,000 years.
+**Where the proofs stop**
+
+- Nothing is proved across a node's own restart, which forgets its peers' lives and counters. So an old
+  goodbye that arrives late can make a restarted node drop a peer that's already back.
+- The proofs cover `Node.new`, `Node.receive`, `Node.tick` and `Node.leave`, and not the simulated network
+  that calls those, or the report.
+- They take a packet at its word about who sent it, who accused whom and who said goodbye. On a real
+  network, packets would have to be authenticated.
+- They don't rule out a panic. A forged counter of 2⁶³ − 1 would cause one, though no script can make
+  that. Times stop at about 36,000 years.
 
 The build also refuses any use of the real clock or of unseeded random numbers, and any input or
 output outside src/main.stet.
@@ -218,8 +233,8 @@ output outside src/main.stet.
 - Whom a goodbye is sent to, how it and a later life are retold, and what a restart forgets.
 - Choosing whom to probe and which helpers to wait for, starting a probe every second, a helper's
   own duties, that gossip leaves no rumor out, and that a packet carries just what gossip picked.
-- That a helper waits the asker's timeout, also in a revisit, and that a new accuser adds no time to a
-  deadline.
+- That a helper waits the asker's timeout, also in a revisit.
+- That a node's own stall is added to its deadlines, and that a new suspicion or accuser adds nothing.
 - That an overloaded machine costs no healthy node under drawn timeouts too, and that five nodes
   still settle after restarts. The other runs above use the usual timeouts.
 - Reading scripts, and the simulated network. Timeout lines, lag and loss are compared with plain
