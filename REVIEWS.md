@@ -83,3 +83,77 @@ one deploy had over 900 such drops. In this small case, c drops b at 70.632s, fo
 4. **Long timeouts make light loss cost running nodes,** which README.md doesn't warn of. In 20 runs of
    an hour, five nodes with `timeout 3s at health *` made 1 removal at 20% loss and 3 at 25%. With the
    usual timeouts they made none.
+
+## 2027-01-07, at e1643c2
+A second review of the same code, which looked where the first didn't. Two bugs, both in what a large
+run costs, and two more gaps for the owner to decide. I found no wrong report. The bug and the gaps
+above are still open. Every run below is at seed 1, unless it says otherwise.
+
+### Tried, and found right
+- 60 splits of 6 to 200 nodes, even and uneven, from 10s to 15m long. Nobody removed a node on its own
+  side, and every split healed.
+- 12,000 random runs of 3 to 64 nodes, with one overloaded machine while whole groups crash, leave and
+  restart. No healthy node removed a running life of another.
+- 16,000 random reboots by crash with one overloaded machine, looking for a stale accusation that
+  removes a server which is already back. One run had that, and had it without the overload too.
+- 3,000 random runs with every node lagging by 50ms to 250ms, under five choices of timeouts, most with
+  an overloaded machine too. No healthy node removed another. The 25s and 9s in README.md are the
+  medians of 100 seeds.
+- A node that restarts long after a peer died, with 3 to 100 nodes. It always removed that peer, and
+  never restored or welcomed it.
+- Half of 1,000 nodes crashing, all of 300 stalling, a stall of six days, and 60,000 faults in a week.
+- Ways to write a time, a lone CR, a no-break space, `nodes` after a `*`, odd command lines, the
+  smallest and largest seeds, and 500 seeds, which gave 500 different reports.
+
+### Bug: after a five-second outage, an hour in which nothing happens takes two minutes to run
+    { echo "nodes $(seq -s ' ' -f n%g 1000)"
+      echo 'at 10s lose 100% from * to * for 5s'
+      echo 'run 1h'
+    } | tmp/main
+
+**Right answer:** the same report, in about 10s. README.md says that "a thousand nodes take seconds to
+run". The outage is over at 15s, nobody is removed, and the last event in the trace is at 29.007s. From
+then on, every node has full health and trusts all the others. With `run 30s`, which has all of those
+events, it takes 4.6s. The whole hour without the `lose` line takes 4.5s.
+
+**What it did:** it took 106s, 109s and 128s in three runs. So the quiet time after the outage costs
+over 20 times as much as quiet time without one. `at 10s crash *` and `at 20s start *` in place of the
+`lose` line took 119s, though that trace ends at 27.629s. This is related to gap 3 above, but here the
+faults are brief, and the time goes by after they're over.
+
+### Bug: the same outage takes some 17 times the memory that README.md gives
+    { echo "nodes $(seq -s ' ' -f n%g 3000)"
+      echo 'at 10s lose 100% from * to * for 5s'
+      echo 'run 1m'
+    } | tmp/main
+
+**Right answer:** about 180 MB. README.md says that "memory grows with the square of their number, to
+2 GB at 10,000", and its only exception is for leaves. With no fault, or one crash, this takes 163 MB.
+
+**What it did:** it peaked at 3.2 GB, and took over 90s. It took 0.3 GB at 1,000 nodes, and 1.2 GB at
+2,000. At that rate, 10,000 nodes would need over 30 GB. I didn't run that, as it wouldn't have fit.
+
+### For the owner to decide
+5. **In a large cluster, running servers can stay removed for minutes after a split is over.** This
+   split ends at 610s. A minute later, 6,761 of its 16,200 removals still stand, and the last is undone
+   at 850.938s. Seeds 2 to 10 take about as long. Splits of 30 nodes healed in about 20s or less. Rule 11
+   in NOTES.md sets no time, and Limits in README.md doesn't mention it.
+
+       a=$(seq -s , -f n%g 30) b=$(seq -s , -f n%g 31 300)
+       { echo "nodes $(seq -s ' ' -f n%g 300)"
+         echo "at 10s lose 100% from $a to $b for 10m"
+         echo "at 10s lose 100% from $b to $a for 10m"
+         echo 'run 30m'
+       } | tmp/main
+
+6. **A stalled machine can make healthy nodes welcome a server that's long dead.** With `--seed 10`,
+   c welcomes b in life 2 just after a wakes at 650s, though that life crashed at 61s, and c has to
+   remove it again. It happens on 8 of seeds 1 to 100. The rule that a later life outranks an earlier
+   one allows it, however old the news is.
+
+       nodes a b c
+       at 10s crash b
+       at 50s stall a for 10m
+       at 60s start b
+       at 61s crash b
+       run 20m
