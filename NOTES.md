@@ -1,10 +1,7 @@
 # Notes
 
 ## Open questions
-- What should a script do if its timeouts get shorter as health gets worse? `timeout 1s at health 8`
-  alone would leave 600ms at health 7. The ticket allows that, but rule 3, from SPEC.md, forbids it.
-  The rule is kept, and such a script is refused as a mistake. The other way to keep it is to raise
-  the shorter timeouts, but then a run would use times that the script didn't ask for.
+None.
 
 ## Rules that must always hold
 1. A suspicion's deadline shortens only for distinct accusers, however often one repeats itself, and
