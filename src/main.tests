@@ -937,3 +937,58 @@ test "a bad timeout line is reported with its number, and nothing runs" with sce
       == CommandResult { exit_code: 1, stderr: "doubt: {message}\n" }
   })
 }
+
+test "an overloaded machine's old goodbye doesn't make a restarted node drop a peer"
+    with scenarios {
+  script = """
+    nodes a b c
+    at 0s slow a by 20s for 440s
+    at 30s leave b
+    at 40s start b
+    at 60s leave c
+    at 70s start c
+    run 2m
+    """
+  expected = """
+    17.320s c removes a (slow)
+      counter 0 unrefuted since 1.320s, with 16s allowed for 2 accusers
+      accused by c (health 7/8): its own probe failed at 1.320s
+      accused by b (health 7/8): heard from b at 2.435s
+    17.423s b removes a (slow)
+      counter 0 unrefuted since 1.423s, with 16s allowed for 2 accusers
+      accused by c (health 7/8): heard from c at 1.423s
+      accused by b (health 7/8): its own probe failed at 2.171s
+    30.004s c drops b, which said goodbye
+    40.273s c welcomes b in life 2
+    41.593s c restores a at counter 1
+    50.009s a drops b, which said goodbye
+    58.628s b removes a (slow)
+      counter 1 unrefuted since 42.628s, with 16s allowed for 2 accusers
+      accused by c (health 7/8): heard from c at 42.628s
+      accused by b (health 6/8): its own probe failed at 44.071s
+    60.009s b drops c, which said goodbye
+    60.624s a welcomes b in life 2
+    70.639s b welcomes c in life 2
+    80.007s a drops c, which said goodbye
+    82.883s b restores a at counter 2
+    90.428s a welcomes c in life 2
+    117.371s b removes a (slow)
+      counter 2 unrefuted since 85.371s, with 32s allowed for 2 accusers
+      stretched 2x, as b had lately restored a
+      accused by b (health 7/8): its own probe failed at 85.371s
+      accused by c (health 6/8): heard from c at 85.828s
+    117.820s c removes a (slow)
+      counter 2 unrefuted since 85.820s, with 32s allowed for 2 accusers
+      stretched 2x, as c itself had health 6/8
+      accused by c (health 6/8): its own probe failed at 85.820s
+      accused by b (health 7/8): heard from b at 85.836s
+    120.000s end, after 5 removals: 0 of crashed nodes, 5 of stalled or slow ones, 0 of running ones
+      a: slow, health 0/8, counter 3, suspects b c
+      b: running, life 2, health 8/8, counter 1, has removed a
+      c: running, life 2, health 8/8, counter 0, has removed a
+
+    """
+  with_tool(() => {
+    expect run_command("", input: script) == CommandResult { stdout: expected }
+  })
+}
