@@ -905,3 +905,60 @@ test "with any timeouts and restarts, those that are up trust each other, and re
 ) {
   plan.expect_to_settle(length => play([plan.script(length), tuning.lines()], seed))
 }
+
+// Twice over, each node in turn leaves, `pace` after the one before, and is back `downtime` later.
+data Deploy { pace: Tenths, downtime: Tenths }
+
+fn Deploy.faults(self, size: Size) -> List<Fault> {
+  var faults = List<Fault>()
+  for turn in 0..2 * size {
+    (start, one) = (10s + 2s * @pace * turn, Group.only(Set.of([NodeId(turn % size)])))
+    faults.push(Fault { start, trouble: :leave(one) })
+    faults.push(Fault { start: start + 2s * @downtime, trouble: :start(one) })
+  }
+
+  faults
+}
+
+// Whether the goodbye's subject is back. One that's still within its usual latency doesn't count,
+// as no overload has held it up.
+fn Timeline.is_stale(self, goodbye: Rumor, now: Duration) -> Bool {
+  @life(goodbye.subject) > goodbye.rank.life
+    and @condition_in(goodbye.subject, goodbye.rank.life) is :left(at)
+    and now > at + 10ms
+}
+
+test "however one machine is overloaded, no healthy node drops a healthy one that was already back" (
+  overload: Overload,
+  lag: Second,
+  deploy: Deploy,
+  tuning: Tuning?,
+  seed: u64,
+) {
+  // A long lag keeps goodbyes going round after their leavers are back.
+  lagging = Fault { start: 0s, trouble: :slow(:only(Set.of([overload.machine()])), 1s * lag, 1h) }
+  plan = Script {
+    names: List.filled_by(overload.size, index => "n{index}"),
+    length: overload_length + 1m,
+    faults: overload.faults() + [lagging] + deploy.faults(overload.size),
+    timeouts: tuning?.timeouts() else usual_timeouts,
+  }
+
+  // For each life of a hearer and of a leaver, whether the goodbye was stale when it first arrived.
+  var was_stale = Map<(NodeId, Int, NodeId, Int), Bool>(), cluster = Cluster(plan, seed)
+  while cluster.next_before(plan.length) is some(next) {
+    (hearer, life) = (next.machine, cluster.timeline.life(next.machine))
+    if next.packet is some(packet) {
+      for goodbye in packet.rumors.filter(rumor => rumor.rank.is_goodbye) {
+        key = (hearer, life, goodbye.subject, goodbye.rank.life)
+        if not was_stale.has(key) { was_stale[key] = cluster.timeline.is_stale(goodbye, next.at) }
+      }
+    }
+
+    for event in cluster.handle(next) {
+      :dropped(leaver, left_in) = event else continue
+      expect [hearer, leaver].has(overload.machine())
+        or not was_stale[(hearer, life, leaver, left_in)]
+    }
+  }
+}
