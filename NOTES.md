@@ -18,6 +18,8 @@ None.
 10. Nobody is dropped without having said goodbye in that life.
 11. Once the faults are over, every node that's up comes to trust all the others that are up.
 12. A probe's helpers always get twice as long as its target did.
+13. With no other faults, one overloaded machine never makes a healthy node drop a healthy server that
+    was already back when the goodbye arrived.
 
 ## Other rules
 - A packet takes 1 to 10 ms, plus any lag, so packets can overtake each other. Loss and lag are
@@ -47,11 +49,15 @@ None.
   without any.
 - A drop replaces any suspicion or removal, and is neither a removal, a restore nor a welcome. The
   goodbye of a later life is reported even if the peer was already dropped.
+- A held goodbye's revisits go out after the packet's other rumors are taken in, and before any reply.
+  Each of a peer's lives has its own hold, even if an earlier one is already dropped.
+- A hold isn't lengthened by a stall, or ended by news of a later life. When it's over, the goodbye is
+  taken before anything else that's due, so a suspect whose deadline has also come is dropped.
 - A dropped peer isn't probed or asked to help. A probe that's under way runs its course and costs
   health, but accuses nobody.
 - A node that wakes from a stall reads its waiting packets before it looks at its timers. It counts
   the stall from the alarm that it slept through.
-- An answer or a refutation that arrives at the very moment of its deadline is in time.
+- An answer or a refutation that arrives at the very moment of its deadline is in time, also in a hold.
 - A probe that's answered late, or through a helper, accuses nobody but costs one point of health.
 - A wait runs from when this node first heard an accusation at that counter. Only the first four
   distinct accusers are kept as evidence, and an accuser's health is shown but not weighed.

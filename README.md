@@ -135,7 +135,12 @@ run 2m
 - **Refute.** A node that hears itself accused raises its counter. That cancels the suspicion
   wherever it's heard, and brings the node back if it was removed.
 - **Leave.** A leaving node sends every other node a goodbye. Whoever hears it, directly or by
-  gossip, drops that peer at once, in place of any suspicion or removal.
+  gossip, drops that peer in place of any suspicion or removal. That's at once, unless it's held.
+- **Hold.** A restarted node can't tell an old goodbye from a new one. So if it would drop a peer for
+  a goodbye that it hears from anyone but the leaver, it first pings that peer, directly and through
+  one helper. For twice its probe timeout, going by its health before that packet, it neither acts on
+  the goodbye nor retells it, and hearing it second-hand again changes nothing. Then it takes the
+  goodbye, unless it has heard of a later life.
 - **Start.** A node starts in its next life, and remembers nothing else. A later life outranks every
   counter, accusation and goodbye of an earlier one, so whoever hears of it welcomes the node back.
   A welcome isn't a restore, and stretches no wait.
@@ -230,6 +235,8 @@ output outside src/main.stet.
   scripts of five nodes, whose lives are compared with a plain model.
 - That a rolling deploy costs no healthy node, on the drawn clusters with an overloaded machine.
   test/deploy.sh restarts 300 nodes at 5% loss.
+- That one overloaded machine never makes a healthy node drop a healthy server that was already back
+  when the goodbye arrived. This runs on drawn deploys, overloads and timeouts.
 - Whom a goodbye is sent to, how it and a later life are retold, and what a restart forgets.
 - Choosing whom to probe and which helpers to wait for, starting a probe every second, a helper's
   own duties, that gossip leaves no rumor out, and that a packet carries just what gossip picked.
@@ -260,5 +267,7 @@ runs of an hour, with up to 33 nodes and the usual timeouts.
 - **Restarts forget.** A restarted node has to find out again who is down, which can take a lap of
   its probes. If nobody tells it of a dead peer's later life, it removes life 1, and the parentheses
   say how that one ended.
+- **An old goodbye** is only held for twice the probe timeout, which is usually 600ms. If no answer
+  gets through in that time, the peer is dropped, though it may be back.
 - **Deafness.** A node that hears nothing for long enough, or hears everything very late, still
   removes its peers from its own list. For one of five, that takes a steady lag of over 90s.

@@ -923,7 +923,7 @@ fn Deploy.faults(self, size: Size) -> List<Fault> {
 // Whether the goodbye's subject is back. One that's still within its usual latency doesn't count,
 // as no overload has held it up.
 fn Timeline.is_stale(self, goodbye: Rumor, now: Duration) -> Bool {
-  @life(goodbye.subject) > goodbye.rank.life
+  @condition(goodbye.subject) is not :left(_)
     and @condition_in(goodbye.subject, goodbye.rank.life) is :left(at)
     and now > at + 10ms
 }

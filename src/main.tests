@@ -637,7 +637,7 @@ test "a restarted node learns afresh who is down" with scenarios {
       accused by b (health 7/8): heard from b at 11.280s
       accused by e (health 7/8): its own probe failed at 13.319s
       accused by a (health 7/8): heard from a at 15.432s
-    64.408s a drops c, which said goodbye
+    66.808s a drops c, which said goodbye
     84.079s a removes d (crashed at 10.000s)
       counter 0 unrefuted since 60.079s, with 24s allowed for 2 accusers
       accused by b (health 7/8): heard from b at 60.079s
@@ -986,6 +986,35 @@ test "an overloaded machine's old goodbye doesn't make a restarted node drop a p
       a: slow, health 0/8, counter 3, suspects b c
       b: running, life 2, health 8/8, counter 1, has removed a
       c: running, life 2, health 8/8, counter 0, has removed a
+
+    """
+  with_tool(() => {
+    expect run_command("", input: script) == CommandResult { stdout: expected }
+  })
+}
+
+test "only a restarted node holds a goodbye back, and only a second-hand one" with scenarios {
+  script = """
+    nodes a b c d
+    timeout 1s at health *
+    at 5s crash a
+    at 5s start a
+    at 20s lose 100% from c to a,b for 1s
+    at 20s leave c
+    at 30s leave d
+    run 40s
+    """
+  expected = """
+    20.007s d drops c, which said goodbye
+    20.260s b drops c, which said goodbye
+    22.279s a drops c, which said goodbye
+    30.004s a drops d, which said goodbye
+    30.006s b drops d, which said goodbye
+    40.000s end, after 0 removals: 0 of crashed nodes, 0 of stalled or slow ones, 0 of running ones
+      a: running, life 2, health 8/8, counter 0, has dropped c d
+      b: running, health 8/8, counter 0, has dropped c d
+      c: left at 20.000s
+      d: left at 30.000s
 
     """
   with_tool(() => {

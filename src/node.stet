@@ -32,6 +32,8 @@ pub type Node {
   next_probe_at: Duration,
   pings_numbered: Int = 0,
   errands: List<Errand> = [],
+  // The goodbyes that this node is holding back, and when it will take each.
+  held: Map<Rumor, Duration> = Map(),
 }
   // A probe always has the whole timeout that the node's health calls for.
   claim if @probe is some(probe) { probe.timeout == @timeouts.at(@health) }
@@ -275,6 +277,7 @@ pub fn Node.receive(edit self, packet: Packet, now: Duration, edit out: Outbox) 
   @notice_stall(now)
 
   spec woken = @roster
+  var doubted = List<NodeId>()
 
   // The rumors come first, so that the reply already refutes any accusation among them, and a
   // new suspicion goes by the health that this node had before the packet.
@@ -315,8 +318,15 @@ pub fn Node.receive(edit self, packet: Packet, now: Duration, edit out: Outbox) 
         or is_restored_in_passing(packet.rumors, id, (old @roster).peer(id), @roster.peer(id))
     }
 
-    @hear(rumor, packet.from, now, edit out)
+    if not @doubts(rumor, packet.from) {
+      @hear(rumor, packet.from, now, edit out)
+    } else if not @held.has(rumor) {
+      @held[rumor] = now + @timeouts.at(@health) * 2
+      doubted.push(rumor.subject)
+    }
   }
+
+  for leaver in doubted { @revisit(leaver, edit out) }
 
   match packet.message {
     :ping(id) => @send(packet.from, :ack(id), edit out)
@@ -445,6 +455,9 @@ pub fn Node.tick(edit self, now: Duration, edit out: Outbox) {
 
   @notice_stall(now)
 
+  // Like a packet's rumors, these come first, so that a leaver is dropped and not removed.
+  @release_goodbyes(now, edit out)
+
   for errand in @errands.filter(each => each.due <= now) {
     @send(errand.id.origin, :nack(errand.id), edit out)
   }
@@ -485,6 +498,23 @@ fn Node.notice_stall(edit self, now: Duration) {
   if now > @wake_at { @roster.extend_deadlines(now - @wake_at) }
 }
 
+// Whether this is a goodbye to hold back. A restart forgets which peers are back, so second-hand
+// news of a goodbye may be long out of date.
+fn Node.doubts(self, rumor: Rumor, source: NodeId) -> Bool {
+  rumor.rank.is_goodbye
+    and @roster.rank.life > 1
+    and rumor.subject != source
+    and rumor.subject != @roster.me
+    and rumor.rank > @roster.peer(rumor.subject).rank
+}
+
+// Takes each goodbye whose hold is over. A later life that was heard of meanwhile outranks it.
+fn Node.release_goodbyes(edit self, now: Duration, edit out: Outbox) {
+  overdue = @held.filter_map((goodbye, due) => if due <= now { goodbye } else { none })
+  @held.retain((_, due) => due > now)
+  for goodbye in overdue { @hear(goodbye, @roster.me, now, edit out) }
+}
+
 fn Node.start_probe(edit self, now: Duration, edit out: Outbox) {
   proved require @probe is none
   claim identical(@roster, old @roster) and @health == old @health
@@ -504,9 +534,9 @@ fn Node.start_probe(edit self, now: Duration, edit out: Outbox) {
   @send(target, :ping(id), edit out)
 }
 
-// Gives a removed peer a chance to refute, or a dropped one to show a later life. One helper tries
-// too, since the direct link may be what's broken. No reply is expected, so missing one costs no
-// health.
+// Gives a removed peer a chance to refute, or one that said goodbye to show a later life. One
+// helper tries too, since the direct link may be what's broken. No reply is expected, so missing
+// one costs no health.
 fn Node.revisit(edit self, gone: NodeId, edit out: Outbox) {
   id = @next_probe_id()
   @send(gone, :ping(id), edit out)
@@ -584,6 +614,7 @@ spec fn Node.has_alarm_in_time(self, now: Duration) -> Bool {
   if @wake_at <= now { return @wake_at == now }
   (@wake_at <= if @probe is some(probe) { probe.due() } else { @next_probe_at })
     and (every errand in @errands { @wake_at <= errand.due })
+    and (every _, due in @held { @wake_at <= due })
     and every id: NodeId {
       if @roster.peer(id).standing is :suspected(suspicion) { @wake_at <= suspicion.deadline() }
     }
@@ -592,6 +623,7 @@ spec fn Node.has_alarm_in_time(self, now: Duration) -> Bool {
 spec fn Node.has_nothing_due(self, now: Duration) -> Bool {
   (now < if @probe is some(probe) { probe.due() } else { @next_probe_at })
     and (every errand in @errands { now < errand.due })
+    and (every _, due in @held { now < due })
     and every id: NodeId {
       if @roster.peer(id).standing is :suspected(suspicion) { now < suspicion.deadline() }
     }
@@ -603,6 +635,7 @@ fn Node.set_alarm(edit self, now: Duration) {
 
   var earliest = if @probe is some(probe) { probe.due() } else { @next_probe_at }
   for errand in @errands { earliest = min(earliest, errand.due) }
+  for _, due in @held { earliest = min(earliest, due) }
   if @roster.next_deadline() is some(deadline) { earliest = min(earliest, deadline) }
 
   // A new accuser can move a deadline into the past.

@@ -406,3 +406,88 @@ test "a revisit gives its helper the chosen timeout" {
   [_, request, _] = asker.wake().packets else panic("expected a revisit and a probe")
   expect request.message is :retry(_, target, wait) and (target, wait) == (NodeId(1), timeout)
 }
+
+const departed = NodeId(2)
+
+// A node in its second life, which won't start a probe in its first minute.
+fn restarted(health: Health = 8) -> Node {
+  Node { ..Node(NodeId(0), 5, seed: 1, life: 2, now: 1m), health }
+}
+
+fn Node.run_at(edit self, now: Duration) -> Outbox {
+  var out = Outbox {}
+  @tick(now, edit out)
+  out
+}
+
+// A ping from node 1, with these rumors.
+fn gossip_of(rumors: [Rumor]) -> Packet { from_1(:ping(probe_of_1(1)), rumors) }
+
+test "a held goodbye's leaver is revisited after the packet's other rumors, and before the reply" {
+  var holder = restarted()
+  accusations = [1, 4].map(id => Rumor { ..accusation_of_4(by: 3), subject: NodeId(id) })
+  sent = holder.get(gossip_of([goodbye_of(departed)] + accusations), 0s).packets
+  expect sent.map(packet => Int(packet.to)) == [2, 3, 1]
+  expect sent.map(packet => packet.message) is [:ping(_), :retry(_, target, 300ms), :ack(_)]
+    and target == departed
+  expect sent.all(packet => packet.rumors[1..] == accusations)
+}
+
+test "a goodbye is held for twice the timeout however often it's heard, and then taken and retold" {
+  (health, hold) = each((8, 600ms), (5, 2400ms))
+  var holder = restarted(health)
+  news = gossip_of([goodbye_of(departed)])
+  expect holder.get(news, 0s).events.is_empty() and holder.wake_at == hold
+
+  again = holder.get(news, each(1ms, hold))
+  expect again.events.is_empty() and again.only_packet().rumors.size == 1
+  expect holder.wake_at == hold and holder.wake().events == [:dropped(departed, 1)]
+  expect holder.get(news, hold).only_packet().rumors[1..] == [goodbye_of(departed)]
+}
+
+test "a hold goes by the health before the packet that began it" {
+  var holder = restarted(health: 5)
+  now = holder.wake_at
+  ack = reply_to(holder.wake().only_packet())
+  holder.get(Packet { ..ack, from: NodeId(1), rumors: [goodbye_of(departed)] }, now)
+  expect holder.health == 6 and holder.held.values() == [now + 2400ms]
+}
+
+test "a later life that's heard of by the end of a hold outranks the goodbye" {
+  var holder = restarted()
+  holder.get(gossip_of([goodbye_of(departed)]), 0s)
+  holder.get(gossip_of([Rumor { subject: departed, rank: Rank { life: 2 } }]), each(1ms, 600ms))
+  expect holder.run_at(600ms) == Outbox {} and holder.roster.peer(departed).standing is :trusted
+}
+
+test "the leaver's own goodbye acts at once, even during a hold" {
+  var holder = restarted()
+  if each(false, true) { holder.get(gossip_of([goodbye_of(departed)]), 0s) }
+  goodbye = Packet { ..from_1(:goodbye, [goodbye_of(departed)]), from: departed }
+  expect holder.get(goodbye, 1ms) == Outbox { events: [:dropped(departed, 1)] }
+  expect holder.run_at(600ms) == Outbox {}
+}
+
+test "a goodbye that would drop nobody isn't held" {
+  var hearer = restarted()
+  hearer.get(gossip_of([Rumor { subject: departed, rank: Rank { life: 2 } }]), 0s)
+  outdated = goodbye_of(each(departed, NodeId(0)))
+  expect hearer.get(gossip_of([outdated]), 0s).packets.size == 1 and hearer.held.is_empty()
+}
+
+test "the goodbye of each life has its own hold" {
+  var holder = restarted()
+  second = Rumor { subject: departed, rank: Rank { life: 2, is_goodbye: true } }
+  holder.get(gossip_of([goodbye_of(departed)]), 0s)
+  expect holder.get(gossip_of([second]), 100ms).packets.size == 3
+  expect holder.run_at(600ms).events == [:dropped(departed, 1)]
+  expect holder.run_at(700ms).events == [:dropped(departed, 2)]
+}
+
+test "a suspect whose deadline comes with the end of a hold is dropped, and not removed" {
+  var holder = restarted()
+  holder.get(gossip_of([Rumor { ..accusation_of_4(by: 3), subject: departed }]), 0s)
+  holder.get(gossip_of([goodbye_of(departed)]), 48s - 600ms)
+  expect holder.roster.next_deadline() == 48s
+  expect holder.run_at(48s).events == [:dropped(departed, 1)]
+}
