@@ -1021,3 +1021,35 @@ test "only a restarted node holds a goodbye back, and only a second-hand one" wi
     expect run_command("", input: script) == CommandResult { stdout: expected }
   })
 }
+
+test "a restarted server is welcomed back, though its link to one node stays broken"
+    with scenarios {
+  script = """
+    nodes a b c d e
+    at 10s leave b
+    at 15s lose 100% from b to a for 2h
+    at 20s lose 100% from * to a for 5s
+    at 20s start b
+    run 1h
+    """
+  expected = """
+    10.003s c drops b, which said goodbye
+    10.005s a drops b, which said goodbye
+    10.005s e drops b, which said goodbye
+    10.006s d drops b, which said goodbye
+    20.276s e welcomes b in life 2
+    20.434s c welcomes b in life 2
+    21.019s d welcomes b in life 2
+    26.322s a welcomes b in life 2
+    3600.000s end, after 0 removals: 0 of crashed nodes, 0 of stalled or slow ones, 0 of running ones
+      a: running, health 8/8, counter 1
+      b: running, life 2, health 7/8, counter 0
+      c: running, health 8/8, counter 1
+      d: running, health 8/8, counter 1
+      e: running, health 8/8, counter 0
+
+    """
+  with_tool(() => {
+    expect run_command("", input: script) == CommandResult { stdout: expected }
+  })
+}
