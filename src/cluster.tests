@@ -962,3 +962,26 @@ test "however one machine is overloaded, no healthy node drops a healthy one tha
     }
   }
 }
+
+test "whichever links stay broken, one helper that reaches everyone brings restarted nodes back" (
+  plan: Rehearsal,
+  stopped: Name,
+  cut_off: Name,
+  is_broken: [[Bool; 5]; 5],
+  helper: Name,
+  seed: u64,
+) {
+  // Everyone is up at 2m, and one node misses all the gossip about that.
+  var text = "at 90s {each("leave", "crash")} {stopped.name}\nat 2m start *"
+  text += "\nat 2m lose 100% from * to {cut_off.name} for 30s"
+  others = Name.all.filter(name => name != helper)
+  for from in others {
+    for to in others.filter(name => is_broken[Int(from)][Int(name)]) {
+      text += "\nat 0s lose 100% from {from.name} to {to.name} for 1h"
+    }
+  }
+
+  for ending in play([plan.script(13m), text], seed).endings {
+    expect five_ids.all(id => not ending.node.roster.peer(id).is_gone())
+  }
+}
