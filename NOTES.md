@@ -72,6 +72,8 @@ None.
   directly and through one helper. If it was removed, each is told the first accusation, so the
   helper may suspect that peer until it refutes. If it was dropped, the revisit doesn't carry its
   goodbye.
+- A helper tells the asker a restarted target's life and counter after its other rumors, unless one of
+  those gives them already. If it has dropped that target, it adds them without the goodbye.
 - A helper waits the asker's timeout for the target, and not its own, also in a revisit.
 - A removal's parentheses describe the life that was removed. If that has ended, by a crash or a
   leave, it counts under crashed nodes, even if the node is up again.

@@ -143,7 +143,8 @@ run 2m
   goodbye, unless it has heard of a later life.
 - **Start.** A node starts in its next life, and remembers nothing else. A later life outranks every
   counter, accusation and goodbye of an earlier one, so whoever hears of it welcomes the node back.
-  A welcome isn't a restore, and stretches no wait.
+  A welcome isn't a restore, and stretches no wait. A helper that passes on a restarted node's answer
+  also tells the asker that node's life and counter, so one broken link can't keep it out.
 
 These are in src/node.stet and what it imports, which use no clock or network. src/cluster.stet
 drives them.
@@ -228,8 +229,8 @@ output outside src/main.stet.
   minutes is removed once by each peer. These run on many seeds.
 - That rumors spread, that a split heals, and that the accusers behind a removal really did accuse.
   These run on many seeds, and some on generated scripts of five nodes.
-- That removed survivors come back though some links stay broken, if one node can reach them all.
-  This runs on generated scripts of five nodes.
+- That removed survivors and restarted nodes come back though some links stay broken, if one node can
+  reach them all. This runs on generated scripts of five nodes.
 - That after any crashes, leaves and starts, the nodes that are up come to trust each other, and to
   remove or drop the rest, and that each dropped life really did leave. These run on generated
   scripts of five nodes, whose lives are compared with a plain model.
@@ -239,7 +240,8 @@ output outside src/main.stet.
   when the goodbye arrived. This runs on drawn deploys, overloads and timeouts.
 - Whom a goodbye is sent to, how it and a later life are retold, and what a restart forgets.
 - Choosing whom to probe and which helpers to wait for, starting a probe every second, a helper's
-  own duties, that gossip leaves no rumor out, and that a packet carries just what gossip picked.
+  own duties, that gossip leaves no rumor out, and that a packet carries just what gossip picked
+  and what a helper adds about its target.
 - That a helper waits the asker's timeout, also in a revisit.
 - That a node's own stall is added to its deadlines, and that a new suspicion or accuser adds nothing.
 - That an overloaded machine costs no healthy node under drawn timeouts too, and that five nodes

@@ -1053,3 +1053,56 @@ test "a restarted server is welcomed back, though its link to one node stays bro
     expect run_command("", input: script) == CommandResult { stdout: expected }
   })
 }
+
+test "a helper answers for a held goodbye's leaver, over a broken link" with scenarios {
+  script = """
+    nodes a b c d
+    at 10s leave b
+    at 10s slow a by 20s for 2m
+    at 15s start b
+    at 40s leave c
+    at 45s start c
+    at 45s lose 100% from b to c for 2m
+    run 70s
+    """
+  expected = """
+    10.008s c drops b, which said goodbye
+    10.010s d drops b, which said goodbye
+    15.265s c welcomes b in life 2
+    15.266s d welcomes b in life 2
+    19.155s d removes a (slow)
+      counter 0 unrefuted since 11.155s, with 8s allowed for 3 accusers
+      accused by d (health 7/8): its own probe failed at 11.155s
+      accused by c (health 7/8): heard from c at 12.422s
+      accused by b (health 7/8): heard from b at 18.280s
+    19.256s c removes a (slow)
+      counter 0 unrefuted since 11.256s, with 8s allowed for 3 accusers
+      accused by d (health 7/8): heard from d at 11.256s
+      accused by c (health 7/8): its own probe failed at 12.320s
+      accused by b (health 7/8): heard from d at 18.426s
+    23.260s b removes a (slow)
+      counter 0 unrefuted since 15.260s, with 8s allowed for 3 accusers
+      accused by d (health 7/8): heard from c at 15.260s
+      accused by c (health 7/8): heard from c at 15.260s
+      accused by b (health 7/8): its own probe failed at 18.171s
+    30.010s a drops b, which said goodbye
+    36.262s a welcomes b in life 2
+    40.006s d drops c, which said goodbye
+    40.008s b drops c, which said goodbye
+    45.271s d welcomes c in life 2
+    45.282s b welcomes c in life 2
+    51.578s d restores a at counter 1
+    51.586s b restores a at counter 1
+    60.010s a drops c, which said goodbye
+    65.721s a welcomes c in life 2
+    70.000s end, after 3 removals: 0 of crashed nodes, 3 of stalled or slow ones, 0 of running ones
+      a: slow, health 0/8, counter 1, suspects b d
+      b: running, life 2, health 2/8, counter 0, suspects a
+      c: running, life 2, health 0/8, counter 0, suspects a
+      d: running, health 8/8, counter 1, suspects a
+
+    """
+  with_tool(() => {
+    expect run_command("", input: script) == CommandResult { stdout: expected }
+  })
+}

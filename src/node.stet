@@ -330,7 +330,7 @@ pub fn Node.receive(edit self, packet: Packet, now: Duration, edit out: Outbox) 
 
   match packet.message {
     :ping(id) => @send(packet.from, :ack(id), edit out)
-    :ack(id) => @receive_ack(id, now, edit out)
+    :ack(id) => @receive_ack(id, packet.from, now, edit out)
     :retry(id, target, wait) => {
       @errands.push(Errand { id, due: now + wait })
       @send(target, :ping(id), edit out)
@@ -562,13 +562,25 @@ fn Node.ask_helpers(edit self, take probe: Probe, now: Duration, edit out: Outbo
   @probe = probe
 }
 
-fn Node.receive_ack(edit self, id: ProbeId, now: Duration, edit out: Outbox) {
+fn Node.receive_ack(edit self, id: ProbeId, sender: NodeId, now: Duration, edit out: Outbox) {
   if id.origin != @roster.me {
     @errands.retain(errand => errand.id != id)
-    @send(id.origin, :ack(id), edit out)
+    @pass_on_answer(id, sender, edit out)
   } else if @probe is some(probe) and probe.id == id {
     @finish_probe(probe.missed_if_answered(now), edit out)
   }
+}
+
+// The asker may have no other way to learn that the target has restarted, so it's told the target's
+// life and counter. A goodbye is left to gossip.
+fn Node.pass_on_answer(edit self, id: ProbeId, target: NodeId, edit out: Outbox) {
+  var rumors = @gossip.rumors_for(id.origin, @roster)
+  Rank { life, counter, .. } = @roster.peer(target).rank
+  if life > 1 and not rumors.any(rumor => rumor.subject == target) {
+    rumors.push(Rumor { subject: target, rank: Rank { life, counter } })
+  }
+
+  out.packets.push(Packet { from: @roster.me, to: id.origin, message: :ack(id), rumors })
 }
 
 fn Node.accuse_target(edit self, probe: Probe, now: Duration, edit out: Outbox) {

@@ -491,3 +491,24 @@ test "a suspect whose deadline comes with the end of a hold is dropped, and not 
   expect holder.roster.next_deadline() == 48s
   expect holder.run_at(48s).events == [:dropped(departed, 1)]
 }
+
+// The rumors about node 2 on the answer that a helper passes on for it, after hearing of this rank
+// and then sending this many packets. Gossip retells a rank on nine.
+fn passed_on(rank: Rank, packets: Size) -> List<Rank> {
+  var helper = node(0)
+  news: List<Rumor> = [Rumor { subject: departed, rank }]
+  helper.get(from_1(:goodbye, news), 0s)
+  for _ in 0..packets { helper.get(gossip_of([]), 0s) }
+  ack = helper.get(Packet { ..from_1(:ack(probe_of_1(2))), from: departed }, 0s).only_packet()
+  expect ack.to == NodeId(1) and ack.message == :ack(probe_of_1(2))
+  ack.rumors.filter(rumor => rumor.subject == departed).map(rumor => rumor.rank)
+}
+
+test "a helper tells the asker a restarted target's life and counter, and adds no goodbye" {
+  (first, later) = (Rank { counter: 4 }, Rank { life: 3, counter: 4 })
+  expect passed_on(later, packets: each(0, 9)) == [later]
+  expect passed_on(first, packets: 9).is_empty()
+
+  goodbye = Rank { ..later, is_goodbye: true }
+  expect passed_on(goodbye, packets: 0) == [goodbye] and passed_on(goodbye, packets: 9) == [later]
+}
