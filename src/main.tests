@@ -1106,3 +1106,49 @@ test "a helper answers for a held goodbye's leaver, over a broken link" with sce
     expect run_command("", input: script) == CommandResult { stdout: expected }
   })
 }
+
+test "a restarted node's removal of a running server is counted as that" with scenarios {
+  script = """
+    nodes a b c
+    at 10s leave b
+    at 15s start b
+    at 60s leave a
+    at 65s start a
+    at 65s lose 100% from * to a for 5m
+    run 5m
+    """
+  expected = """
+    10.006s c drops b, which said goodbye
+    10.008s a drops b, which said goodbye
+    15.272s c welcomes b in life 2
+    15.710s a welcomes b in life 2
+    60.005s b drops a, which said goodbye
+    60.010s c drops a, which said goodbye
+    65.710s c welcomes a in life 2
+    66.011s b welcomes a in life 2
+    83.171s b removes a (running)
+      counter 0 unrefuted since 67.171s, with 16s allowed for 2 accusers
+      accused by b (health 7/8): its own probe failed at 67.171s
+      accused by c (health 7/8): heard from c at 68.886s
+    83.272s c removes a (running)
+      counter 0 unrefuted since 67.272s, with 16s allowed for 2 accusers
+      accused by b (health 7/8): heard from b at 67.272s
+      accused by c (health 7/8): its own probe failed at 68.320s
+    130.602s a removes c (running)
+      counter 0 unrefuted since 66.602s, with 64s allowed for 1 accuser
+      stretched 2x, as a itself had health 6/8
+      accused by a (health 6/8): its own probe failed at 66.602s
+    133.402s a removes b (running)
+      counter 0 unrefuted since 69.402s, with 64s allowed for 1 accuser
+      stretched 2x, as a itself had health 5/8
+      accused by a (health 5/8): its own probe failed at 69.402s
+    300.000s end, after 4 removals: 0 of crashed nodes, 0 of stalled or slow ones, 4 of running ones
+      a: running, life 2, health 0/8, counter 0, has removed b c
+      b: running, life 2, health 8/8, counter 0, has removed a
+      c: running, health 8/8, counter 1, has removed a
+
+    """
+  with_tool(() => {
+    expect run_command("", input: script) == CommandResult { stdout: expected }
+  })
+}
