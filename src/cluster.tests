@@ -1,6 +1,7 @@
 import ./faults { Fault, Group, Trouble }
 import ./packet { Message }
 import ./probe { ProbeId }
+import ./report { Report }
 import ./roster { Roster }
 import ./rumor { Rank, Rumor }
 import ./script { parse }
@@ -984,4 +985,37 @@ test "whichever links stay broken, one helper that reaches everyone brings resta
   for ending in play([plan.script(13m), text], seed).endings {
     expect five_ids.all(id => not ending.node.roster.peer(id).is_gone())
   }
+}
+
+// How a report's parentheses start for a node in this condition, and its place in the summary.
+table verdict(condition: Condition) -> (Str, Int) {
+  :crashed(_) => ("crashed", 0)
+  :left(_)    => ("left", 0)
+  :stalled(_) => ("stalled", 1)
+  :slow       => ("slow", 1)
+  :running    => ("running", 2)
+}
+
+test "through any restarts, a removal is judged by the peer's life when the suspicion began" (
+  plan: Rehearsal,
+  deaf: Name,
+  seed: u64,
+) {
+  // A node that hears nothing suspects lives that it has never heard of.
+  script = parse("nodes a b c d e\nat 0s lose 100% from * to {deaf.name} for 1h\n{plan.script(6m)}")
+  var report = Report(script.names, is_tracing: false), counts = [0; 3]
+  _ = run(script, seed, (entry, timeline) => {
+    printed = report.record(entry, timeline)
+    :removed(id, _, suspicion) = entry.event else return
+    life = plan.lives(id, entry.at)[plan.lives(id, suspicion.since).size - 1]
+    condition = life.end else timeline.machine_condition(id)
+    (word, place) = verdict(condition)
+    when = if condition is :crashed(at) | :left(at) { " at {at.seconds()}.000s" } else { "" }
+    expect printed.contains(" removes {script.names[Int(id)]} ({word}{when})\n")
+    counts[place] += 1
+  })
+
+  expect report.summary(6m, []).ends_with(
+    ": {counts[0]} of crashed nodes, {counts[1]} of stalled or slow ones, {counts[2]} of running ones\n"
+  )
 }
