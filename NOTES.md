@@ -75,6 +75,6 @@ None.
 - A helper tells the asker a restarted target's life and counter after its other rumors, unless one of
   those gives them already. If it has dropped that target, it adds them without the goodbye.
 - A helper waits the asker's timeout for the target, and not its own, also in a revisit.
-- A removal's parentheses describe the life that was removed. If that has ended, by a crash or a
-  leave, it counts under crashed nodes, even if the node is up again.
+- If the life that a removal's parentheses describe has ended, by a crash or a leave, it counts under
+  crashed nodes, even if the node is up again.
 - The summary counts a removal for each node that made it, and again if it's repeated after a restore.

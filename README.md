@@ -22,8 +22,9 @@ stalls and packet loss on a simulated network, and reports each removal with its
   c: crashed at 10.000s
 ```
 
-Each removal says, in parentheses, what was really so of the removed node at that moment, or how
-the removed life had ended. To watch an overloaded machine lose health, and its accusations get
+Each removal says, in parentheses, what was really so of the removed node at that moment, or how its
+life had ended. That and the summary go by its latest life that had begun when the suspicion did,
+including at that very moment. To watch an overloaded machine lose health, and its accusations get
 refuted:
 
     tmp/main examples/overload.txt --trace
@@ -246,8 +247,8 @@ output outside src/main.stet.
 - That a node's own stall is added to its deadlines, and that a new suspicion or accuser adds nothing.
 - That an overloaded machine costs no healthy node under drawn timeouts too, and that five nodes
   still settle after restarts. The other runs above use the usual timeouts.
-- Reading scripts, and the simulated network. Timeout lines, lag and loss are compared with plain
-  models.
+- Reading scripts, and the simulated network. Timeout lines, lag, loss and the life that a removal is
+  judged by are compared with plain models.
 - That a seed repeats its run, that a node's events tell all that it did, and the report's words.
 
 ## Limits
@@ -267,8 +268,7 @@ runs of an hour, with up to 33 nodes and the usual timeouts.
   At four times the shortest wait, which is 24s for five nodes, the stretch no longer covers the lag,
   and it's removed again after each restore.
 - **Restarts forget.** A restarted node has to find out again who is down, which can take a lap of
-  its probes. If nobody tells it of a dead peer's later life, it removes life 1, and the parentheses
-  say how that one ended.
+  its probes.
 - **An old goodbye** is only held for twice the probe timeout, which is usually 600ms. If no answer
   gets through in that time, the peer is dropped, though it may be back.
 - **Deafness.** A node that hears nothing for long enough, or hears everything very late, still

@@ -38,10 +38,10 @@ pub type Condition =
   | slow
   | running
 
-// One node's lives. `ends` says how each one ended, so it's one short while the node is up.
-type History { life: Life = 1, ends: List<Condition> = [] }
+// When each of a node's lives began, and how it ended. So `ends` is one short while the node is up.
+type History { starts: List<Duration> = [0s], ends: List<Condition> = [] }
 
-fn History.is_up(self) -> Bool { @ends.size < @life }
+fn History.is_up(self) -> Bool { @ends.size < @starts.size }
 
 pub type Action = leave | start
 
@@ -101,7 +101,7 @@ fn Timeline.begin(edit self, take fault: Fault, edit changes: List<Change>) {
     :start(group) => for node in group.members(@histories.size) {
       edit history = @histories[Int(node)]
       if history.is_up() { continue }
-      history.life += 1
+      history.starts.push(at)
       changes.push(Change { at, action: :start, node })
     }
     :stall(_, _) | :slow(_, _, _) | :lose(_, _, _, _) => @active.push(fault)
@@ -109,7 +109,12 @@ fn Timeline.begin(edit self, take fault: Fault, edit changes: List<Change>) {
 }
 
 // The life that a node is in, or its last one if it's down.
-pub fn Timeline.life(self, id: NodeId) -> Life { @histories[Int(id)].life }
+pub fn Timeline.life(self, id: NodeId) -> Life { @histories[Int(id)].starts.size }
+
+// The latest life that had begun by then, including at that very moment.
+pub fn Timeline.life_at(self, id: NodeId, time: Duration) -> Life {
+  @histories[Int(id)].starts.partition_point(start => start <= time)
+}
 
 pub fn Timeline.condition(self, id: NodeId) -> Condition { @condition_in(id, @life(id)) }
 

@@ -1152,3 +1152,49 @@ test "a restarted node's removal of a running server is counted as that" with sc
     expect run_command("", input: script) == CommandResult { stdout: expected }
   })
 }
+
+test "a removal is judged by a life that began just as the suspicion did" with scenarios {
+  script = """
+    nodes a b
+    at 10s crash b
+    at 10s lose 100% from b to a for 1m
+    at 11602ms start b
+    at 20s leave b
+    run 1m
+    """
+  expected = """
+    27.602s a removes b (left at 20.000s)
+      counter 0 unrefuted since 11.602s, with 16s allowed for 1 accuser
+      accused by a (health 7/8): its own probe failed at 11.602s
+    60.000s end, after 1 removal: 1 of crashed nodes, 0 of stalled or slow ones, 0 of running ones
+      a: running, health 2/8, counter 0, has removed b
+      b: left at 20.000s
+
+    """
+  with_tool(() => {
+    expect run_command("", input: script) == CommandResult { stdout: expected }
+  })
+}
+
+test "a removal isn't judged by a life that began a millisecond later" with scenarios {
+  script = """
+    nodes a b
+    at 10s crash b
+    at 10s lose 100% from b to a for 1m
+    at 11603ms start b
+    at 20s leave b
+    run 1m
+    """
+  expected = """
+    27.602s a removes b (crashed at 10.000s)
+      counter 0 unrefuted since 11.602s, with 16s allowed for 1 accuser
+      accused by a (health 7/8): its own probe failed at 11.602s
+    60.000s end, after 1 removal: 1 of crashed nodes, 0 of stalled or slow ones, 0 of running ones
+      a: running, health 2/8, counter 0, has removed b
+      b: left at 20.000s
+
+    """
+  with_tool(() => {
+    expect run_command("", input: script) == CommandResult { stdout: expected }
+  })
+}

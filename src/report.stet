@@ -1,5 +1,5 @@
 // Puts a run into words. The nodes can't know whether a removal was deserved, but the report can,
-// so it says what was really so of each life that was removed.
+// so it says what was really so of each node that was removed.
 import ./cluster { Ending, Entry }
 import ./faults { Condition, Timeline }
 import ./health { full_health }
@@ -21,7 +21,8 @@ pub fn Report.record(edit self, entry: Entry, timeline: Timeline) -> Text {
   lead = "{clock(entry.at)} {@name(entry.node)}"
   match entry.event {
     :removed(subject, rank, suspicion) => {
-      condition = timeline.condition_in(subject, rank.life)
+      // The remover may not know of this life, but it's the one that failed to refute.
+      condition = timeline.condition_in(subject, timeline.life_at(subject, suspicion.since))
       @tally.count(condition)
       "{lead} removes {@name(subject)} ({describe(condition)})\n"
         + @evidence(entry.node, subject, rank.counter, suspicion)
