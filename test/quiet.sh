@@ -1,0 +1,29 @@
+#!/bin/sh
+# Once a fault has blown over, quiet time costs about what it does in a run with no fault. Runs are
+# compared by their CPU time, so the machine's speed and load don't matter.
+set -eu
+
+# Prints the milliseconds that a run takes. Its arguments are the size, the length and any faults.
+cost() {
+  echo "nodes $(seq -s ' ' -f 'n%g' "$1")" > script
+  echo "run $2" >> script
+  shift 2
+  printf '%s\n' "$@" >> script
+  sh -ec '"$PROGRAM" script > out; times' > used
+  awk -F '[ms]' 'NR == 2 { print int(($1 * 60 + $2) * 1000) }' used
+}
+
+# The faults have all had their effect by 5m.
+expect_cheap_quiet() {
+  size=$1
+  shift
+  plain=$(cost "$size" 55m)
+  busy=$(cost "$size" 5m "$@")
+  whole=$(cost "$size" 1h "$@")
+  [ $((whole - busy)) -le $((3 * plain)) ] || {
+    echo "$size nodes' quiet time took $((whole - busy))ms and not ${plain}ms, after: $*" | cut -c -120
+    exit 1
+  }
+}
+
+expect_cheap_quiet 1000 'at 10s lose 100% from * to * for 5s'
