@@ -27,3 +27,11 @@ expect_cheap_quiet() {
 }
 
 expect_cheap_quiet 1000 'at 10s lose 100% from * to * for 5s'
+
+# Each of these leaves every node with news of many peers, of one kind or another.
+half=$(seq -s , -f 'n%g' 250)
+expect_cheap_quiet 500 'at 10s crash *' 'at 20s start *'
+expect_cheap_quiet 500 'at 10s leave *' 'at 20s start *'
+expect_cheap_quiet 500 'at 10s slow * by 3s for 5s'
+expect_cheap_quiet 500 "at 10s crash $half"
+expect_cheap_quiet 500 "at 10s leave $half"
