@@ -52,7 +52,8 @@ pub fn Gossip.rumors_for(edit self, destination: NodeId, roster: Roster) -> List
 
   @fresh.retain((_, left) => left > 0)
 
-  for subject, peer in roster.peers {
+  for position in roster.suspects_and(destination) {
+    (subject, peer) = (roster.peers.key_at(position), roster.peers.value_at(position))
     evidence = match peer.standing {
       :suspected(open) => open.evidence[..]
       :removed(closed) if subject == destination => closed.evidence[..1]

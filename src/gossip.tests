@@ -67,3 +67,40 @@ test "a later life or a goodbye is retold as a refutation is" {
     expect teller.tell(other) == [own_counter]
   }
 }
+
+type Subject = Int where 1 <= it <= 5
+type Few = Int where 0 <= it <= 2
+type Step = hear(Subject, counter: Few, accuser: Few?) | goodbye(Subject) | remove_suspects
+
+test "accusations are told, and suspects removed, in the order that the peers were first heard of" (
+  steps: List<Step>,
+  destination: Subject,
+) {
+  var teller = Teller {}
+  for step in steps {
+    match step {
+      :hear(id, counter, by) => teller.hear(Rumor {
+        subject: NodeId(id),
+        rank: Rank { counter },
+        accuser: by.map(number => Accuser { id: NodeId(6 + number), health: 8 }),
+      })
+      :goodbye(id) => teller.hear(Rumor { subject: NodeId(id), rank: Rank { is_goodbye: true } })
+      :remove_suspects => {
+        suspects = teller.roster.peers.filter((_, each) => each.standing is :suspected(_)).keys()
+        var events = List<Event>()
+        teller.roster.remove_overdue(1h, edit events)
+        expect events.filter_map(event => if event is :removed(id, _, _) { id } else { none })
+          == suspects
+      }
+    }
+  }
+
+  var accused = List<NodeId>()
+  for id, each in teller.roster.peers {
+    if each.standing is :suspected(open) { accused.grow_by(open.evidence.size, id) }
+    if each.standing is :removed(_) and id == NodeId(destination) { accused.push(id) }
+  }
+
+  told = teller.tell(NodeId(destination)).filter(rumor => rumor.accuser is not none)
+  expect told.map(rumor => rumor.subject) == accused
+}

@@ -1,4 +1,5 @@
 // What one node believes about its peers, and how rumors and deadlines change that.
+import bitset { BitSet }
 import ./event { Event }
 import ./health { Health }
 import ./rumor { Life, NodeId, Rank, Rumor }
@@ -13,7 +14,7 @@ pub type Standing = trusted | suspected(Suspicion) | removed(Suspicion) | droppe
 // A standing is always about the rank beside it, which is the highest that was heard.
 pub data Peer { rank: Rank = Rank {}, standing: Standing = :trusted }
 
-pub fn Peer.suspicion(self) -> Suspicion? {
+pub fn Peer.suspicion(self) -> read Suspicion? {
   match @standing {
     :trusted | :dropped => none
     :suspected(suspicion) | :removed(suspicion) => suspicion
@@ -88,11 +89,18 @@ pub type Roster {
   pub readonly rank: Rank = Rank {},
   // Every node starts out trusted at the lowest rank, and isn't stored until there's news of it.
   pub readonly peers: Map<NodeId, Peer> = Map(),
+  // The suspects' positions in `peers`, so that a packet or a timer needn't look at the others.
+  suspects: BitSet = BitSet(),
   // When this node restored each peer. A restore drops those of that peer that no longer count.
   restored_at: Map<NodeId, List<Duration>> = Map(),
 }
   // A node never suspects or removes itself.
   claim not @peers.has(@me)
+  // No suspect is overlooked.
+  claim every position: Int {
+    @suspects.has(position)
+      == (0 <= position < @peers.size and @peers.value_at(position).standing is :suspected(_))
+  }
   // A peer is dropped just when the latest news of it is a goodbye.
   claim every _, peer in @peers { (peer.standing is :dropped) == peer.rank.is_goodbye }
   // Every suspect's wait is worked out from the same shortest one.
@@ -107,9 +115,21 @@ pub fn Roster.new(me: NodeId, shortest_wait: Wait, life: Life = 1) -> Roster {
   Roster { me, shortest_wait, rank: Rank { life } }
 }
 
-pub fn Roster.peer(self, id: NodeId) -> Peer { @peers.get(id) else Peer {} }
+const unheard_of = Peer {}
+
+pub fn Roster.peer(self, id: NodeId) -> read Peer { @peers.get(id) else unheard_of }
 
 pub fn Roster.has_removed(self, id: NodeId) -> Bool { @peer(id).standing is :removed(_) }
+
+// The positions in `peers` of the suspects, and of this one other peer if it's there, in order.
+pub fn Roster.suspects_and(self, id: NodeId) -> List<Size> {
+  var positions = @suspects.list()
+  if @peers.position(id) is some(position) and not @suspects.has(position) {
+    positions.insert(positions.partition_point(each => each < position), position)
+  }
+
+  positions
+}
 
 pub spec fn Roster.is_accused_by(self, rumor: Rumor) -> Bool {
   rumor.subject == @me and rumor.rank.life == @rank.life and rumor.accuser is not none
@@ -201,20 +221,24 @@ pub fn Roster.hear(
   }
 
   known = @peer(subject).rank
-  if rank < known { return known }
+  if rank < known or (rank == known and accuser is none) { return known }
+
+  position = @peers.position_or_insert(subject, Peer {})
   if rank > known {
     if @has_removed(subject) and rank.life == known.life and not rank.is_goodbye {
       @restored_at[subject] = @recent_restores(subject, now) + [now]
     }
 
-    @peers.get_or_insert(subject, Peer {}).raise(subject, rank, edit events)
+    @peers.value_at(position).raise(subject, rank, edit events)
+    @suspects.remove(position)
   }
 
   if accuser is some(by) {
     testimony = Testimony { accuser: by, source, heard_at: now }
     stretch = Stretch { health, restores: @recent_restores(subject, now).size }
-    edit peer = @peers.get_or_insert(subject, Peer {})
+    edit peer = @peers.value_at(position)
     peer.accuse(subject, testimony, @shortest_wait, stretch, edit events)
+    if peer.standing is :suspected(_) { @suspects.add(position) }
   }
 
   known
@@ -273,10 +297,13 @@ pub fn Roster.remove_overdue(edit self, now: Duration, edit events: List<Event>)
     }
   }
 
-  for id, edit peer in @peers {
+  for position in @suspects.list() {
+    id = @peers.key_at(position)
+    edit peer = @peers.value_at(position)
     if peer.standing is :suspected(suspicion) and suspicion.deadline() <= now {
       events.push(:removed(id, peer.rank, suspicion))
       peer.standing = :removed(suspicion)
+      @suspects.remove(position)
     }
   }
 }
@@ -313,7 +340,5 @@ pub fn Roster.next_deadline(self) -> Duration? {
     }
   }
 
-  @peers
-    .filter_map((_, peer) => if peer.standing is :suspected(open) { open.deadline() } else { none })
-    .min()
+  @suspects.list().filter_map(position => @peers.value_at(position).suspicion()?.deadline()).min()
 }

@@ -13,11 +13,13 @@ cost() {
   awk -F '[ms]' 'NR == 2 { print int(($1 * 60 + $2) * 1000) }' used
 }
 
+use_size() {
+  size=$1
+  plain=$(cost "$size" 55m)
+}
+
 # The faults have all had their effect by 5m.
 expect_cheap_quiet() {
-  size=$1
-  shift
-  plain=$(cost "$size" 55m)
   busy=$(cost "$size" 5m "$@")
   whole=$(cost "$size" 1h "$@")
   [ $((whole - busy)) -le $((3 * plain)) ] || {
@@ -26,12 +28,14 @@ expect_cheap_quiet() {
   }
 }
 
-expect_cheap_quiet 1000 'at 10s lose 100% from * to * for 5s'
+use_size 1000
+expect_cheap_quiet 'at 10s lose 100% from * to * for 5s'
 
 # Each of these leaves every node with news of many peers, of one kind or another.
+use_size 500
 half=$(seq -s , -f 'n%g' 250)
-expect_cheap_quiet 500 'at 10s crash *' 'at 20s start *'
-expect_cheap_quiet 500 'at 10s leave *' 'at 20s start *'
-expect_cheap_quiet 500 'at 10s slow * by 3s for 5s'
-expect_cheap_quiet 500 "at 10s crash $half"
-expect_cheap_quiet 500 "at 10s leave $half"
+expect_cheap_quiet 'at 10s crash *' 'at 20s start *'
+expect_cheap_quiet 'at 10s leave *' 'at 20s start *'
+expect_cheap_quiet 'at 10s slow * by 3s for 5s'
+expect_cheap_quiet "at 10s crash $half"
+expect_cheap_quiet "at 10s leave $half"
