@@ -1,3 +1,4 @@
+import sim
 import ./timeouts { no_choices }
 
 fn node(id: Int) -> Node { Node(NodeId(id), 5, seed: 1) }
@@ -511,4 +512,39 @@ test "a helper tells the asker a restarted target's life and counter, and adds n
 
   goodbye = Rank { ..later, is_goodbye: true }
   expect passed_on(goodbye, packets: 0) == [goodbye] and passed_on(goodbye, packets: 9) == [later]
+}
+
+type Accusers = Int where 0 <= it <= 4
+
+// What's heard of a peer: some accusations, and then perhaps a rank that cancels them.
+data News { accusers: Accusers, then: Rank? }
+type Mix = List<News> where 1 <= it.size <= 4
+
+// A run keeps this for every pair of nodes, so each byte is 9 MB at 3,000 nodes.
+test "whatever it hears, a node keeps 50 bytes for each peer, and more only for open evidence" (
+  mix: Mix,
+) {
+  var hearer = Node(NodeId(0), 1000, seed: 1), rumors = List<Rumor>()
+  for index in 1..1000 {
+    (subject, news) = (NodeId(index), mix[index % mix.size])
+    for by in 0..news.accusers { rumors.push(Rumor { ..accusation_of_4(by), subject }) }
+    if news.then is some(rank) { rumors.push(Rumor { subject, rank }) }
+  }
+
+  hearer.wake()
+  hearer.get(gossip_of(rumors), 1s)
+
+  var allowed = 1000
+  for index in 0..1000 {
+    allowed += 50
+    if hearer.roster.peer(NodeId(index)).suspicion() is some(open) {
+      allowed += 80 + 24 * open.evidence.size
+    }
+  }
+
+  // Copying a node allocates as much as it holds.
+  var copies = List<Node>()
+  copies.reserve(1)
+  expect sim.bytes_allocated(() => copies.push(hearer)) <= allowed
+  expect copies[0].roster == hearer.roster
 }
