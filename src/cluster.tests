@@ -762,7 +762,7 @@ test "in any order of lines, each life begins and ends as in the plain model" (p
       lives = plan.lives(id, 1s * second)
       expect timeline.life(id) == lives.size
       for index, life in lives {
-        expect timeline.condition_in(id, index + 1)
+        expect timeline.condition_in(id, u32(index + 1))
           == (life.end else timeline.machine_condition(id))
       }
     }
@@ -884,7 +884,7 @@ fn Tuning.timeouts(self) -> Timeouts {
 
 fn Tuning.lines(self) -> Text {
   timeouts = @timeouts()
-  List.filled_by(9, health => "timeout {timeouts.at(health)} at health {health}").join("\n")
+  List.filled_by(9, health => "timeout {timeouts.at(u8(health))} at health {health}").join("\n")
 }
 
 test "with any timeouts, an overloaded machine doesn't make the healthy ones remove each other" (

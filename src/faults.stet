@@ -109,11 +109,11 @@ fn Timeline.begin(edit self, take fault: Fault, edit changes: List<Change>) {
 }
 
 // The life that a node is in, or its last one if it's down.
-pub fn Timeline.life(self, id: NodeId) -> Life { @histories[Int(id)].starts.size }
+pub fn Timeline.life(self, id: NodeId) -> Life { Life(@histories[Int(id)].starts.size) }
 
 // The latest life that had begun by then, including at that very moment.
 pub fn Timeline.life_at(self, id: NodeId, time: Duration) -> Life {
-  @histories[Int(id)].starts.partition_point(start => start <= time)
+  Life(@histories[Int(id)].starts.partition_point(start => start <= time))
 }
 
 pub fn Timeline.condition(self, id: NodeId) -> Condition { @condition_in(id, @life(id)) }

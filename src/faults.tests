@@ -44,6 +44,6 @@ test "a start begins a life only for a node that's down, and each life keeps its
     Fault { start: 4s, trouble: :start(just(a)) },
   ])
   expect timeline.life(a) == 3 and timeline.life(b) == 1
-  expect [1, 2, 3].map(life => timeline.condition_in(a, life))
+  expect [1, 2, 3].map(life => timeline.condition_in(a, Life(life)))
     == [:crashed(1s), :crashed(2s), :slow]
 }

@@ -244,7 +244,7 @@ test "every kind of packet carries the sender's counter and all of its open accu
   accusations = List.filled_by(4, index => Rumor {
     subject: NodeId(9),
     rank: Rank { counter: 0 },
-    accuser: Accuser { id: NodeId(index + 1), health: index },
+    accuser: Accuser { id: NodeId(index + 1), health: Health(index) },
   })
 
   against_me = Rumor { ..accusations[0], subject: NodeId(0) }
@@ -314,7 +314,7 @@ fn accusation_of_4(by: Int) -> Rumor {
 
 test "a suspicion from a packet goes by the health before that packet, for as long as it lasts" {
   (before, delay, after, wait) = each((6, 0s, 7, 96s), (7, 1s, 6, 48s), (4, 0s, 5, 192s))
-  var prober = Node { ..node(0), health: before }
+  var prober = Node { ..node(0), health: Health(before) }
   now = prober.wake_at + delay
   ack = reply_to(prober.wake().only_packet())
   prober.get(Packet { ..ack, rumors: [accusation_of_4(by: 1)] }, now)
@@ -386,7 +386,7 @@ fn tuned_node(health: Health) -> Node {
 
 test "a probe has the chosen timeout, each helper waits that, and the asker waits twice that" {
   (health, timeout) = each((8, 100ms), (5, 1150ms), (0, 2900ms))
-  var prober = tuned_node(health)
+  var prober = tuned_node(Health(health))
   start = prober.wake_at
   prober.wake()
   expect prober.wake_at == start + timeout
@@ -402,7 +402,7 @@ test "a probe has the chosen timeout, each helper waits that, and the asker wait
 
 test "a revisit gives its helper the chosen timeout" {
   (health, timeout) = each((8, 100ms), (5, 1150ms))
-  var asker = tuned_node(health)
+  var asker = tuned_node(Health(health))
   asker.get(from_1(:goodbye, [goodbye_of(NodeId(1))]), 0s)
   [_, request, _] = asker.wake().packets else panic("expected a revisit and a probe")
   expect request.message is :retry(_, target, wait) and (target, wait) == (NodeId(1), timeout)
@@ -436,7 +436,7 @@ test "a held goodbye's leaver is revisited after the packet's other rumors, and 
 
 test "a goodbye is held for twice the timeout however often it's heard, and then taken and retold" {
   (health, hold) = each((8, 600ms), (5, 2400ms))
-  var holder = restarted(health)
+  var holder = restarted(Health(health))
   news = gossip_of([goodbye_of(departed)])
   expect holder.get(news, 0s).events.is_empty() and holder.wake_at == hold
 

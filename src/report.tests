@@ -4,7 +4,7 @@ import ./script
 
 const names: List<Text> = ["a", "b", "c", "d", "e"]
 
-fn testimony(accuser: Size, health: Int, source: Size, heard_at: Duration) -> Testimony {
+fn testimony(accuser: Size, health: u8, source: Size, heard_at: Duration) -> Testimony {
   Testimony { accuser: Accuser { id: NodeId(accuser), health }, source: NodeId(source), heard_at }
 }
 

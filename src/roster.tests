@@ -167,7 +167,7 @@ fn goodbye(life: Life) -> Rumor {
 }
 
 test "a goodbye replaces a suspicion or a removal, and only a later life undoes it" {
-  life = each(1, 3)
+  life: Life = each(1, 3)
   var roster = Roster(me, 1s)
   roster.told(accusation(7, 2))
   roster.reach(each(0s, 1m))
@@ -187,7 +187,7 @@ test "a goodbye replaces a suspicion or a removal, and only a later life undoes 
 
 test "a later life's goodbye is reported, though the peer was already dropped" {
   var roster = Roster(me, 1s)
-  for life in 1..=2 { expect roster.told(goodbye(life)) == [:dropped(peer, life)] }
+  for life in [Life(1), Life(2)] { expect roster.told(goodbye(life)) == [:dropped(peer, life)] }
 }
 
 test "a node ignores its own earlier goodbye" {

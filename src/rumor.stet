@@ -1,11 +1,12 @@
 // What nodes say about each other.
 import ./health { Health }
 
-// A node's position in the cluster, from 0.
-pub type NodeId = distinct Int
+// A node's position in the cluster, from 0. Ids, lives and healths are narrow, since a run can keep
+// several of each for every pair of nodes.
+pub type NodeId = distinct u32
 
 // A node begins in life 1, and each start adds one.
-pub type Life = Int where it >= 1
+pub type Life = u32 where it >= 1
 
 // A node's personal counter. Only the node itself raises it, and only to refute an accusation.
 pub type Counter = Int where it >= 0

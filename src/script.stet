@@ -155,7 +155,10 @@ fn read_timeout(word: Str) -> Timeout {
 }
 
 fn read_healths(word: Str) -> List<Health> {
-  if word == "*" { return List.filled_by(full_health + 1, health => health) }
+  if word == "*" {
+    return List.filled_by(full_health + 1, health => Health(health))
+  }
+
   word.split(',').map(read_health)
 }
 

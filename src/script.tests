@@ -127,7 +127,7 @@ type Healths = List<Health> where 1 <= it.size <= 4
 // A plain model, which looks for the last line that names this health.
 fn modeled_timeout(lines: [TimeoutLine], health: Int) -> Duration {
   last = lines.last_where(
-    line => line.healths is none or (line.healths is some(list) and list.has(health))
+    line => line.healths is none or (line.healths is some(list) and list.has(Health(health)))
   )
   if last is some(line) { 100ms * line.tenths } else { 2700ms - 300ms * health }
 }
@@ -144,7 +144,7 @@ test "any timeout lines give the plain model's timeouts, unless worse health wou
   best_first = List.filled_by(9, lost => modeled_timeout(lines, 8 - lost))
   if best_first.is_sorted() {
     timeouts = parse(text).timeouts
-    expect List.filled_by(9, lost => timeouts.at(8 - lost)) == best_first
+    expect List.filled_by(9, lost => timeouts.at(Health(8 - lost))) == best_first
   } else {
     expect parse(text) fails ScriptError { line: some(_), .. }
   }

@@ -26,5 +26,5 @@ pub fn Stretch.factor(self) -> Int {
   health_factor(@health) * restore_factor(@restores)
 }
 
-expect List.filled_by(9, health => health_factor(health)) == [4, 4, 4, 4, 4, 2, 2, 1, 1]
+expect List.filled_by(9, health => health_factor(Health(health))) == [4, 4, 4, 4, 4, 2, 2, 1, 1]
 expect List.filled_by(6, restores => restore_factor(restores)) == [1, 2, 4, 8, 8, 8]

@@ -19,7 +19,7 @@ pub const usual_timeouts = Timeouts(no_choices)
 
 fn usual_timeout(health: Health) -> Timeout { 300ms * (1 + full_health - health) }
 
-spec fn asked_for(choices: Choices, health: Health) -> Duration {
+spec fn asked_for(choices: Choices, health: Int) -> Duration {
   if choices[health] is some(timeout) { timeout } else { 2700ms - 300ms * health }
 }
 
@@ -33,13 +33,15 @@ pub fn Timeouts.new(choices: Choices) -> Timeouts {
 
   var by_health: [Timeout; full_health + 1] = [usual_timeout(full_health); full_health + 1]
   for health in 0..=full_health {
-    by_health[health] = choices[health] else usual_timeout(health)
+    by_health[health] = choices[health] else usual_timeout(Health(health))
   }
 
   for worse in reverse 0..full_health {
     better = worse + 1
     (from, to) = (by_health[better], by_health[worse])
-    if to < from { fail Shortening { better, worse, from, to } }
+    if to < from {
+      fail Shortening { better: Health(better), worse: Health(worse), from, to }
+    }
   }
 
   Timeouts { by_health }
