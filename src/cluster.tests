@@ -301,7 +301,7 @@ fn Run.expect_stretched_waits(self) {
         }
 
         wait = [48s, 24s, 12s, 6s][suspicion.evidence.size - 1] * factors[(node, id, rank)]
-        expect suspicion.deadline() == suspicion.since + wait + suspicion.extension
+        expect suspicion.deadline() == suspicion.since() + wait + suspicion.extension
       }
       :refuted(_) | :cleared(_, _) | :welcomed(_, _, _) | :dropped(_, _) => {}
     }
@@ -323,7 +323,7 @@ test "a node with both factors at their highest still removes a crashed peer, af
   expect outcome.entries.last() is some(entry)
     and entry.event is :removed(id, _, suspicion)
     and (entry.node, id) == (NodeId(0), NodeId(4))
-    and entry.at - suspicion.since == 1536s
+    and entry.at - suspicion.since() == 1536s
 }
 
 type Belief = trusted | suspected | removed | dropped
@@ -1007,7 +1007,7 @@ test "through any restarts, a removal is judged by the peer's life when the susp
   _ = run(script, seed, (entry, timeline) => {
     printed = report.record(entry, timeline)
     :removed(id, _, suspicion) = entry.event else return
-    life = plan.lives(id, entry.at)[plan.lives(id, suspicion.since).size - 1]
+    life = plan.lives(id, entry.at)[plan.lives(id, suspicion.since()).size - 1]
     condition = life.end else timeline.machine_condition(id)
     (word, place) = verdict(condition)
     when = if condition is :crashed(at) | :left(at) { " at {at.seconds()}.000s" } else { "" }

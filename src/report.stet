@@ -22,7 +22,7 @@ pub fn Report.record(edit self, entry: Entry, timeline: Timeline) -> Text {
   match entry.event {
     :removed(subject, rank, suspicion) => {
       // The remover may not know of this life, but it's the one that failed to refute.
-      condition = timeline.condition_in(subject, timeline.life_at(subject, suspicion.since))
+      condition = timeline.condition_in(subject, timeline.life_at(subject, suspicion.since()))
       @tally.count(condition)
       "{lead} removes {@name(subject)} ({describe(condition)})\n"
         + @evidence(entry.node, subject, rank.counter, suspicion)
@@ -60,7 +60,7 @@ fn Report.evidence(
   suspicion: Suspicion,
 ) -> Text {
   accusers = suspicion.evidence.size.with_noun("accuser", "accusers")
-  var text = "  counter {counter} unrefuted since {clock(suspicion.since)}"
+  var text = "  counter {counter} unrefuted since {clock(suspicion.since())}"
   text += ", with {suspicion.wait()} allowed for {accusers}\n"
 
   Stretch { health, restores } = suspicion.stretch

@@ -9,7 +9,8 @@ import ./suspicion { Suspicion, Testimony, Wait, enough_accusers }
 // A restore stretches new suspicions of that peer until it's this old.
 const restore_memory = 10m
 
-pub type Standing = trusted | suspected(Suspicion) | removed(Suspicion) | dropped
+// A suspicion is boxed, so that the many peers without one stay small.
+pub type Standing = trusted | suspected(Box<Suspicion>) | removed(Box<Suspicion>) | dropped
 
 // A standing is always about the rank beside it, which is the highest that was heard.
 pub data Peer { rank: Rank = Rank {}, standing: Standing = :trusted }
@@ -160,7 +161,7 @@ pub fn Roster.hear(
   claim if rumor.subject != @me and rumor.rank > before.rank {
     @peer(rumor.subject).rank == rumor.rank and match @peer(rumor.subject).standing {
       :trusted => rumor.accuser is none
-      :suspected(fresh) => fresh.since == now and fresh.evidence.size == 1
+      :suspected(fresh) => fresh.since() == now and fresh.evidence.size == 1
       :removed(_) => false
       :dropped => rumor.rank.is_goodbye
     }
@@ -235,7 +236,7 @@ pub fn Roster.hear(
 
   if accuser is some(by) {
     testimony = Testimony { accuser: by, source, heard_at: now }
-    stretch = Stretch { health, restores: @recent_restores(subject, now).size }
+    stretch = Stretch { health, restores: u32(@recent_restores(subject, now).size) }
     edit peer = @peers.value_at(position)
     peer.accuse(subject, testimony, @shortest_wait, stretch, edit events)
     if peer.standing is :suspected(_) { @suspects.add(position) }
@@ -269,7 +270,7 @@ fn Peer.accuse(
     :trusted => {
       suspicion = Suspicion(testimony, shortest_wait, stretch)
       events.push(:suspected(id, @rank, suspicion))
-      @standing = :suspected(suspicion)
+      @standing = :suspected(Box.of(suspicion))
     }
     :suspected(suspicion) => if suspicion.add(testimony) {
       events.push(:suspected(id, @rank, suspicion))

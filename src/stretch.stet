@@ -2,7 +2,7 @@
 import ./health { Health, full_health }
 
 // `restores` counts the times that this node had lately restored the suspect.
-pub data Stretch { health: Health = full_health, restores: Size = 0 }
+pub data Stretch { health: Health = full_health, restores: u32 = 0 }
 
 // A node that has been missing replies may miss the refutation too.
 pub table health_factor(health: Health) -> Int {

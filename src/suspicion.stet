@@ -12,7 +12,6 @@ pub data Testimony { accuser: Accuser, source: NodeId, heard_at: Duration }
 pub type Wait = Duration where it > 0s
 
 pub type Suspicion {
-  pub readonly since: Duration,
   pub readonly shortest_wait: Wait,
   pub readonly stretch: Stretch,
   pub readonly evidence: List<Testimony>,
@@ -20,19 +19,20 @@ pub type Suspicion {
   pub readonly extension: Duration = 0s,
 }
   claim 1 <= @evidence.size <= enough_accusers and @extension >= 0s
-  // The wait runs from when the first accusation was heard.
-  claim @since == @evidence[0].heard_at
   // No accuser is counted twice.
   claim every i in 0..@evidence.size {
     every j in 0..i { @evidence[i].accuser.id != @evidence[j].accuser.id }
   }
 
 pub fn Suspicion.new(first: Testimony, shortest_wait: Wait, stretch: Stretch) -> Suspicion {
-  claim result.evidence == [first] and result.since == first.heard_at
+  claim result.evidence == [first] and result.since() == first.heard_at
   claim result.wait() == shortest_wait * stretch.factor() * 8
 
-  Suspicion { since: first.heard_at, shortest_wait, stretch, evidence: [first] }
+  Suspicion { shortest_wait, stretch, evidence: [first] }
 }
+
+// The wait runs from when the first accusation was heard.
+pub fn Suspicion.since(self) -> Duration { @evidence[0].heard_at }
 
 // Each further accuser halves the wait.
 table wait_factor(accusers: Int) -> Int {
@@ -62,9 +62,9 @@ pub proof fn more_doubt_never_waits_less(
 
 pub fn Suspicion.deadline(self) -> Duration {
   // Only this node's own stall makes a suspect's time longer than its wait.
-  claim @since + @wait() <= result <= @since + @wait() + @extension
+  claim @since() + @wait() <= result <= @since() + @wait() + @extension
 
-  @since + @wait() + @extension
+  @since() + @wait() + @extension
 }
 
 pub spec fn Suspicion.extended(self, by: Wait) -> Suspicion {
@@ -95,6 +95,7 @@ pub fn Suspicion.add(edit self, testimony: Testimony) -> Bool {
   claim (old self).wait() == if result { @wait() * 2 } else { @wait() }
 
   if @has_accuser(testimony.accuser.id) or @evidence.size == enough_accusers { return false }
+  @evidence.reserve_exact(1)  // An outage can leave every node with a suspicion of every other.
   @evidence.push(testimony)
   true
 }
