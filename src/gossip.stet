@@ -3,12 +3,14 @@
 import ./roster { Roster }
 import ./rumor { NodeId, Rank, Rumor }
 
-pub type Retellings = Int where it >= 1
+pub type Retellings = u8 where it >= 1
 
 pub type Gossip {
   retellings: Retellings,
-  // The peers whose ranks are news, and how many more packets will carry each.
-  fresh: Map<NodeId, Int> = Map(),
+  // The peers whose ranks are news, oldest first.
+  fresh: List<NodeId> = [],
+  // By id, how many more packets will carry each rank. That's 0 for a peer that isn't in `fresh`.
+  left: List<u8> = [],
 }
 
 pub fn Gossip.new(retellings: Retellings) -> Gossip { Gossip { retellings } }
@@ -17,7 +19,10 @@ pub fn Gossip.new(retellings: Retellings) -> Gossip { Gossip { retellings } }
 // somebody is still passing on an accusation that it refutes.
 pub fn Gossip.notice(edit self, rumor: Rumor, known: Rank) {
   if rumor.rank > known or (rumor.rank < known and rumor.accuser is not none) {
-    @fresh[rumor.subject] = @retellings
+    index = Int(rumor.subject)
+    @left.grow_to(index + 1, 0)
+    if @left[index] == 0 { @fresh.push(rumor.subject) }
+    @left[index] = @retellings
   }
 }
 
@@ -45,12 +50,12 @@ pub fn Gossip.rumors_for(edit self, destination: NodeId, roster: Roster) -> List
   claim every rumor in result { is_believed(rumor, roster) }
 
   var rumors: List<Rumor> = [Rumor { subject: roster.me, rank: roster.rank }]
-  for subject, edit left in @fresh {
+  for subject in @fresh {
     rumors.push(Rumor { subject, rank: roster.peer(subject).rank })
-    left -= 1
+    @left[Int(subject)] -= 1
   }
 
-  @fresh.retain((_, left) => left > 0)
+  @fresh.retain(subject => @left[Int(subject)] > 0)
 
   for position in roster.suspects_and(destination) {
     (subject, peer) = (roster.peers.key_at(position), roster.peers.value_at(position))

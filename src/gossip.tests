@@ -104,3 +104,17 @@ test "accusations are told, and suspects removed, in the order that the peers we
   told = teller.tell(NodeId(destination)).filter(rumor => rumor.accuser is not none)
   expect told.map(rumor => rumor.subject) == accused
 }
+
+test "fresh ranks are told oldest first, and one that rises again keeps its place" {
+  raised = [(3, 1), (1, 1), (3, 2)].map(((id, counter)) => Rumor {
+    subject: NodeId(id),
+    rank: Rank { counter },
+  })
+
+  var teller = Teller {}
+  for rumor in raised[..2] { teller.hear(rumor) }
+  expect teller.tell(other)[1..] == raised[..2]
+  teller.hear(raised[2])
+  expect teller.tell(other)[1..] == [raised[2], raised[1]]
+  expect teller.tell(other)[1..] == [raised[2]]
+}

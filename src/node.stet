@@ -91,7 +91,7 @@ pub fn Node.new(
     roster: Roster(me, shortest_wait: probe_interval * 2 * spread, life: life),
     wake_at: first_probe_at,
     timeouts,
-    gossip: Gossip(retellings: 3 * spread),
+    gossip: Gossip(retellings: u8(3 * spread)),
     rotation: Rotation(cluster_size, rng),
     next_probe_at: first_probe_at,
   }
