@@ -58,7 +58,7 @@ pub fn Gossip.rumors_for(edit self, destination: NodeId, roster: Roster) -> List
   @fresh.retain(subject => @left[Int(subject)] > 0)
 
   for position in roster.suspects_and(destination) {
-    (subject, peer) = (roster.peers.key_at(position), roster.peers.value_at(position))
+    (subject, peer) = (roster.directory.ids[position], roster.peers[position])
     evidence = match peer.standing {
       :suspected(open) => open.evidence[..]
       :removed(closed) if subject == destination => closed.evidence[..1]

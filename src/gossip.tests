@@ -86,7 +86,8 @@ test "accusations are told, and suspects removed, in the order that the peers we
       })
       :goodbye(id) => teller.hear(Rumor { subject: NodeId(id), rank: Rank { is_goodbye: true } })
       :remove_suspects => {
-        suspects = teller.roster.peers.filter((_, each) => each.standing is :suspected(_)).keys()
+        roster = teller.roster
+        suspects = roster.directory.ids.filter(id => roster.peer(id).standing is :suspected(_))
         var events = List<Event>()
         teller.roster.remove_overdue(1h, edit events)
         expect events.filter_map(event => if event is :removed(id, _, _) { id } else { none })
@@ -96,9 +97,10 @@ test "accusations are told, and suspects removed, in the order that the peers we
   }
 
   var accused = List<NodeId>()
-  for id, each in teller.roster.peers {
-    if each.standing is :suspected(open) { accused.grow_by(open.evidence.size, id) }
-    if each.standing is :removed(_) and id == NodeId(destination) { accused.push(id) }
+  for id in teller.roster.directory.ids {
+    standing = teller.roster.peer(id).standing
+    if standing is :suspected(open) { accused.grow_by(open.evidence.size, id) }
+    if standing is :removed(_) and id == NodeId(destination) { accused.push(id) }
   }
 
   told = teller.tell(NodeId(destination)).filter(rumor => rumor.accuser is not none)

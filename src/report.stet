@@ -105,8 +105,8 @@ fn Report.final_state(self, ending: Ending) -> Text {
   if ending.condition is :crashed(_) | :left(_) { return text }
 
   var suspected = List<NodeId>(), removed = List<NodeId>(), dropped = List<NodeId>()
-  for id, peer in roster.peers {
-    match peer.standing {
+  for id in roster.directory.ids {
+    match roster.peer(id).standing {
       :trusted => {}
       :suspected(_) => suspected.push(id)
       :removed(_) => removed.push(id)

@@ -1,5 +1,6 @@
 // What one node believes about its peers, and how rumors and deadlines change that.
 import bitset { BitSet }
+import ./directory { Directory }
 import ./event { Event }
 import ./health { Health }
 import ./rumor { Life, NodeId, Rank, Rumor }
@@ -89,23 +90,26 @@ pub type Roster {
   pub readonly shortest_wait: Wait,
   pub readonly rank: Rank = Rank {},
   // Every node starts out trusted at the lowest rank, and isn't stored until there's news of it.
-  pub readonly peers: Map<NodeId, Peer> = Map(),
+  pub readonly peers: List<Peer> = [],
+  // Who is at each position in `peers`.
+  pub readonly directory: Directory = Directory(),
   // The suspects' positions in `peers`, so that a packet or a timer needn't look at the others.
   suspects: BitSet = BitSet(),
   // When this node restored each peer. A restore drops those of that peer that no longer count.
   restored_at: Map<NodeId, List<Duration>> = Map(),
 }
+  claim @peers.size == @directory.ids.size
   // A node never suspects or removes itself.
-  claim not @peers.has(@me)
+  claim @directory.position(@me) is none
   // No suspect is overlooked.
   claim every position: Int {
     @suspects.has(position)
-      == (0 <= position < @peers.size and @peers.value_at(position).standing is :suspected(_))
+      == (0 <= position < @peers.size and @peers[position].standing is :suspected(_))
   }
   // A peer is dropped just when the latest news of it is a goodbye.
-  claim every _, peer in @peers { (peer.standing is :dropped) == peer.rank.is_goodbye }
+  claim every peer in @peers { (peer.standing is :dropped) == peer.rank.is_goodbye }
   // Every suspect's wait is worked out from the same shortest one.
-  claim every _, peer in @peers {
+  claim every peer in @peers {
     if peer.suspicion() is some(suspicion) { suspicion.shortest_wait == @shortest_wait }
   }
   claim every method {
@@ -118,14 +122,16 @@ pub fn Roster.new(me: NodeId, shortest_wait: Wait, life: Life = 1) -> Roster {
 
 const unheard_of = Peer {}
 
-pub fn Roster.peer(self, id: NodeId) -> read Peer { @peers.get(id) else unheard_of }
+pub fn Roster.peer(self, id: NodeId) -> read Peer {
+  if @directory.position(id) is some(position) { @peers[position] } else { unheard_of }
+}
 
 pub fn Roster.has_removed(self, id: NodeId) -> Bool { @peer(id).standing is :removed(_) }
 
 // The positions in `peers` of the suspects, and of this one other peer if it's there, in order.
 pub fn Roster.suspects_and(self, id: NodeId) -> List<Size> {
   var positions = @suspects.list()
-  if @peers.position(id) is some(position) and not @suspects.has(position) {
+  if @directory.position(id) is some(position) and not @suspects.has(position) {
     positions.insert(positions.partition_point(each => each < position), position)
   }
 
@@ -224,20 +230,24 @@ pub fn Roster.hear(
   known = @peer(subject).rank
   if rank < known or (rank == known and accuser is none) { return known }
 
-  position = @peers.position_or_insert(subject, Peer {})
+  position = @directory.position(subject) else {
+    @peers.push(Peer {})
+    @directory.add(subject)
+  }
+
   if rank > known {
     if @has_removed(subject) and rank.life == known.life and not rank.is_goodbye {
       @restored_at[subject] = @recent_restores(subject, now) + [now]
     }
 
-    @peers.value_at(position).raise(subject, rank, edit events)
+    @peers[position].raise(subject, rank, edit events)
     @suspects.remove(position)
   }
 
   if accuser is some(by) {
     testimony = Testimony { accuser: by, source, heard_at: now }
     stretch = Stretch { health, restores: u32(@recent_restores(subject, now).size) }
-    edit peer = @peers.value_at(position)
+    edit peer = @peers[position]
     peer.accuse(subject, testimony, @shortest_wait, stretch, edit events)
     if peer.standing is :suspected(_) { @suspects.add(position) }
   }
@@ -299,8 +309,8 @@ pub fn Roster.remove_overdue(edit self, now: Duration, edit events: List<Event>)
   }
 
   for position in @suspects.list() {
-    id = @peers.key_at(position)
-    edit peer = @peers.value_at(position)
+    id = @directory.ids[position]
+    edit peer = @peers[position]
     if peer.standing is :suspected(suspicion) and suspicion.deadline() <= now {
       events.push(:removed(id, peer.rank, suspicion))
       peer.standing = :removed(suspicion)
@@ -323,7 +333,7 @@ pub fn Roster.extend_deadlines(edit self, by: Wait) {
   claim every id: NodeId { @has_removed(id) == (old self).has_removed(id) }
   claim every id: NodeId { @peer(id) == extended((old self).peer(id), by) }
 
-  for _, edit peer in @peers {
+  for edit peer in @peers {
     if edit peer.standing is :suspected(suspicion) { suspicion.extend(by) }
   }
 }
@@ -336,10 +346,10 @@ pub fn Roster.next_deadline(self) -> Duration? {
   }
 
   claim if result is some(next) {
-    any id, _ in @peers {
+    any id in @directory.ids {
       @peer(id).standing is :suspected(suspicion) and next == suspicion.deadline()
     }
   }
 
-  @suspects.list().filter_map(position => @peers.value_at(position).suspicion()?.deadline()).min()
+  @suspects.list().filter_map(position => @peers[position].suspicion()?.deadline()).min()
 }
