@@ -19,6 +19,7 @@ pub fn Rotation.next_target(edit self, roster: Roster) -> NodeId? {
   }
 
   @lap = @peers(roster).filter(id => not roster.peer(id).is_gone())
+  @lap.shrink_to_fit()
   @rng.shuffle(edit @lap)
   @lap.pop()
 }
