@@ -308,7 +308,18 @@ pub fn Roster.remove_overdue(edit self, now: Duration, edit events: List<Event>)
     }
   }
 
-  for position in @suspects.list() {
+  positions = @suspects.list()
+  for index, position in positions {
+    invariant @peers.size == old @peers.size
+    invariant every at in 0..@peers.size {
+      @peers[at]
+        == if positions[..index].has(at) {
+          expired((old @peers)[at], now)
+        } else {
+          (old @peers)[at]
+        }
+    }
+
     id = @directory.ids[position]
     edit peer = @peers[position]
     if peer.standing is :suspected(suspicion) and suspicion.deadline() <= now {
@@ -351,5 +362,6 @@ pub fn Roster.next_deadline(self) -> Duration? {
     }
   }
 
+  prove every position, id in @directory.ids { @peer(id) == @peers[position] }
   @suspects.list().filter_map(position => @peers[position].suspicion()?.deadline()).min()
 }
