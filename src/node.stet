@@ -35,6 +35,8 @@ pub type Node {
   // The goodbyes that this node is holding back, and when it will take each.
   held: Map<Rumor, Duration> = Map(),
 }
+  // Only the goodbyes of peers are held.
+  claim every rumor, _ in @held { rumor.rank.is_goodbye and rumor.subject != @roster.me }
   // A probe always has the whole timeout that the node's health calls for.
   claim if @probe is some(probe) { probe.timeout == @timeouts.at(@health) }
   // A probe is about a rank that its target has reached, so its failure can't raise that.
@@ -102,6 +104,11 @@ spec fn tells_rank(rumors: [Rumor], id: NodeId, rank: Rank) -> Bool {
   any rumor in rumors { rumor.subject == id and rumor.rank == rank }
 }
 
+// Whether the rumor is a goodbye that a node in this life can't take on the packet's word.
+spec fn is_hearsay(rumor: Rumor, packet: Packet, life: Life) -> Bool {
+  life > 1 and rumor.rank.is_goodbye and rumor.subject != packet.from
+}
+
 spec fn tells_goodbye(rumors: [Rumor], id: NodeId, life: Life) -> Bool {
   any rumor in rumors {
     rumor.subject == id and rumor.rank.life == life and rumor.rank.is_goodbye
@@ -150,9 +157,12 @@ spec fn is_reply(message: Message, probe: Probe?) -> Bool {
 // A driver that has both packets and a tick waiting gives the packets first, as they may hold the
 // answer or the refutation that the tick would give up on.
 pub fn Node.receive(edit self, packet: Packet, now: Duration, edit out: Outbox) {
-  // Whatever else a packet holds, no standing at a lower rank than one of its rumors survives.
+  // Whatever else a packet holds, no standing at a lower rank than one of its rumors survives,
+  // unless that's a goodbye which is being held.
   claim every rumor in packet.rumors {
-    rumor.subject == @roster.me or @roster.peer(rumor.subject).rank >= rumor.rank
+    rumor.subject == @roster.me
+      or @roster.peer(rumor.subject).rank >= rumor.rank
+      or (is_hearsay(rumor, packet, @roster.rank.life) and @held.has(rumor))
   }
 
   // This node refutes every accusation against its present life, whatever message it rides on.
@@ -179,9 +189,32 @@ pub fn Node.receive(edit self, packet: Packet, now: Duration, edit out: Outbox) 
     }
   }
 
-  // A goodbye drops a peer at once, and only a later life undoes it.
+  // A packet can't make a restarted node drop anyone but its sender.
   claim every id: NodeId {
-    if id != @roster.me and tells_goodbye(packet.rumors, id, @roster.peer(id).rank.life) {
+    if @roster.peer(id).standing is :dropped and @roster.peer(id) != (old @roster).peer(id) {
+      @roster.rank.life == 1 or id == packet.from
+    }
+  }
+
+  // No packet ends a hold or moves its end.
+  claim every goodbye: Rumor {
+    if (old @held).has(goodbye) { @held.get(goodbye) == (old @held).get(goodbye) }
+  }
+
+  // A new hold is of one of the packet's goodbyes, and goes by the health before the packet.
+  claim every goodbye: Rumor {
+    if @held.get(goodbye) is some(due) and not (old @held).has(goodbye) {
+      packet.rumors.has(goodbye)
+        and is_hearsay(goodbye, packet, @roster.rank.life)
+        and due == now + @timeouts.at(old @health) * 2
+    }
+  }
+
+  // Any other goodbye drops a peer at once, and only a later life undoes it.
+  claim every id: NodeId {
+    if id != @roster.me
+        and (@roster.rank.life == 1 or id == packet.from)
+        and tells_goodbye(packet.rumors, id, @roster.peer(id).rank.life) {
       @roster.peer(id).standing is :dropped
     }
   }
@@ -209,7 +242,9 @@ pub fn Node.receive(edit self, packet: Packet, now: Duration, edit out: Outbox) 
 
   // No accusation is ignored, unless a higher rank refutes it or it's no longer needed.
   claim every rumor in packet.rumors {
-    rumor.subject == @roster.me or @roster.peer(rumor.subject).knows(rumor)
+    rumor.subject == @roster.me
+      or @roster.peer(rumor.subject).knows(rumor)
+      or is_hearsay(rumor, packet, @roster.rank.life)
   }
 
   // Repeats and old accusations change nothing. Only this node's own stall moves the deadline.
@@ -349,6 +384,18 @@ spec fn has_failed(probe: Probe?, now: Duration) -> Bool {
   probe is some(current) and current.stage is not :direct and current.due() <= now
 }
 
+// Whether the hold on this goodbye is over.
+spec fn is_due(held: Map<Rumor, Duration>, goodbye: Rumor, now: Duration) -> Bool {
+  held.get(goodbye) is some(due) and due <= now
+}
+
+// Whether a goodbye whose hold is over outranks all else that's known of the peer.
+spec fn Node.is_to_drop(self, id: NodeId, now: Duration) -> Bool {
+  any goodbye, due in @held {
+    goodbye.subject == id and due <= now and goodbye.rank > @roster.peer(id).rank
+  }
+}
+
 // What this node has to say if the probe fails.
 spec fn Node.accusation(self, probe: Probe) -> Rumor {
   accuser = Accuser { id: @roster.me, health: @health }
@@ -399,36 +446,52 @@ pub fn Node.tick(edit self, now: Duration, edit out: Outbox) {
     }
   }
 
-  // The timer drops nobody, undoes no drop and says no goodbye.
+  // The timer drops a peer just when a hold is over and nothing outranks its goodbye. It undoes no
+  // drop and says no goodbye.
   claim every id: NodeId {
-    (@roster.peer(id).standing is :dropped) == ((old @roster).peer(id).standing is :dropped)
+    (@roster.peer(id).standing is :dropped)
+      == ((old @roster).peer(id).standing is :dropped or (old self).is_to_drop(id, now))
   }
 
   claim @roster.rank.is_goodbye == old @roster.rank.is_goodbye
+
+  // It ends just the holds that are over.
+  claim every goodbye: Rumor {
+    @held.get(goodbye)
+      == if is_due(old @held, goodbye, now) { none } else { (old @held).get(goodbye) }
+  }
 
   // No suspect outstays its deadline.
   claim every id: NodeId {
     if @roster.peer(id).standing is :suspected(suspicion) { now < suspicion.deadline() }
   }
 
-  // Apart from the target of a failed probe, the timer only adds this node's own stall to each
-  // deadline, and then removes those that are overdue.
+  // Apart from those drops and the target of a failed probe, the timer only adds this node's own
+  // stall to each deadline, and then removes those that are overdue.
   claim every id: NodeId {
-    if not (old @probe is some(probe) and has_failed(probe, now) and probe.target == id) {
+    if not (old self).is_to_drop(id, now)
+        and not (old @probe is some(probe) and has_failed(probe, now) and probe.target == id) {
       @roster.peer(id) == expired(extended((old @roster).peer(id), now - old @wake_at), now)
     }
   }
 
   // The same goes for that target, if this node's accusation is a repeat or is out of date.
   claim if old @probe is some(probe)
+      and not (old self).is_to_drop(probe.target, now)
       and (old @roster).peer(probe.target).knows(@accusation(probe)) {
     @roster.peer(probe.target)
       == expired(extended((old @roster).peer(probe.target), now - old @wake_at), now)
   }
 
-  // The timer changes no rank, and the only evidence that it adds is this node's own, about the
-  // rank that the failed probe began with.
-  claim every id: NodeId { @roster.peer(id).rank == (old @roster).peer(id).rank }
+  // The timer only changes a rank to that of a goodbye whose hold is over.
+  claim every id: NodeId {
+    @roster.peer(id).rank == (old @roster).peer(id).rank or any goodbye, due in old @held {
+      goodbye.subject == id and due <= now and goodbye.rank == @roster.peer(id).rank
+    }
+  }
+
+  // The only evidence that it adds is this node's own, about the rank that the failed probe began
+  // with.
   claim if old @probe is some(probe) {
     every testimony in @roster.peer(probe.target).evidence() {
       (old @roster).peer(probe.target).evidence().has(testimony)
@@ -510,9 +573,42 @@ fn Node.doubts(self, rumor: Rumor, source: NodeId) -> Bool {
 
 // Takes each goodbye whose hold is over. A later life that was heard of meanwhile outranks it.
 fn Node.release_goodbyes(edit self, now: Duration, edit out: Outbox) {
+  claim every id: NodeId {
+    if (old self).is_to_drop(id, now) {
+      @roster.peer(id).standing is :dropped and any goodbye, due in old @held {
+        goodbye.subject == id and due <= now and goodbye.rank == @roster.peer(id).rank
+      }
+    } else {
+      @roster.peer(id) == (old @roster).peer(id)
+    }
+  }
+
+  claim every id: NodeId { @roster.restores(id) == (old @roster).restores(id) }
+  claim @roster.rank == old @roster.rank
+  claim every goodbye: Rumor {
+    @held.get(goodbye)
+      == if is_due(old @held, goodbye, now) { none } else { (old @held).get(goodbye) }
+  }
+
   overdue = @held.filter_map((goodbye, due) => if due <= now { goodbye } else { none })
   @held.retain((_, due) => due > now)
-  for goodbye in overdue { @hear(goodbye, @roster.me, now, edit out) }
+  prove every goodbye in overdue { is_due(old @held, goodbye, now) }
+  prove every goodbye, due in old @held {
+    if due <= now { overdue.has(goodbye) }
+  }
+
+  for index, goodbye in overdue {
+    invariant @roster.rank == old @roster.rank and @roster.me == old @roster.me
+    invariant every id: NodeId { @roster.restores(id) == (old @roster).restores(id) }
+    invariant every taken in overdue[..index] { @roster.peer(taken.subject).rank >= taken.rank }
+    invariant every id: NodeId {
+      @roster.peer(id) == (old @roster).peer(id)
+        or (@roster.peer(id).rank > (old @roster).peer(id).rank
+          and tells_rank(overdue, id, @roster.peer(id).rank))
+    }
+
+    @hear(goodbye, @roster.me, now, edit out)
+  }
 }
 
 fn Node.start_probe(edit self, now: Duration, edit out: Outbox) {
