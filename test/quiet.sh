@@ -1,6 +1,7 @@
 #!/bin/sh
 # Once a fault has blown over, quiet time costs about what it does in a run with no fault. Runs are
-# compared by their CPU time, so the machine's speed and load don't matter.
+# compared by their CPU time. Cache misses on the fuller rosters can double that, and more on a busy
+# machine, while a scan of every peer makes it from 6 to 20 times as much.
 set -eu
 
 # Prints the milliseconds that a run takes. Its arguments are the size, the length and any faults.
@@ -22,7 +23,7 @@ use_size() {
 expect_cheap_quiet() {
   busy=$(cost "$size" 5m "$@")
   whole=$(cost "$size" 1h "$@")
-  [ $((whole - busy)) -le $((3 * plain)) ] || {
+  [ $((whole - busy)) -le $((4 * plain)) ] || {
     echo "$size nodes' quiet time took $((whole - busy))ms and not ${plain}ms, after: $*" | cut -c -120
     exit 1
   }
