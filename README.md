@@ -51,10 +51,29 @@ run 3m
 Wherever a fault names a node, it can have a list with commas, or `*` for all. Faults can overlap,
 and come in any order. At any one moment, crashes act first, then leaves, then starts.
 
-A thousand nodes take seconds to run. Memory grows with the square of their number, to 2 GB at 10,000.
+## What a run costs
+
+Memory grows with the square of the number of nodes, and a fault that touches every node takes far
+more of it than one crash does. These were measured by `slow/costs.sh tmp/main`, and a run uses one core:
+
+| Nodes  | Fault                                        | Length | Time | Memory |
+|--------|----------------------------------------------|--------|------|--------|
+| 1,000  | none                                         | 1h     | 4s   | 7 MB   |
+| 10,000 | one crash                                    | 1m     | 2s   | 790 MB |
+| 1,000  | `lose 100% from * to * for 5s`               | 1h     | 9s   | 140 MB |
+| 3,000  | `lose 100% from * to * for 5s`               | 1m     | 35s  | 1.4 GB |
+| 1,000  | `crash *`, and `start *` 10s later           | 1h     | 6s   | 100 MB |
+| 3,000  | `crash *`, and `start *` 10s later           | 1m     | 11s  | 980 MB |
+| 3,000  | `leave *`                                    | 1m     | 9s   | 1.4 GB |
+| 1,000  | `lose 20% from * to * for 5m`                | 10m    | 40s  | 100 MB |
+| 1,000  | `slow * by 300ms for 10m`                    | 10m    | 10s  | 300 MB |
+| 1,000  | one leaves each second, and starts 10s later | 20m    | 5s   | 100 MB |
+
+Just after an outage, nearly every node holds evidence against nearly every other, and each packet
+carries all that its sender holds. At that rate, 10,000 nodes would need some 16 GB, which wasn't run.
+Quiet time after such a fault costs up to twice what it does with none.
+
 Each packet is checked against every fault in force, so one `*` is far quicker than a line per link.
-A leave sends a packet to every node, so `leave *` takes 1.5 GB at 3,000. Restarting a thousand nodes,
-one each second, takes about 40 seconds to run.
 
 ## Setting the probe timeout
 
@@ -168,12 +187,18 @@ These hold for one life of one node, whatever packets it gets and whenever it ru
 - A node that hears its present life accused, on any kind of packet, ends up with a higher counter
   than the accusation's. No other packet raises its counter. It answers each ping at once, with that
   counter.
-- A higher counter, a goodbye or a later life cancels an older suspicion or removal, and an old
-  accusation can't bring it back. A peer's life and counter only rise, and only to what a packet gave.
+- A higher counter, a later life or a goodbye that isn't being held cancels an older suspicion or
+  removal, and an old accusation can't bring it back. A peer's life and counter only rise, and only to
+  what a packet gave.
 - Once a node has heard of a peer's life, nothing about an earlier one makes it suspect, remove or
   drop that peer.
-- A node drops a peer as soon as it hears its goodbye, unless it knows of a later life, and at no other
-  time. Only a later life undoes a drop. No packet or timer makes a node say goodbye.
+- A node drops a peer as soon as it hears its goodbye from the leaver, or from anyone in its own first
+  life, unless it knows of a later life. No packet makes a restarted node drop anyone but its sender.
+- A restarted node holds any other goodbye that would drop a peer, for twice the timeout of its health
+  before that packet. No packet ends a hold or moves its end. The timer is set in time for that end,
+  and drops the peer then, unless the node knows of a later life.
+- Nobody is dropped at any other time, and only a later life undoes a drop. No packet or timer makes a
+  node say goodbye.
 
 **Waits and removals**
 
@@ -208,14 +233,14 @@ These hold for one life of one node, whatever packets it gets and whenever it ru
 
 **Where the proofs stop**
 
-- Nothing is proved across a node's own restart, which forgets its peers' lives and counters. So an old
-  goodbye that arrives late can make a restarted node drop a peer that's already back.
+- Nothing is proved across a node's own restart, which forgets its peers' lives and counters. That a hold
+  lets it learn them again in time is only tested.
 - The proofs cover `Node.new`, `Node.receive`, `Node.tick` and `Node.leave`, and not the simulated network
   that calls those, or the report.
 - They take a packet at its word about who sent it, who accused whom and who said goodbye. On a real
   network, packets would have to be authenticated.
-- They don't rule out a panic. A forged counter of 2⁶³ − 1 would cause one, though no script can make
-  that. Times stop at about 36,000 years.
+- They don't rule out a panic. A forged counter of 2⁶³ − 1 would cause one, and a forged id in the
+  billions would take gigabytes, though no script can make either. Times stop at about 36,000 years.
 
 The build also refuses any use of the real clock or of unseeded random numbers, and any input or
 output outside src/main.stet.
@@ -240,6 +265,8 @@ output outside src/main.stet.
 - That one overloaded machine never makes a healthy node drop a healthy server that was already back
   when the goodbye arrived. This runs on drawn deploys, overloads and timeouts.
 - Whom a goodbye is sent to, how it and a later life are retold, and what a restart forgets.
+- That a hold begins with a revisit, and that a goodbye which would drop nobody isn't held.
+- What a node keeps for each peer, and in test/quiet.sh what quiet time costs after a fault.
 - Choosing whom to probe and which helpers to wait for, starting a probe every second, a helper's
   own duties, that gossip leaves no rumor out, and that a packet carries just what gossip picked
   and what a helper adds about its target.
@@ -270,6 +297,7 @@ runs of an hour, with up to 33 nodes and the usual timeouts.
 - **Restarts forget.** A restarted node has to find out again who is down, which can take a lap of
   its probes.
 - **An old goodbye** is only held for twice the probe timeout, which is usually 600ms. If no answer
-  gets through in that time, the peer is dropped, though it may be back.
+  gets through in that time, the peer is dropped, though it may be back. That includes one that starts
+  during the hold, too late for the pings.
 - **Deafness.** A node that hears nothing for long enough, or hears everything very late, still
   removes its peers from its own list. For one of five, that takes a steady lag of over 90s.
