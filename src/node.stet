@@ -79,7 +79,7 @@ pub fn Node.new(
 
   claim result.roster.me == me and result.roster.peers.is_empty() and result.health == 8
   claim result.roster.rank == Rank { life }
-  claim result.timeouts == timeouts
+  claim result.timeouts == timeouts and result.held.is_empty()
 
   var rng = random.stream(seed, Int(me))
 
