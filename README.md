@@ -54,7 +54,8 @@ and come in any order. At any one moment, crashes act first, then leaves, then s
 ## What a run costs
 
 Memory grows with the square of the number of nodes, and a fault that touches every node takes far
-more of it than one crash does. These were measured by `slow/costs.sh tmp/main`, and a run uses one core:
+more of it than one crash does. These were measured by `slow/costs.sh tmp/main`, and a run uses one
+core:
 
 | Nodes  | Fault                                        | Length | Time | Memory |
 |--------|----------------------------------------------|--------|------|--------|
@@ -233,10 +234,10 @@ These hold for one life of one node, whatever packets it gets and whenever it ru
 
 **Where the proofs stop**
 
-- Nothing is proved across a node's own restart, which forgets its peers' lives and counters. That a hold
-  lets it learn them again in time is only tested.
-- The proofs cover `Node.new`, `Node.receive`, `Node.tick` and `Node.leave`, and not the simulated network
-  that calls those, or the report.
+- Nothing is proved across a node's own restart, which forgets its peers' lives and counters. That a
+  hold lets it learn them again in time is only tested.
+- The proofs cover `Node.new`, `Node.receive`, `Node.tick` and `Node.leave`, and not the simulated
+  network that calls those, or the report.
 - They take a packet at its word about who sent it, who accused whom and who said goodbye. On a real
   network, packets would have to be authenticated.
 - They don't rule out a panic. A forged counter of 2⁶³ − 1 would cause one, and a forged id in the
@@ -284,9 +285,9 @@ No deadline can tell a dead node from a silent one. The figures for loss and lag
 runs of an hour, with up to 33 nodes and the usual timeouts.
 
 - **The longest possible wait** is 256 times the shortest: 8 for one accuser, 4 for health and 8 for
-  restores. That's 512s × ⌈log₂ nodes⌉, or 1536s (25m 36s) for five nodes, plus any time spent stalled.
-  So a crash is found later if that peer was lately restored, or if most of the cluster crashes at
-  once. The lone survivor of five waits 192s.
+  restores. That's 512s × ⌈log₂ nodes⌉, or 1536s (25m 36s) for five nodes, plus any time spent
+  stalled. So a crash is found later if that peer was lately restored, or if most of the cluster
+  crashes at once. The lone survivor of five waits 192s.
 - **Loss** of 30% starts to cost running nodes, about once in several hours. With four nodes or
   fewer, that can start at 20% to 25%. At 50%, five nodes make some 20 removals an hour.
 - **Lag.** With five nodes or more, one that lags by a fifth to a third of the shortest wait starts
