@@ -5,8 +5,9 @@ import ./event { Event }
 import ./gossip { Gossip }
 import ./health { Health, after_probe, full_health }
 import ./packet { Message, Packet }
+import ./peer { Peer, expired, extended, may_follow }
 import ./probe { Probe, ProbeId }
-import ./roster { Peer, Roster, expired, extended, is_stretched, may_follow, notes_restore }
+import ./roster { Roster, is_stretched, notes_restore }
 import ./rotation { Rotation }
 import ./rumor { Accuser, Life, NodeId, Rank, Rumor }
 import ./suspicion { Testimony }

@@ -3,87 +3,13 @@ import bitset { BitSet }
 import ./directory { Directory }
 import ./event { Event }
 import ./health { Health }
+import ./peer { Peer, expired, extended, may_follow }
 import ./rumor { Life, NodeId, Rank, Rumor }
 import ./stretch { Stretch }
-import ./suspicion { Suspicion, Testimony, Wait, enough_accusers }
+import ./suspicion { Testimony, Wait }
 
 // A restore stretches new suspicions of that peer until it's this old.
 const restore_memory = 10m
-
-// A suspicion is boxed, so that the many peers without one stay small.
-pub type Standing = trusted | suspected(Box<Suspicion>) | removed(Box<Suspicion>) | dropped
-
-// A standing is always about the rank beside it, which is the highest that was heard.
-pub data Peer { rank: Rank = Rank {}, standing: Standing = :trusted }
-
-pub fn Peer.suspicion(self) -> read Suspicion? {
-  match @standing {
-    :trusted | :dropped => none
-    :suspected(suspicion) | :removed(suspicion) => suspicion
-  }
-}
-
-pub fn Peer.is_gone(self) -> Bool { @standing is :removed(_) | :dropped }
-
-pub spec fn Peer.evidence(self) -> [Testimony] {
-  if @suspicion() is some(suspicion) { suspicion.evidence } else { [] }
-}
-
-pub spec fn Peer.holds(self, testimony: Testimony, rank: Rank) -> Bool {
-  @rank == rank and @evidence().has(testimony)
-}
-
-// Whether a rumor about this peer has nothing to add: its rank is out of date, or its accuser is
-// already counted or is no longer needed.
-pub spec fn Peer.knows(self, rumor: Rumor) -> Bool {
-  if rumor.rank != @rank { return rumor.rank < @rank }
-  accuser = rumor.accuser else return true
-  match @standing {
-    :trusted => false
-    :suspected(suspicion) => suspicion.has_accuser(accuser.id) or suspicion.evidence.size == 4
-    :removed(_) | :dropped => true
-  }
-}
-
-// A rank never falls. While it stays the same, a suspicion stays too, with its stretch, all its
-// evidence and any time that was added. Its deadline can only come earlier by gaining an accuser.
-pub spec fn may_follow(before: Peer, after: Peer) -> Bool {
-  if after.rank != before.rank { return after.rank > before.rank }
-  earlier = before.suspicion() else return true
-  later = after.suspicion() else return false
-  if not earlier.evidence.is_prefix_of(later.evidence) { return false }
-  if later.stretch != earlier.stretch or later.extension < earlier.extension { return false }
-  later.evidence.size > earlier.evidence.size
-    or (later.evidence.size == earlier.evidence.size and later.deadline() >= earlier.deadline())
-}
-
-// Whether a suspicion that has begun since `before` is stretched by this health, and by the
-// restores that are less than ten minutes old.
-pub spec fn is_stretched(
-  id: NodeId,
-  before: Roster,
-  after: Roster,
-  health: Health,
-  now: Duration,
-) -> Bool {
-  suspicion = after.peer(id).suspicion() else return true
-  earlier = before.peer(id)
-  if earlier.rank == after.peer(id).rank and earlier.suspicion() is not none { return true }
-  suspicion.stretch.health == health
-    and suspicion.stretch.restores == after.restores(id).filter(at => now - at < 10m).size
-}
-
-// Whether a restore has been noted just if there was one, and none that still counts is forgotten.
-// Neither a welcome nor a drop is a restore.
-pub spec fn notes_restore(id: NodeId, before: Roster, after: Roster, now: Duration) -> Bool {
-  if before.has_removed(id)
-      and after.peer(id).standing is :trusted | :suspected(_)
-      and after.peer(id).rank.life == before.peer(id).rank.life {
-    after.restores(id) == before.restores(id).filter(at => now - at < 10m) + [now]
-  } else {
-    after.restores(id) == before.restores(id)
-  }
-}
 
 pub type Roster {
   pub readonly me: NodeId,
@@ -137,12 +63,6 @@ pub fn Roster.suspects_and(self, id: NodeId) -> List<Size> {
 
   positions
 }
-
-pub spec fn Roster.is_accused_by(self, rumor: Rumor) -> Bool {
-  rumor.subject == @me and rumor.rank.life == @rank.life and rumor.accuser is not none
-}
-
-pub spec fn Roster.restores(self, id: NodeId) -> [Duration] { @restored_at.get(id) else [] }
 
 fn Roster.recent_restores(self, id: NodeId, now: Duration) -> List<Duration> {
   times = @restored_at.get(id) else return []
@@ -255,49 +175,6 @@ pub fn Roster.hear(
   known
 }
 
-fn Peer.raise(edit self, id: NodeId, rank: Rank, edit events: List<Event>) {
-  match @standing {
-    _ if rank.is_goodbye => events.push(:dropped(id, rank.life))
-    _ if rank.life > @rank.life => events.push(:welcomed(id, rank.life, @is_gone()))
-    :trusted | :dropped => {}
-    :suspected(_) => events.push(:cleared(id, rank.counter))
-    :removed(_) => events.push(:restored(id, rank.counter))
-  }
-
-  self = Peer { rank, standing: if rank.is_goodbye { :dropped } else { :trusted } }
-}
-
-// Only a new suspicion takes the stretch. An open one keeps its own.
-fn Peer.accuse(
-  edit self,
-  id: NodeId,
-  testimony: Testimony,
-  shortest_wait: Wait,
-  stretch: Stretch,
-  edit events: List<Event>,
-) {
-  match edit @standing {
-    :trusted => {
-      suspicion = Suspicion(testimony, shortest_wait, stretch)
-      events.push(:suspected(id, @rank, suspicion))
-      @standing = :suspected(Box.of(suspicion))
-    }
-    :suspected(suspicion) => if suspicion.add(testimony) {
-      events.push(:suspected(id, @rank, suspicion))
-    }
-    :removed(_) | :dropped => {}
-  }
-}
-
-// What a peer becomes once `now` is reached.
-pub spec fn expired(peer: Peer, now: Duration) -> Peer {
-  if peer.standing is :suspected(suspicion) and suspicion.deadline() <= now {
-    Peer { ..peer, standing: :removed(suspicion) }
-  } else {
-    peer
-  }
-}
-
 // Removes each suspect whose deadline has passed. Nothing else removes a peer.
 pub fn Roster.remove_overdue(edit self, now: Duration, edit events: List<Event>) {
   claim every id: NodeId { @peer(id) == expired((old self).peer(id), now) }
@@ -330,15 +207,6 @@ pub fn Roster.remove_overdue(edit self, now: Duration, edit events: List<Event>)
   }
 }
 
-// What a peer becomes when this node runs this long after its alarm.
-pub spec fn extended(peer: Peer, lateness: Duration) -> Peer {
-  if peer.standing is :suspected(suspicion) and lateness > 0s {
-    Peer { ..peer, standing: :suspected(suspicion.extended(lateness)) }
-  } else {
-    peer
-  }
-}
-
 // Gives every suspect more time, to make up for a spell when this node couldn't hear from it.
 pub fn Roster.extend_deadlines(edit self, by: Wait) {
   claim every id: NodeId { @has_removed(id) == (old self).has_removed(id) }
@@ -364,4 +232,38 @@ pub fn Roster.next_deadline(self) -> Duration? {
 
   prove every position, id in @directory.ids { @peer(id) == @peers[position] }
   @suspects.list().filter_map(position => @peers[position].suspicion()?.deadline()).min()
+}
+
+pub spec fn Roster.is_accused_by(self, rumor: Rumor) -> Bool {
+  rumor.subject == @me and rumor.rank.life == @rank.life and rumor.accuser is not none
+}
+
+pub spec fn Roster.restores(self, id: NodeId) -> [Duration] { @restored_at.get(id) else [] }
+
+// Whether a suspicion that has begun since `before` is stretched by this health, and by the
+// restores that are less than ten minutes old.
+pub spec fn is_stretched(
+  id: NodeId,
+  before: Roster,
+  after: Roster,
+  health: Health,
+  now: Duration,
+) -> Bool {
+  suspicion = after.peer(id).suspicion() else return true
+  earlier = before.peer(id)
+  if earlier.rank == after.peer(id).rank and earlier.suspicion() is not none { return true }
+  suspicion.stretch.health == health
+    and suspicion.stretch.restores == after.restores(id).filter(at => now - at < 10m).size
+}
+
+// Whether a restore has been noted just if there was one, and none that still counts is forgotten.
+// Neither a welcome nor a drop is a restore.
+pub spec fn notes_restore(id: NodeId, before: Roster, after: Roster, now: Duration) -> Bool {
+  if before.has_removed(id)
+      and after.peer(id).standing is :trusted | :suspected(_)
+      and after.peer(id).rank.life == before.peer(id).rank.life {
+    after.restores(id) == before.restores(id).filter(at => now - at < 10m) + [now]
+  } else {
+    after.restores(id) == before.restores(id)
+  }
 }

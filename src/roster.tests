@@ -1,13 +1,14 @@
 import ./rumor { Accuser, Counter }
+import ./peer
 
 const me = NodeId(0)
-const peer = NodeId(1)
+const other = NodeId(1)
 
-fn accusation(counter: Counter, accuser: Size, subject: NodeId = peer) -> Rumor {
+fn accusation(counter: Counter, accuser: Size, subject: NodeId = other) -> Rumor {
   Rumor { subject, rank: Rank { counter }, accuser: Accuser { id: NodeId(accuser), health: 8 } }
 }
 
-fn refutation(counter: Counter) -> Rumor { Rumor { subject: peer, rank: Rank { counter } } }
+fn refutation(counter: Counter) -> Rumor { Rumor { subject: other, rank: Rank { counter } } }
 
 fn Roster.told(edit self, rumor: Rumor, now: Duration = 0s) -> ignorable List<Event> {
   var events = List<Event>()
@@ -29,9 +30,9 @@ test "a suspect is removed at its deadline, once, with the evidence" {
   expect roster.next_deadline() == 30s
   expect roster.reach(30s - 1us).is_empty()
   expect roster.reach(30s) is [:removed(id, Rank { counter: 0, .. }, suspicion)]
-    and id == peer
+    and id == other
     and suspicion.evidence.map(each => Int(each.accuser.id)) == [2, 3]
-  expect roster.has_removed(peer) and roster.next_deadline() is none
+  expect roster.has_removed(other) and roster.next_deadline() is none
   expect roster.reach(1h).is_empty()
 }
 
@@ -39,9 +40,10 @@ test "only a higher counter cancels a suspicion, and the old accusation can't br
   var roster = Roster(me, 5s)
   roster.told(accusation(3, 2))
   expect roster.told(refutation(each(2, 3))).is_empty()
-  expect roster.told(refutation(4)) == [:cleared(peer, 4)]
+  expect roster.told(refutation(4)) == [:cleared(other, 4)]
   expect roster.told(accusation(3, 5)).is_empty()
-  expect roster.peer(peer) == Peer { rank: Rank { counter: 4 } } and roster.reach(1h).is_empty()
+  expect roster.peer(other) == peer.Peer { rank: Rank { counter: 4 } }
+    and roster.reach(1h).is_empty()
 }
 
 test "a refutation that overtakes its accusation still cancels it" {
@@ -64,7 +66,7 @@ test "a higher counter brings back a removed peer" {
   roster.told(accusation(0, 2))
   roster.reach(1h)
   expect roster.told(refutation(0)).is_empty() and roster.told(accusation(0, 3)).is_empty()
-  expect roster.told(refutation(1)) == [:restored(peer, 1)] and not roster.has_removed(peer)
+  expect roster.told(refutation(1)) == [:restored(other, 1)] and not roster.has_removed(other)
 }
 
 test "a node raises its own counter once for each counter that it's accused at" {
@@ -78,10 +80,10 @@ test "a node raises its own counter once for each counter that it's accused at" 
 
 // Has the peer accused and removed, and then restores it at this time.
 fn Roster.restore(edit self, now: Duration) {
-  counter = @peer(peer).rank.counter
+  counter = @peer(other).rank.counter
   for accuser in 2..6 { @told(accusation(counter, accuser), now - 10s) }
   @reach(now)
-  expect @told(refutation(counter + 1), now) == [:restored(peer, counter + 1)]
+  expect @told(refutation(counter + 1), now) == [:restored(other, counter + 1)]
 }
 
 test "each restore that's less than ten minutes old doubles the wait, up to three" {
@@ -132,7 +134,7 @@ test "in any order, the accusers that count are the distinct ones at the highest
   highest = heard.map(each => each.0).max() else 0
   accusers = Set.of(heard.filter_map(each => if each.0 == highest { each.1 } else { none }))
   deadlines: List<Duration?> = [none, 8s, 4s, 2s, 1s, 1s, 1s]
-  expect roster.peer(peer).rank.counter == highest
+  expect roster.peer(other).rank.counter == highest
   expect roster.next_deadline() == deadlines[accusers.size]
 }
 
@@ -141,9 +143,9 @@ fn Rumor.in_life(self, life: Life) -> Rumor { Rumor { ..self, rank: Rank { ..@ra
 test "a later life cancels a suspicion at any counter, and the earlier life is then ignored" {
   var roster = Roster(me, 5s)
   roster.told(accusation(7, 2))
-  expect roster.told(refutation(0).in_life(2)) == [:welcomed(peer, 2, false)]
+  expect roster.told(refutation(0).in_life(2)) == [:welcomed(other, 2, false)]
   expect roster.told(accusation(each(0, 7, 99), 3)).is_empty()
-  expect roster.peer(peer) == Peer { rank: Rank { life: 2 } }
+  expect roster.peer(other) == peer.Peer { rank: Rank { life: 2 } }
 }
 
 test "a welcome neither counts as a restore nor wipes one out" {
@@ -163,7 +165,7 @@ test "a node refutes only the accusations against its present life" {
 }
 
 fn goodbye(life: Life) -> Rumor {
-  Rumor { subject: peer, rank: Rank { life, is_goodbye: true } }
+  Rumor { subject: other, rank: Rank { life, is_goodbye: true } }
 }
 
 test "a goodbye replaces a suspicion or a removal, and only a later life undoes it" {
@@ -171,13 +173,13 @@ test "a goodbye replaces a suspicion or a removal, and only a later life undoes 
   var roster = Roster(me, 1s)
   roster.told(accusation(7, 2))
   roster.reach(each(0s, 1m))
-  expect roster.told(goodbye(life), 1m) == [:dropped(peer, life)]
+  expect roster.told(goodbye(life), 1m) == [:dropped(other, life)]
   for rumor in [goodbye(life), refutation(99).in_life(life), accusation(99, 3).in_life(life)] {
     expect roster.told(rumor, 1m).is_empty()
   }
 
-  expect roster.reach(2m).is_empty() and roster.peer(peer).standing is :dropped
-  expect roster.told(refutation(0).in_life(4), 2m) == [:welcomed(peer, 4, true)]
+  expect roster.reach(2m).is_empty() and roster.peer(other).standing is :dropped
+  expect roster.told(refutation(0).in_life(4), 2m) == [:welcomed(other, 4, true)]
   expect roster.told(goodbye(life), 2m).is_empty()
 
   // Neither the drop nor the welcome was a restore.
@@ -187,7 +189,7 @@ test "a goodbye replaces a suspicion or a removal, and only a later life undoes 
 
 test "a later life's goodbye is reported, though the peer was already dropped" {
   var roster = Roster(me, 1s)
-  for life in [Life(1), Life(2)] { expect roster.told(goodbye(life)) == [:dropped(peer, life)] }
+  for life in [Life(1), Life(2)] { expect roster.told(goodbye(life)) == [:dropped(other, life)] }
 }
 
 test "a node ignores its own earlier goodbye" {

@@ -4,7 +4,7 @@ import ./rumor { Accuser, NodeId }
 import ./stretch { Stretch }
 
 // With this many distinct accusers the wait is at its shortest, so no more are collected.
-pub const enough_accusers = 4
+const enough_accusers = 4
 
 // One accusation, as it reached this node. `source` is the node that passed it on.
 pub data Testimony { accuser: Accuser, source: NodeId, heard_at: Duration }
