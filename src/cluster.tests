@@ -77,7 +77,10 @@ test "the seed decides the whole run" (seed: u64) {
 }
 
 fn Run.is_whole(self) -> Bool {
-  @endings.all(ending => ending.node.roster.peers.all(peer => peer.standing is :trusted))
+  @endings.all(ending => {
+    roster = ending.node.roster
+    roster.heard_of().all(id => roster.peer(id).standing is :trusted)
+  })
 }
 
 test "two sides that removed each other come back together when the network heals" (seed: u64) {
@@ -227,7 +230,7 @@ test "whatever goes wrong, each removal has real, distinct accusers and a full w
 fn expect_just_removed(crashed: Set<NodeId>, length: Duration, play_for: fn(Duration) -> Run) {
   var outcome = play_for(length), deadlines = List<Duration>()
   for roster in outcome.survivors(crashed) {
-    for id in roster.directory.ids {
+    for id in roster.heard_of() {
       expect crashed.has(id) or not roster.has_removed(id)
       if crashed.has(id) and roster.peer(id).standing is :suspected(suspicion) {
         expect suspicion.stretch.factor() > 1

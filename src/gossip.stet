@@ -10,7 +10,7 @@ pub type Gossip {
   // The peers whose ranks are news, oldest first.
   fresh: List<NodeId> = [],
   // By id, how many more packets will carry each rank. That's 0 for a peer that isn't in `fresh`.
-  left: List<u8> = [],
+  times_to_tell: List<u8> = [],
 }
 
 pub fn Gossip.new(retellings: Retellings) -> Gossip { Gossip { retellings } }
@@ -20,9 +20,9 @@ pub fn Gossip.new(retellings: Retellings) -> Gossip { Gossip { retellings } }
 pub fn Gossip.notice(edit self, rumor: Rumor, known: Rank) {
   if rumor.rank > known or (rumor.rank < known and rumor.accuser is not none) {
     index = Int(rumor.subject)
-    @left.grow_to(index + 1, 0)
-    if @left[index] == 0 { @fresh.push(rumor.subject) }
-    @left[index] = @retellings
+    @times_to_tell.grow_to(index + 1, 0)
+    if @times_to_tell[index] == 0 { @fresh.push(rumor.subject) }
+    @times_to_tell[index] = @retellings
   }
 }
 
@@ -41,8 +41,7 @@ spec fn is_believed(rumor: Rumor, roster: Roster) -> Bool {
 // is soon corrected.
 //
 // `destination` is the peer to be reached, directly or through a helper. If it's removed, one of
-// its accusations goes too. That's enough for it to refute, and leaves a helper with the longest
-// wait.
+// its accusations goes too.
 pub fn Gossip.rumors_for(edit self, destination: NodeId, roster: Roster) -> List<Rumor> {
   claim result.has(Rumor { subject: roster.me, rank: roster.rank })
 
@@ -52,23 +51,10 @@ pub fn Gossip.rumors_for(edit self, destination: NodeId, roster: Roster) -> List
   var rumors: List<Rumor> = [Rumor { subject: roster.me, rank: roster.rank }]
   for subject in @fresh {
     rumors.push(Rumor { subject, rank: roster.peer(subject).rank })
-    @left[Int(subject)] -= 1
+    @times_to_tell[Int(subject)] -= 1
   }
 
-  @fresh.retain(subject => @left[Int(subject)] > 0)
-
-  for position in roster.suspects_and(destination) {
-    (subject, peer) = (roster.directory.ids[position], roster.peers[position])
-    evidence = match peer.standing {
-      :suspected(open) => open.evidence[..]
-      :removed(closed) if subject == destination => closed.evidence[..1]
-      :removed(_) | :trusted | :dropped => continue
-    }
-
-    for testimony in evidence {
-      rumors.push(Rumor { subject, rank: peer.rank, accuser: testimony.accuser })
-    }
-  }
-
+  @fresh.retain(subject => @times_to_tell[Int(subject)] > 0)
+  roster.add_accusations(destination, edit rumors)
   rumors
 }

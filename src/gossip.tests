@@ -87,7 +87,7 @@ test "accusations are told, and suspects removed, in the order that the peers we
       :goodbye(id) => teller.hear(Rumor { subject: NodeId(id), rank: Rank { is_goodbye: true } })
       :remove_suspects => {
         roster = teller.roster
-        suspects = roster.directory.ids.filter(id => roster.peer(id).standing is :suspected(_))
+        suspects = roster.heard_of().filter(id => roster.peer(id).standing is :suspected(_))
         var events = List<Event>()
         teller.roster.remove_overdue(1h, edit events)
         expect events.filter_map(event => if event is :removed(id, _, _) { id } else { none })
@@ -97,7 +97,7 @@ test "accusations are told, and suspects removed, in the order that the peers we
   }
 
   var accused = List<NodeId>()
-  for id in teller.roster.directory.ids {
+  for id in teller.roster.heard_of() {
     standing = teller.roster.peer(id).standing
     if standing is :suspected(open) { accused.grow_by(open.evidence.size, id) }
     if standing is :removed(_) and id == NodeId(destination) { accused.push(id) }

@@ -78,7 +78,7 @@ pub fn Node.new(
     }
   }
 
-  claim result.roster.me == me and result.roster.peers.is_empty() and result.health == 8
+  claim result.roster.me == me and result.roster.heard_of().is_empty() and result.health == 8
   claim result.roster.rank == Rank { life }
   claim result.timeouts == timeouts and result.held.is_empty()
 
@@ -546,7 +546,7 @@ pub fn Node.tick(edit self, now: Duration, edit out: Outbox) {
 // Says goodbye to every other node. The driver runs this life no further.
 pub fn Node.leave(edit self, edit out: Outbox) {
   @roster.say_goodbye()
-  for peer in @rotation.peers(@roster) { @send(peer, :goodbye, edit out) }
+  for peer in @rotation.others(@roster) { @send(peer, :goodbye, edit out) }
 }
 
 // A node that runs after its alarm knows that it was stalled for at least the difference.

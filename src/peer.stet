@@ -20,6 +20,13 @@ pub fn Peer.suspicion(self) -> read Suspicion? {
 
 pub fn Peer.is_gone(self) -> Bool { @standing is :removed(_) | :dropped }
 
+// One accusation is enough for a removed peer to refute, and leaves a helper that hears it with the
+// longest wait.
+pub fn Peer.evidence_to_tell(self) -> [Testimony] {
+  suspicion = @suspicion() else return []
+  if @standing is :removed(_) { suspicion.evidence[..1] } else { suspicion.evidence[..] }
+}
+
 pub fn Peer.raise(edit self, id: NodeId, rank: Rank, edit events: List<Event>) {
   match @standing {
     _ if rank.is_goodbye => events.push(:dropped(id, rank.life))

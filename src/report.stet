@@ -105,7 +105,7 @@ fn Report.final_state(self, ending: Ending) -> Text {
   if ending.condition is :crashed(_) | :left(_) { return text }
 
   var suspected = List<NodeId>(), removed = List<NodeId>(), dropped = List<NodeId>()
-  for id in roster.directory.ids {
+  for id in roster.heard_of() {
     match roster.peer(id).standing {
       :trusted => {}
       :suspected(_) => suspected.push(id)

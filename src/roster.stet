@@ -15,27 +15,27 @@ pub type Roster {
   pub readonly me: NodeId,
   pub readonly shortest_wait: Wait,
   pub readonly rank: Rank = Rank {},
-  // Every node starts out trusted at the lowest rank, and isn't stored until there's news of it.
-  pub readonly peers: List<Peer> = [],
-  // Who is at each position in `peers`.
-  pub readonly directory: Directory = Directory(),
-  // The suspects' positions in `peers`, so that a packet or a timer needn't look at the others.
+  // Every node starts out trusted at the lowest rank, and has no entry until there's news of it.
+  entries: List<Peer> = [],
+  // Who is at each position in `entries`.
+  directory: Directory = Directory(),
+  // The suspects' positions in `entries`, so that a packet or a timer needn't look at the others.
   suspects: BitSet = BitSet(),
   // When this node restored each peer. A restore drops those of that peer that no longer count.
   restored_at: Map<NodeId, List<Duration>> = Map(),
 }
-  claim @peers.size == @directory.ids.size
+  claim @entries.size == @directory.ids.size
   // A node never suspects or removes itself.
   claim @directory.position(@me) is none
   // No suspect is overlooked.
   claim every position: Int {
     @suspects.has(position)
-      == (0 <= position < @peers.size and @peers[position].standing is :suspected(_))
+      == (0 <= position < @entries.size and @entries[position].standing is :suspected(_))
   }
   // A peer is dropped just when the latest news of it is a goodbye.
-  claim every peer in @peers { (peer.standing is :dropped) == peer.rank.is_goodbye }
+  claim every peer in @entries { (peer.standing is :dropped) == peer.rank.is_goodbye }
   // Every suspect's wait is worked out from the same shortest one.
-  claim every peer in @peers {
+  claim every peer in @entries {
     if peer.suspicion() is some(suspicion) { suspicion.shortest_wait == @shortest_wait }
   }
   claim every method {
@@ -49,19 +49,29 @@ pub fn Roster.new(me: NodeId, shortest_wait: Wait, life: Life = 1) -> Roster {
 const unheard_of = Peer {}
 
 pub fn Roster.peer(self, id: NodeId) -> read Peer {
-  if @directory.position(id) is some(position) { @peers[position] } else { unheard_of }
+  if @directory.position(id) is some(position) { @entries[position] } else { unheard_of }
 }
 
 pub fn Roster.has_removed(self, id: NodeId) -> Bool { @peer(id).standing is :removed(_) }
 
-// The positions in `peers` of the suspects, and of this one other peer if it's there, in order.
-pub fn Roster.suspects_and(self, id: NodeId) -> List<Size> {
+// The peers that there has been any news of, in the order that it first came. All others are
+// trusted.
+pub fn Roster.heard_of(self) -> [NodeId] { @directory.ids }
+
+// Adds the accusations to pass on to `destination`, in the order of `heard_of`. They're those
+// against every suspect, and against the destination itself if it's removed.
+pub fn Roster.add_accusations(self, destination: NodeId, edit rumors: List<Rumor>) {
   var positions = @suspects.list()
-  if @directory.position(id) is some(position) and not @suspects.has(position) {
+  if @has_removed(destination) and @directory.position(destination) is some(position) {
     positions.insert(positions.partition_point(each => each < position), position)
   }
 
-  positions
+  for position in positions {
+    (subject, peer) = (@directory.ids[position], @entries[position])
+    for testimony in peer.evidence_to_tell() {
+      rumors.push(Rumor { subject, rank: peer.rank, accuser: testimony.accuser })
+    }
+  }
 }
 
 fn Roster.recent_restores(self, id: NodeId, now: Duration) -> List<Duration> {
@@ -151,7 +161,7 @@ pub fn Roster.hear(
   if rank < known or (rank == known and accuser is none) { return known }
 
   position = @directory.position(subject) else {
-    @peers.push(Peer {})
+    @entries.push(Peer {})
     @directory.add(subject)
   }
 
@@ -160,14 +170,14 @@ pub fn Roster.hear(
       @restored_at[subject] = @recent_restores(subject, now) + [now]
     }
 
-    @peers[position].raise(subject, rank, edit events)
+    @entries[position].raise(subject, rank, edit events)
     @suspects.remove(position)
   }
 
   if accuser is some(by) {
     testimony = Testimony { accuser: by, source, heard_at: now }
     stretch = Stretch { health, restores: u32(@recent_restores(subject, now).size) }
-    edit peer = @peers[position]
+    edit peer = @entries[position]
     peer.accuse(subject, testimony, @shortest_wait, stretch, edit events)
     if peer.standing is :suspected(_) { @suspects.add(position) }
   }
@@ -187,18 +197,18 @@ pub fn Roster.remove_overdue(edit self, now: Duration, edit events: List<Event>)
 
   positions = @suspects.list()
   for index, position in positions {
-    invariant @peers.size == old @peers.size
-    invariant every at in 0..@peers.size {
-      @peers[at]
+    invariant @entries.size == old @entries.size
+    invariant every at in 0..@entries.size {
+      @entries[at]
         == if positions[..index].has(at) {
-          expired((old @peers)[at], now)
+          expired((old @entries)[at], now)
         } else {
-          (old @peers)[at]
+          (old @entries)[at]
         }
     }
 
     id = @directory.ids[position]
-    edit peer = @peers[position]
+    edit peer = @entries[position]
     if peer.standing is :suspected(suspicion) and suspicion.deadline() <= now {
       events.push(:removed(id, peer.rank, suspicion))
       peer.standing = :removed(suspicion)
@@ -212,7 +222,7 @@ pub fn Roster.extend_deadlines(edit self, by: Wait) {
   claim every id: NodeId { @has_removed(id) == (old self).has_removed(id) }
   claim every id: NodeId { @peer(id) == extended((old self).peer(id), by) }
 
-  for edit peer in @peers {
+  for edit peer in @entries {
     if edit peer.standing is :suspected(suspicion) { suspicion.extend(by) }
   }
 }
@@ -230,8 +240,8 @@ pub fn Roster.next_deadline(self) -> Duration? {
     }
   }
 
-  prove every position, id in @directory.ids { @peer(id) == @peers[position] }
-  @suspects.list().filter_map(position => @peers[position].suspicion()?.deadline()).min()
+  prove every position, id in @directory.ids { @peer(id) == @entries[position] }
+  @suspects.list().filter_map(position => @entries[position].suspicion()?.deadline()).min()
 }
 
 pub spec fn Roster.is_accused_by(self, rumor: Rumor) -> Bool {

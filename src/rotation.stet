@@ -18,7 +18,7 @@ pub fn Rotation.next_target(edit self, roster: Roster) -> NodeId? {
     if not roster.peer(id).is_gone() { return id }
   }
 
-  @lap = @peers(roster).filter(id => not roster.peer(id).is_gone())
+  @lap = @others(roster).filter(id => not roster.peer(id).is_gone())
   @lap.shrink_to_fit()
   @rng.shuffle(edit @lap)
   @lap.pop()
@@ -28,15 +28,16 @@ pub fn Rotation.next_target(edit self, roster: Roster) -> NodeId? {
 // that had removed each other would never speak again.
 pub fn Rotation.peer_to_revisit(edit self, roster: Roster) -> NodeId? {
   if @lap.any(id => not roster.peer(id).is_gone()) { return none }
-  @rng.choice(@peers(roster).filter(id => roster.peer(id).is_gone()))
+  @rng.choice(@others(roster).filter(id => roster.peer(id).is_gone()))
 }
 
 // Only trusted peers are asked, since a silent helper counts against the asker's own health.
 pub fn Rotation.helpers(edit self, target: NodeId, roster: Roster) -> List<NodeId> {
-  trusted = @peers(roster).filter(id => id != target and roster.peer(id).standing is :trusted)
+  trusted = @others(roster).filter(id => id != target and roster.peer(id).standing is :trusted)
   @rng.sample(trusted, min(helpers_per_probe, trusted.size))
 }
 
-pub fn Rotation.peers(self, roster: Roster) -> List<NodeId> {
+// Every node but this one, whatever its standing.
+pub fn Rotation.others(self, roster: Roster) -> List<NodeId> {
   List.filled_by(@cluster_size, index => NodeId(index)).filter(id => id != roster.me)
 }
