@@ -222,8 +222,19 @@ pub fn Roster.extend_deadlines(edit self, by: Wait) {
   claim every id: NodeId { @has_removed(id) == (old self).has_removed(id) }
   claim every id: NodeId { @peer(id) == extended((old self).peer(id), by) }
 
-  for edit peer in @entries {
-    if edit peer.standing is :suspected(suspicion) { suspicion.extend(by) }
+  positions = @suspects.list()
+  for index, position in positions {
+    invariant @entries.size == old @entries.size
+    invariant every at in 0..@entries.size {
+      @entries[at]
+        == if positions[..index].has(at) {
+          extended((old @entries)[at], by)
+        } else {
+          (old @entries)[at]
+        }
+    }
+
+    if edit @entries[position].standing is :suspected(suspicion) { suspicion.extend(by) }
   }
 }
 
