@@ -4,6 +4,7 @@ import random
 import ./event { Event }
 import ./gossip { Gossip }
 import ./health { Health, after_probe, full_health }
+import ./hold { Holds, is_hearsay, must_hold }
 import ./packet { Message, Packet }
 import ./peer { Peer, expired, extended, may_follow }
 import ./probe { Probe, ProbeId }
@@ -33,11 +34,10 @@ pub type Node {
   next_probe_at: Duration,
   pings_numbered: Int = 0,
   errands: List<Errand> = [],
-  // The goodbyes that this node is holding back, and when it will take each.
-  held: Map<Rumor, Duration> = Map(),
+  holds: Holds = Holds(),
 }
   // Only the goodbyes of peers are held.
-  claim every rumor, _ in @held { rumor.rank.is_goodbye and rumor.subject != @roster.me }
+  claim every rumor, _ in @holds.ends { rumor.rank.is_goodbye and rumor.subject != @roster.me }
   // A probe always has the whole timeout that the node's health calls for.
   claim if @probe is some(probe) { probe.timeout == @timeouts.at(@health) }
   // A probe is about a rank that its target has reached, so its failure can't raise that.
@@ -80,7 +80,7 @@ pub fn Node.new(
 
   claim result.roster.me == me and result.roster.heard_of().is_empty() and result.health == 8
   claim result.roster.rank == Rank { life }
-  claim result.timeouts == timeouts and result.held.is_empty()
+  claim result.timeouts == timeouts and result.holds.ends.is_empty()
 
   var rng = random.stream(seed, Int(me))
 
@@ -103,11 +103,6 @@ pub fn Node.new(
 // Whether one of the rumors says that `id` has reached this rank.
 spec fn tells_rank(rumors: [Rumor], id: NodeId, rank: Rank) -> Bool {
   any rumor in rumors { rumor.subject == id and rumor.rank == rank }
-}
-
-// Whether the rumor is a goodbye that a node in this life can't take on the packet's word.
-spec fn is_hearsay(rumor: Rumor, packet: Packet, life: Life) -> Bool {
-  life > 1 and rumor.rank.is_goodbye and rumor.subject != packet.from
 }
 
 spec fn tells_goodbye(rumors: [Rumor], id: NodeId, life: Life) -> Bool {
@@ -163,7 +158,7 @@ pub fn Node.receive(edit self, packet: Packet, now: Duration, edit out: Outbox) 
   claim every rumor in packet.rumors {
     rumor.subject == @roster.me
       or @roster.peer(rumor.subject).rank >= rumor.rank
-      or (is_hearsay(rumor, packet, @roster.rank.life) and @held.has(rumor))
+      or (is_hearsay(rumor, packet, @roster.rank.life) and @holds.ends.has(rumor))
   }
 
   // This node refutes every accusation against its present life, whatever message it rides on.
@@ -199,12 +194,12 @@ pub fn Node.receive(edit self, packet: Packet, now: Duration, edit out: Outbox) 
 
   // No packet ends a hold or moves its end.
   claim every goodbye: Rumor {
-    if (old @held).has(goodbye) { @held.get(goodbye) == (old @held).get(goodbye) }
+    if (old @holds).ends.has(goodbye) { @holds.ends.get(goodbye) == (old @holds).ends.get(goodbye) }
   }
 
   // A new hold is of one of the packet's goodbyes, and goes by the health before the packet.
   claim every goodbye: Rumor {
-    if @held.get(goodbye) is some(due) and not (old @held).has(goodbye) {
+    if @holds.ends.get(goodbye) is some(due) and not (old @holds).ends.has(goodbye) {
       packet.rumors.has(goodbye)
         and is_hearsay(goodbye, packet, @roster.rank.life)
         and due == now + @timeouts.at(old @health) * 2
@@ -313,7 +308,7 @@ pub fn Node.receive(edit self, packet: Packet, now: Duration, edit out: Outbox) 
   @notice_stall(now)
 
   spec woken = @roster
-  var doubted = List<NodeId>()
+  var newly_held = List<NodeId>()
 
   // The rumors come first, so that the reply already refutes any accusation among them, and a
   // new suspicion goes by the health that this node had before the packet.
@@ -354,15 +349,14 @@ pub fn Node.receive(edit self, packet: Packet, now: Duration, edit out: Outbox) 
         or is_restored_in_passing(packet.rumors, id, (old @roster).peer(id), @roster.peer(id))
     }
 
-    if not @doubts(rumor, packet.from) {
+    if not must_hold(rumor, packet.from, @roster) {
       @hear(rumor, packet.from, now, edit out)
-    } else if not @held.has(rumor) {
-      @held[rumor] = now + @timeouts.at(@health) * 2
-      doubted.push(rumor.subject)
+    } else if @holds.begin(rumor, @timeouts.at(@health), now) {
+      newly_held.push(rumor.subject)
     }
   }
 
-  for leaver in doubted { @revisit(leaver, edit out) }
+  for leaver in newly_held { @revisit(leaver, edit out) }
 
   match packet.message {
     :ping(id) => @send(packet.from, :ack(id), edit out)
@@ -385,14 +379,9 @@ spec fn has_failed(probe: Probe?, now: Duration) -> Bool {
   probe is some(current) and current.stage is not :direct and current.due() <= now
 }
 
-// Whether the hold on this goodbye is over.
-spec fn is_due(held: Map<Rumor, Duration>, goodbye: Rumor, now: Duration) -> Bool {
-  held.get(goodbye) is some(due) and due <= now
-}
-
 // Whether a goodbye whose hold is over outranks all else that's known of the peer.
 spec fn Node.is_to_drop(self, id: NodeId, now: Duration) -> Bool {
-  any goodbye, due in @held {
+  any goodbye, due in @holds.ends {
     goodbye.subject == id and due <= now and goodbye.rank > @roster.peer(id).rank
   }
 }
@@ -457,10 +446,7 @@ pub fn Node.tick(edit self, now: Duration, edit out: Outbox) {
   claim @roster.rank.is_goodbye == old @roster.rank.is_goodbye
 
   // It ends just the holds that are over.
-  claim every goodbye: Rumor {
-    @held.get(goodbye)
-      == if is_due(old @held, goodbye, now) { none } else { (old @held).get(goodbye) }
-  }
+  claim @holds.is_rest_of(old @holds, now)
 
   // No suspect outstays its deadline.
   claim every id: NodeId {
@@ -486,7 +472,7 @@ pub fn Node.tick(edit self, now: Duration, edit out: Outbox) {
 
   // The timer only changes a rank to that of a goodbye whose hold is over.
   claim every id: NodeId {
-    @roster.peer(id).rank == (old @roster).peer(id).rank or any goodbye, due in old @held {
+    @roster.peer(id).rank == (old @roster).peer(id).rank or any goodbye, due in old @holds.ends {
       goodbye.subject == id and due <= now and goodbye.rank == @roster.peer(id).rank
     }
   }
@@ -562,21 +548,11 @@ fn Node.notice_stall(edit self, now: Duration) {
   if now > @wake_at { @roster.extend_deadlines(now - @wake_at) }
 }
 
-// Whether this is a goodbye to hold back. A restart forgets which peers are back, so second-hand
-// news of a goodbye may be long out of date.
-fn Node.doubts(self, rumor: Rumor, source: NodeId) -> Bool {
-  rumor.rank.is_goodbye
-    and @roster.rank.life > 1
-    and rumor.subject != source
-    and rumor.subject != @roster.me
-    and rumor.rank > @roster.peer(rumor.subject).rank
-}
-
-// Takes each goodbye whose hold is over. A later life that was heard of meanwhile outranks it.
+// Takes each goodbye whose hold is over.
 fn Node.release_goodbyes(edit self, now: Duration, edit out: Outbox) {
   claim every id: NodeId {
     if (old self).is_to_drop(id, now) {
-      @roster.peer(id).standing is :dropped and any goodbye, due in old @held {
+      @roster.peer(id).standing is :dropped and any goodbye, due in old @holds.ends {
         goodbye.subject == id and due <= now and goodbye.rank == @roster.peer(id).rank
       }
     } else {
@@ -586,18 +562,9 @@ fn Node.release_goodbyes(edit self, now: Duration, edit out: Outbox) {
 
   claim every id: NodeId { @roster.restores(id) == (old @roster).restores(id) }
   claim @roster.rank == old @roster.rank
-  claim every goodbye: Rumor {
-    @held.get(goodbye)
-      == if is_due(old @held, goodbye, now) { none } else { (old @held).get(goodbye) }
-  }
+  claim @holds.is_rest_of(old @holds, now)
 
-  overdue = @held.filter_map((goodbye, due) => if due <= now { goodbye } else { none })
-  @held.retain((_, due) => due > now)
-  prove every goodbye in overdue { is_due(old @held, goodbye, now) }
-  prove every goodbye, due in old @held {
-    if due <= now { overdue.has(goodbye) }
-  }
-
+  overdue = @holds.release(now)
   for index, goodbye in overdue {
     invariant @roster.rank == old @roster.rank and @roster.me == old @roster.me
     invariant every id: NodeId { @roster.restores(id) == (old @roster).restores(id) }
@@ -608,7 +575,8 @@ fn Node.release_goodbyes(edit self, now: Duration, edit out: Outbox) {
           and tells_rank(overdue, id, @roster.peer(id).rank))
     }
 
-    @hear(goodbye, @roster.me, now, edit out)
+    known = @roster.take_goodbye(goodbye, edit out.events)
+    @gossip.notice(goodbye, known)
   }
 }
 
@@ -723,7 +691,7 @@ spec fn Node.has_alarm_in_time(self, now: Duration) -> Bool {
   if @wake_at <= now { return @wake_at == now }
   (@wake_at <= if @probe is some(probe) { probe.due() } else { @next_probe_at })
     and (every errand in @errands { @wake_at <= errand.due })
-    and (every _, due in @held { @wake_at <= due })
+    and (every _, due in @holds.ends { @wake_at <= due })
     and every id: NodeId {
       if @roster.peer(id).standing is :suspected(suspicion) { @wake_at <= suspicion.deadline() }
     }
@@ -732,7 +700,7 @@ spec fn Node.has_alarm_in_time(self, now: Duration) -> Bool {
 spec fn Node.has_nothing_due(self, now: Duration) -> Bool {
   (now < if @probe is some(probe) { probe.due() } else { @next_probe_at })
     and (every errand in @errands { now < errand.due })
-    and (every _, due in @held { now < due })
+    and (every _, due in @holds.ends { now < due })
     and every id: NodeId {
       if @roster.peer(id).standing is :suspected(suspicion) { now < suspicion.deadline() }
     }
@@ -744,7 +712,7 @@ fn Node.set_alarm(edit self, now: Duration) {
 
   var earliest = if @probe is some(probe) { probe.due() } else { @next_probe_at }
   for errand in @errands { earliest = min(earliest, errand.due) }
-  for _, due in @held { earliest = min(earliest, due) }
+  earliest = @holds.next_end_or(earliest)
   if @roster.next_deadline() is some(deadline) { earliest = min(earliest, deadline) }
 
   // A new accuser can move a deadline into the past.

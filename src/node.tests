@@ -451,7 +451,7 @@ test "a hold goes by the health before the packet that began it" {
   now = holder.wake_at
   ack = reply_to(holder.wake().only_packet())
   holder.get(Packet { ..ack, from: NodeId(1), rumors: [goodbye_of(departed)] }, now)
-  expect holder.health == 6 and holder.held.values() == [now + 2400ms]
+  expect holder.health == 6 and holder.holds.ends.values() == [now + 2400ms]
 }
 
 test "a later life that's heard of by the end of a hold outranks the goodbye" {
@@ -473,7 +473,7 @@ test "a goodbye that would drop nobody isn't held" {
   var hearer = restarted()
   hearer.get(gossip_of([Rumor { subject: departed, rank: Rank { life: 2 } }]), 0s)
   outdated = goodbye_of(each(departed, NodeId(0)))
-  expect hearer.get(gossip_of([outdated]), 0s).packets.size == 1 and hearer.held.is_empty()
+  expect hearer.get(gossip_of([outdated]), 0s).packets.size == 1 and hearer.holds.ends.is_empty()
 }
 
 test "the goodbye of each life has its own hold" {

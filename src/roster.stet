@@ -160,11 +160,7 @@ pub fn Roster.hear(
   known = @peer(subject).rank
   if rank < known or (rank == known and accuser is none) { return known }
 
-  position = @directory.position(subject) else {
-    @entries.push(Peer {})
-    @directory.add(subject)
-  }
-
+  position = @find_or_add(subject)
   if rank > known {
     if @has_removed(subject) and rank.life == known.life and not rank.is_goodbye {
       @restored_at[subject] = @recent_restores(subject, now) + [now]
@@ -183,6 +179,39 @@ pub fn Roster.hear(
   }
 
   known
+}
+
+// Takes a goodbye that this node has been holding. A later life that was heard of meanwhile
+// outranks it. Returns the rank that the leaver had before.
+pub fn Roster.take_goodbye(edit self, goodbye: Rumor, edit events: List<Event>) -> Rank {
+  proved require goodbye.rank.is_goodbye and goodbye.subject != @me
+  claim every id: NodeId {
+    @peer(id)
+      == if id == goodbye.subject and goodbye.rank > (old self).peer(id).rank {
+        Peer { rank: goodbye.rank, standing: :dropped }
+      } else {
+        (old self).peer(id)
+      }
+  }
+
+  known = @peer(goodbye.subject).rank
+  if goodbye.rank > known {
+    position = @find_or_add(goodbye.subject)
+    @entries[position].raise(goodbye.subject, goodbye.rank, edit events)
+    @suspects.remove(position)
+  }
+
+  known
+}
+
+// The peer's position in `entries`.
+fn Roster.find_or_add(edit self, id: NodeId) -> Size {
+  proved require id != @me
+
+  @directory.position(id) else {
+    @entries.push(Peer {})
+    @directory.add(id)
+  }
 }
 
 // Removes each suspect whose deadline has passed. Nothing else removes a peer.
