@@ -58,3 +58,13 @@ pub fn Gossip.rumors_for(edit self, destination: NodeId, roster: Roster) -> List
   roster.add_accusations(destination, edit rumors)
   rumors
 }
+
+// A helper adds this to an answer that it passes on. The asker may have no other way to learn that
+// the target has restarted, so it's told the target's life and counter. A goodbye is left to the
+// usual retelling.
+pub fn add_restart(target: NodeId, roster: Roster, edit rumors: List<Rumor>) {
+  Rank { life, counter, .. } = roster.peer(target).rank
+  if life > 1 and not rumors.any(rumor => rumor.subject == target) {
+    rumors.push(Rumor { subject: target, rank: Rank { life, counter } })
+  }
+}

@@ -2,7 +2,7 @@
 // `receive` for each packet and `tick` at `wake_at`, and sends whatever lands in the outbox.
 import random
 import ./event { Event }
-import ./gossip { Gossip }
+import ./gossip { Gossip, add_restart }
 import ./health { Health, after_probe, full_health }
 import ./hold { Holds, is_hearsay, must_hold }
 import ./packet { Message, Packet }
@@ -630,22 +630,10 @@ fn Node.ask_helpers(edit self, take probe: Probe, now: Duration, edit out: Outbo
 fn Node.receive_ack(edit self, id: ProbeId, sender: NodeId, now: Duration, edit out: Outbox) {
   if id.origin != @roster.me {
     @errands.retain(errand => errand.id != id)
-    @pass_on_answer(id, sender, edit out)
+    @send(id.origin, :ack(id), edit out, on_behalf_of: sender)
   } else if @probe is some(probe) and probe.id == id {
     @finish_probe(probe.missed_if_answered(now), edit out)
   }
-}
-
-// The asker may have no other way to learn that the target has restarted, so it's told the target's
-// life and counter. A goodbye is left to gossip.
-fn Node.pass_on_answer(edit self, id: ProbeId, target: NodeId, edit out: Outbox) {
-  var rumors = @gossip.rumors_for(id.origin, @roster)
-  Rank { life, counter, .. } = @roster.peer(target).rank
-  if life > 1 and not rumors.any(rumor => rumor.subject == target) {
-    rumors.push(Rumor { subject: target, rank: Rank { life, counter } })
-  }
-
-  out.packets.push(Packet { from: @roster.me, to: id.origin, message: :ack(id), rumors })
 }
 
 fn Node.accuse_target(edit self, probe: Probe, now: Duration, edit out: Outbox) {
@@ -679,9 +667,17 @@ fn Node.hear(edit self, rumor: Rumor, source: NodeId, now: Duration, edit out: O
   @gossip.notice(rumor, known)
 }
 
-fn Node.send(edit self, to: NodeId, message: Message, edit out: Outbox) {
+// `on_behalf_of` is the target whose answer this node is passing on, as a helper.
+fn Node.send(
+  edit self,
+  to: NodeId,
+  message: Message,
+  edit out: Outbox,
+  on_behalf_of: NodeId? = none,
+) {
   destination = if message is :retry(_, target, _) { target } else { to }
-  rumors = @gossip.rumors_for(destination, @roster)
+  var rumors = @gossip.rumors_for(destination, @roster)
+  if on_behalf_of is some(target) { add_restart(target, @roster, edit rumors) }
   out.packets.push(Packet { from: @roster.me, to, message, rumors })
 }
 
