@@ -191,6 +191,11 @@ fn Node.start_probe(edit self, now: Duration, edit out: Outbox) {
 
 fn Node.ask_helpers(edit self, take probe: Probe, now: Duration, edit out: Outbox) {
   proved require @probe == probe
+  claim identical(@roster, old @roster) and @health == old @health
+  claim @probe is some(after)
+    and after.continues(old probe)
+    and after.stage is not :direct
+    and after.due() == now + (old probe).timeout * 2
 
   helpers = @rotation.helpers(probe.target, @roster)
   for helper in helpers {
