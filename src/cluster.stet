@@ -90,6 +90,7 @@ fn Cluster.next_before(edit self, end: Duration) -> Happening? {
 fn Cluster.advance(edit self, now: Duration) {
   for change in @timeline.advance(now) {
     match change.action {
+      :crash => {}  // A machine that's down is ignored, so there's nothing to do.
       :leave => @leave(change.node, change.at)
       :start => @start(change.node, change.at)
     }
@@ -112,7 +113,10 @@ fn Cluster.start(edit self, id: NodeId, now: Duration) {
 
 fn Cluster.handle(edit self, take happening: Happening) -> List<Event> {
   Happening { at: now, machine: id, packet, .. } = take happening
-  @advance(now)
+
+  // `next_before` has begun every fault up to now, but it doesn't stop where a spell ends.
+  @timeline.end_spells(now)
+
   edit machine = @machines[Int(id)]
   is_alarm = packet is none
   if is_alarm and machine.alarm != now { return [] }

@@ -581,13 +581,13 @@ fn Overload.group(self, peers: Peers) -> Group {
   }
 }
 
-fn Overload.trouble(self, strain: Strain, until: Duration) -> Trouble {
+fn Overload.trouble(self, strain: Strain) -> Trouble {
   machine = Group.only(Set.of([@machine()]))
   match strain {
-    :stall => :stall(machine, until)
-    :slow(seconds, millis) => :slow(machine, 1s * seconds + 1ms * millis, until)
-    :lose_sent(tenths, to) => :lose(tenths * 10, machine, @group(to), until)
-    :lose_received(tenths, from) => :lose(tenths * 10, @group(from), machine, until)
+    :stall => :stall(machine)
+    :slow(seconds, millis) => :slow(machine, 1s * seconds + 1ms * millis)
+    :lose_sent(tenths, to) => :lose(tenths * 10, machine, @group(to))
+    :lose_received(tenths, from) => :lose(tenths * 10, @group(from), machine)
   }
 }
 
@@ -598,7 +598,7 @@ fn Overload.faults(self) -> List<Fault> {
     var start = 1s * spell.start
     while start < overload_length {
       until = min(start + length, overload_length)
-      faults.push(Fault { start, trouble: @trouble(spell.strain, until) })
+      faults.push(Fault { at: start, effect: :spell(@trouble(spell.strain), until) })
       start = until + 1s * (spell.gap else break)
     }
   }
@@ -667,7 +667,7 @@ test "at any size, and despite an overloaded machine, every survivor removes jus
   var faults = overload.faults(), crashed = Set<NodeId>()
   for (start, position) in crashes {
     victim = NodeId(Int(position) % overload.size)
-    faults.push(Fault { start: 2s * start, trouble: :crash(:only(Set.of([victim]))) })
+    faults.push(Fault { at: 2s * start, effect: :moment(:crash, :only(Set.of([victim]))) })
     crashed.add(victim)
   }
 
@@ -861,8 +861,8 @@ test "at any size, and despite an overloaded machine, a rolling deploy costs no 
   var faults = overload.faults()
   for index in 0..overload.size {
     (start, one) = (12s * index, Group.only(Set.of([NodeId(index)])))
-    faults.push(Fault { start, trouble: :leave(one) })
-    faults.push(Fault { start: start + 1s * downtime, trouble: :start(one) })
+    faults.push(Fault { at: start, effect: :moment(:leave, one) })
+    faults.push(Fault { at: start + 1s * downtime, effect: :moment(:start, one) })
   }
 
   outcome = play_faults(overload.size, faults, overload_length + 2m, seed)
@@ -917,8 +917,8 @@ fn Deploy.faults(self, size: Size) -> List<Fault> {
   var faults = List<Fault>()
   for turn in 0..2 * size {
     (start, one) = (10s + 2s * @pace * turn, Group.only(Set.of([NodeId(turn % size)])))
-    faults.push(Fault { start, trouble: :leave(one) })
-    faults.push(Fault { start: start + 2s * @downtime, trouble: :start(one) })
+    faults.push(Fault { at: start, effect: :moment(:leave, one) })
+    faults.push(Fault { at: start + 2s * @downtime, effect: :moment(:start, one) })
   }
 
   faults
@@ -940,7 +940,11 @@ test "however one machine is overloaded, no healthy node drops a healthy one tha
   seed: u64,
 ) {
   // A long lag keeps goodbyes going round after their leavers are back.
-  lagging = Fault { start: 0s, trouble: :slow(:only(Set.of([overload.machine()])), 1s * lag, 1h) }
+  lagging = Fault {
+    at: 0s,
+    effect: :spell(:slow(:only(Set.of([overload.machine()])), 1s * lag), 1h),
+  }
+
   plan = Script {
     names: List.filled_by(overload.size, index => "n{index}"),
     length: overload_length + 1m,

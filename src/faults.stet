@@ -1,4 +1,6 @@
-// The troubles that a script causes, and which of them are in force as time passes.
+// The faults that a script causes, and what's really so of each node as time passes. A fault is
+// either a moment, which ends or begins a node's life, or a spell of trouble, which lasts for a
+// while.
 import ./rumor { Life, NodeId }
 
 pub type Group = everyone | only(Set<NodeId>)
@@ -19,16 +21,20 @@ fn Group.members(self, cluster_size: Size) -> List<NodeId> {
 
 pub type Percent = Int where 0 <= it <= 100
 
-pub type Trouble =
-  | crash(Group)
-  | leave(Group)
-  | start(Group)
-  | stall(Group, until: Duration)
-  | slow(Group, lag: Duration, until: Duration)
-  | lose(Percent, from: Group, to: Group, until: Duration)
+// At any one moment, these act in the order that they're listed.
+pub type Action = crash | leave | start
 
-// A fault is in force from `start` up to, but not including, its `until`.
-pub data Fault { start: Duration, trouble: Trouble }
+pub type Trouble = stall(Group) | slow(Group, lag: Duration) | lose(Percent, from: Group, to: Group)
+
+pub type Effect = moment(Action, Group) | spell(Trouble, until: Duration)
+
+// A spell is in force from `at` up to, but not including, its `until`.
+pub data Fault { at: Duration, effect: Effect }
+
+// What a moment does to one node.
+pub data Change { at: Duration, action: Action, node: NodeId }
+
+data Spell { trouble: Trouble, until: Duration }
 
 // What's really so of a node, which none of its peers can see.
 pub type Condition =
@@ -43,77 +49,58 @@ type History { starts: List<Duration> = [0s], ends: List<Condition> = [] }
 
 fn History.is_up(self) -> Bool { @ends.size < @starts.size }
 
-pub type Action = leave | start
+// Returns whether the change took effect. Only a node that's down can start, and only one that's up
+// can stop.
+fn History.apply(edit self, change: Change) -> Bool {
+  match change.action {
+    :crash if @is_up() => @ends.push(:crashed(change.at))
+    :leave if @is_up() => @ends.push(:left(change.at))
+    :start if not @is_up() => @starts.push(change.at)
+    :crash | :leave | :start => return false
+  }
 
-// A leave or a start that took effect, which the driver has to carry out. A crash needs nothing
-// done.
-pub data Change { at: Duration, action: Action, node: NodeId }
-
-// The order in which troubles begin at any one moment.
-table turn(trouble: Trouble) -> Int {
-  :leave(_) => 1
-  :start(_) => 2
-  else      => 0
+  true
 }
 
 pub type Timeline {
-  upcoming: List<Fault>,     // The next to start is last.
-  active: List<Fault> = [],  // These are in the order that they started.
+  upcoming: List<Fault>,     // The next to begin is last.
+  spells: List<Spell> = [],  // Those in force, in the order that they began.
   histories: List<History>,
 }
 
 pub fn Timeline.new(faults: [Fault], cluster_size: Size) -> Timeline {
-  in_order = faults.sorted_by(fault => (fault.start, turn(fault.trouble)))
+  in_order = faults.sorted_by(fault => fault.at)
   Timeline { upcoming: in_order.reversed(), histories: List.filled(cluster_size, History {}) }
 }
 
-pub fn Timeline.next_fault_at(self) -> Duration? { @upcoming.last()?.start }
+pub fn Timeline.next_fault_at(self) -> Duration? { @upcoming.last()?.at }
 
-// Returns the changes since the last call, in the order that they act.
+// Returns the changes that have taken effect since the last call, in the order that they acted.
 pub fn Timeline.advance(edit self, now: Duration) -> ignorable List<Change> {
   var changes = List<Change>()
   while @next_fault_at() is some(at) and at <= now and @upcoming.pop() is some(fault) {
-    @begin(fault, edit changes)
+    match take fault.effect {
+      :moment(action, group) => for node in group.members(@histories.size) {
+        changes.push(Change { at, action, node })
+      }
+      :spell(trouble, until) => @spells.push(Spell { trouble, until })
+    }
   }
 
-  @active.retain(fault => match fault.trouble {
-    :crash(_) | :leave(_) | :start(_) => false
-    :stall(_, until) | :slow(_, _, until) | :lose(_, _, _, until) => now < until
-  })
-
-  changes.sort_by(change => (change.at, change.action is :start, change.node))
+  @end_spells(now)
+  changes.sort_by(change => (change.at, Int(change.action), change.node))
+  changes.retain(change => @histories[Int(change.node)].apply(change))
   changes
 }
 
-fn Timeline.begin(edit self, take fault: Fault, edit changes: List<Change>) {
-  at = fault.start
-  match fault.trouble {
-    :crash(group) => for node in group.members(@histories.size) {
-      edit history = @histories[Int(node)]
-      if history.is_up() { history.ends.push(:crashed(at)) }
-    }
-    :leave(group) => for node in group.members(@histories.size) {
-      edit history = @histories[Int(node)]
-      if not history.is_up() { continue }
-      history.ends.push(:left(at))
-      changes.push(Change { at, action: :leave, node })
-    }
-    :start(group) => for node in group.members(@histories.size) {
-      edit history = @histories[Int(node)]
-      if history.is_up() { continue }
-      history.starts.push(at)
-      changes.push(Change { at, action: :start, node })
-    }
-    :stall(_, _) | :slow(_, _, _) | :lose(_, _, _, _) => @active.push(fault)
-  }
-}
+pub fn Timeline.end_spells(edit self, now: Duration) { @spells.retain(spell => now < spell.until) }
 
 // The life that a node is in, or its last one if it's down.
 pub fn Timeline.life(self, id: NodeId) -> Life { Life(@histories[Int(id)].starts.size) }
 
 // The latest life that had begun by then, including at that very moment.
 pub fn Timeline.life_at(self, id: NodeId, time: Duration) -> Life {
-  Life(@histories[Int(id)].starts.partition_point(start => start <= time))
+  Life(@histories[Int(id)].starts.partition_point(began => began <= time))
 }
 
 pub fn Timeline.condition(self, id: NodeId) -> Condition { @condition_in(id, @life(id)) }
@@ -127,11 +114,11 @@ pub fn Timeline.condition_in(self, id: NodeId, life: Life) -> Condition {
 // still be in force when this one ends.
 pub fn Timeline.machine_condition(self, id: NodeId) -> Condition {
   var worst = Condition.running
-  for fault in @active {
-    match fault.trouble {
-      :stall(group, until) => if group.has(id) { worst = :stalled(until) }
-      :slow(group, lag, _) => if group.has(id) and lag > 0s and worst is :running { worst = :slow }
-      :crash(_) | :leave(_) | :start(_) | :lose(_, _, _, _) => {}
+  for Spell { trouble, until } in @spells {
+    match trouble {
+      :stall(group) => if group.has(id) { worst = :stalled(until) }
+      :slow(group, lag) => if group.has(id) and lag > 0s and worst is :running { worst = :slow }
+      :lose(_, _, _) => {}
     }
   }
 
@@ -141,8 +128,8 @@ pub fn Timeline.machine_condition(self, id: NodeId) -> Condition {
 // How much this node delays each packet that it sends or receives.
 pub fn Timeline.lag(self, id: NodeId) -> Duration {
   var total = 0s
-  for fault in @active {
-    if fault.trouble is :slow(group, lag, _) and group.has(id) { total += lag }
+  for spell in @spells {
+    if spell.trouble is :slow(group, lag) and group.has(id) { total += lag }
   }
 
   total
@@ -150,8 +137,8 @@ pub fn Timeline.lag(self, id: NodeId) -> Duration {
 
 // Each of these is a separate chance to lose the packet.
 pub fn Timeline.losses(self, sender: NodeId, receiver: NodeId) -> List<Percent> {
-  @active.filter_map(fault => match fault.trouble {
-    :lose(percent, from, to, _) if from.has(sender) and to.has(receiver) => percent
+  @spells.filter_map(spell => match spell.trouble {
+    :lose(percent, from, to) if from.has(sender) and to.has(receiver) => percent
     else => none
   })
 }

@@ -1,6 +1,6 @@
 // Reads a script. README.md describes the format.
 import time
-import ./faults { Fault, Group, Percent, Trouble }
+import ./faults { Effect, Fault, Group, Percent }
 import ./health { Health, full_health }
 import ./rumor { NodeId }
 import ./timeouts { Choices, Timeout, Timeouts, no_choices, usual_timeouts }
@@ -45,7 +45,7 @@ pub fn parse(text: Str) -> Script {
 
   length = draft.length else fail ScriptError { line: none, message: "there's no `run` line" }
   for (line, fault) in draft.faults {
-    if fault.start >= length {
+    if fault.at >= length {
       fail ScriptError { line, message: "the run is over before this fault starts" }
     }
   }
@@ -77,9 +77,9 @@ fn Draft.read_line(edit self, words: [Str], line: Int) {
       if @length is not none { fail Mistake { message: "there's already a `run` line" } }
       @length = read_time(length)
     }
-    ["at", at, _, ..] => {
-      start = read_time(at)
-      @faults.push((line, Fault { start, trouble: @read_trouble(words[2..], start) }))
+    ["at", when, _, ..] => {
+      at = read_time(when)
+      @faults.push((line, Fault { at, effect: @read_effect(words[2..], at) }))
     }
     ["timeout", length, "at", "health", healths] => {
       timeout = read_timeout(length)
@@ -107,17 +107,17 @@ fn Draft.add_node(edit self, name: Str) {
   @ids[name] = NodeId(@ids.size)
 }
 
-fn Draft.read_trouble(self, words: [Str], start: Duration) -> Trouble {
+fn Draft.read_effect(self, words: [Str], at: Duration) -> Effect {
   match words {
-    ["crash", nodes] => :crash(@read_group(nodes))
-    ["leave", nodes] => :leave(@read_group(nodes))
-    ["start", nodes] => :start(@read_group(nodes))
-    ["stall", nodes, "for", length] => :stall(@read_group(nodes), start + read_time(length))
+    ["crash", nodes] => :moment(:crash, @read_group(nodes))
+    ["leave", nodes] => :moment(:leave, @read_group(nodes))
+    ["start", nodes] => :moment(:start, @read_group(nodes))
+    ["stall", nodes, "for", length] => :spell(:stall(@read_group(nodes)), at + read_time(length))
     ["slow", nodes, "by", lag, "for", length] => {
-      :slow(@read_group(nodes), read_time(lag), start + read_time(length))
+      :spell(:slow(@read_group(nodes), read_time(lag)), at + read_time(length))
     }
     ["lose", share, "from", from, "to", to, "for", length] => {
-      :lose(read_percent(share), @read_group(from), @read_group(to), start + read_time(length))
+      :spell(:lose(read_percent(share), @read_group(from), @read_group(to)), at + read_time(length))
     }
     else => fail Mistake { message: "expected {usage(words[0])}" }
   }

@@ -19,12 +19,12 @@ test "a script with every kind of line" {
     names: ["web-1", "web-2", "db"],
     length: 2m,
     faults: [
-      Fault { start: 90s, trouble: :crash(group([2])) },
-      Fault { start: 5s, trouble: :stall(group([0, 1]), 6.5s) },
-      Fault { start: 0s, trouble: :slow(:everyone, 250ms, 1m) },
-      Fault { start: 10s, trouble: :lose(30, group([2]), :everyone, 30s) },
-      Fault { start: 100s, trouble: :start(:everyone) },
-      Fault { start: 110s, trouble: :leave(group([1, 2])) },
+      Fault { at: 90s, effect: :moment(:crash, group([2])) },
+      Fault { at: 5s, effect: :spell(:stall(group([0, 1])), 6.5s) },
+      Fault { at: 0s, effect: :spell(:slow(:everyone, 250ms), 1m) },
+      Fault { at: 10s, effect: :spell(:lose(30, group([2]), :everyone), 30s) },
+      Fault { at: 100s, effect: :moment(:start, :everyone) },
+      Fault { at: 110s, effect: :moment(:leave, group([1, 2])) },
     ],
     timeouts: Timeouts([none, none, none, none, none, none, none, 500ms, 500ms]),
   }
