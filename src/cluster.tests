@@ -165,39 +165,19 @@ test "a refutation that arrives just at the deadline prevents the removal" {
 
 type Name = a | b | c | d | e
 type Second = Int where 0 <= it <= 60
-type Tenths = Int where 0 <= it <= 10
+type LagSeconds = Int where 0 <= it <= 10
+type LossTenths = Int where 0 <= it <= 10
 
 type Mishap =
-  | crash(Name)
   | stall(Name, length: Second)
-  | slow(Name, lag: Tenths, length: Second)
-  | lose(Tenths, from: Name?, to: Name?, length: Second)
+  | slow(Name, lag: LagSeconds, length: Second)
+  | lose(LossTenths, from: Name?, to: Name?, length: Second)
 
 type Mishaps = List<(Second, Mishap)> where it.size <= 8
 
 fn group(name: Name?) -> Text {
   if name is some(one) { one.name } else { "*" }
 }
-
-// Every fault but a crash is over by 2m, and the rest of the run is calm.
-fn script_lines(mishaps: Mishaps, run_length: Duration = 4m) -> Text {
-  var text = "run {run_length}"
-  for (start, mishap) in mishaps {
-    text += "\nat {start}s "
-    text += match mishap {
-      :crash(name) => "crash {name.name}"
-      :stall(name, length) => "stall {name.name} for {length}s"
-      :slow(name, lag, length) => "slow {name.name} by {lag}s for {length}s"
-      :lose(tenths, from, to, length) => {
-        "lose {tenths * 10}% from {group(from)} to {group(to)} for {length}s"
-      }
-    }
-  }
-
-  text
-}
-
-fn play_mishaps(mishaps: Mishaps, seed: u64) -> Run { play([script_lines(mishaps)], seed) }
 
 // Whether this node's own probe of the subject had failed by then.
 fn Run.had_accused(self, accuser: NodeId, subject: NodeId, rank: Rank, by: Duration) -> Bool {
@@ -212,9 +192,10 @@ fn Run.had_accused(self, accuser: NodeId, subject: NodeId, rank: Rank, by: Durat
 
 test "whatever goes wrong, each removal has real, distinct accusers and a full wait" (
   mishaps: Mishaps,
+  switches: Switches,
   seed: u64,
 ) {
-  outcome = play_mishaps(mishaps, seed)
+  outcome = play([without_restarts(mishaps, switches).script()], seed)
   expect outcome.entries.map(entry => entry.at).is_sorted()
   for entry in outcome.entries {
     :removed(subject, rank, suspicion) = entry.event else continue
@@ -250,39 +231,28 @@ fn Run.survivors(self, crashed: Set<NodeId>) -> List<Roster> {
   @endings.map(ending => ending.node.roster).filter(roster => not crashed.has(roster.me))
 }
 
-fn crashed_in(mishaps: Mishaps) -> Set<NodeId> {
-  names = Name.all.filter(name => mishaps.any(((_, mishap)) => mishap == :crash(name)))
-  Set.of(names.map(name => NodeId(Int(name))))
-}
-
 test "whatever went wrong, the survivors end up having removed just the crashed" (
   mishaps: Mishaps,
+  switches: Switches,
   seed: u64,
 ) {
-  expect_just_removed(crashed_in(mishaps), 4m, time => play([script_lines(mishaps, time)], seed))
+  plan = without_restarts(mishaps, switches)
+  expect_just_removed(plan.down(), 4m, time => play([plan.script(time)], seed))
 }
 
 test "whichever links stay broken, one helper that reaches everyone brings the survivors back" (
-  drawn: Mishaps,
+  mishaps: Mishaps,
+  switches: Switches,
   cut_off: Name,
-  is_broken: [[Bool; 5]; 5],
-  helper: Name,
+  links: BrokenLinks,
   seed: u64,
 ) {
-  mishaps = drawn.filter(((_, mishap)) => mishap != :crash(helper))
+  plan = without_restarts(mishaps, switches, spared: links.helper)
 
   // The outage is long enough for a removal with just one accuser, at the worst health.
   outage = each("from {cut_off.name} to *", "from * to {cut_off.name}")
-  var text = "at 0s lose 100% {outage} for 5m"
-  others = Name.all.filter(name => name != helper)
-  for from in others {
-    for to in others.filter(name => is_broken[Int(from)][Int(name)]) {
-      text += "\nat 0s lose 100% from {from.name} to {to.name} for 1h"
-    }
-  }
-
-  expect_just_removed(crashed_in(mishaps), 13m, time => {
-    play([script_lines(mishaps, time), text], seed)
+  expect_just_removed(plan.down(), 13m, time => {
+    play([plan.script(time), "at 0s lose 100% {outage} for 5m", links.lines()], seed)
   })
 }
 
@@ -313,11 +283,13 @@ fn Run.expect_stretched_waits(self) {
 
 test "whatever goes wrong, each wait is stretched by the health and restores that it began with" (
   mishaps: Mishaps,
+  switches: Switches,
   lag: Second,
   seed: u64,
 ) {
   // The long lag makes restores pile up, and grow old.
-  play([script_lines(mishaps, 15m), "at 1m slow e by {lag}s for 1h"], seed).expect_stretched_waits()
+  lines = [without_restarts(mishaps, switches).script(15m), "at 1m slow e by {lag}s for 1h"]
+  play(lines, seed).expect_stretched_waits()
 }
 
 test "a node with both factors at their highest still removes a crashed peer, after 1536s" {
@@ -391,8 +363,12 @@ fn Follower.expect_same_as(self, node: Node) {
   expect self == Follower { health: node.health, counter: node.roster.rank.counter, beliefs }
 }
 
-test "whatever goes wrong, a node's events tell all that it did" (mishaps: Mishaps, seed: u64) {
-  play_mishaps(mishaps, seed).expect_complete_events()
+test "whatever goes wrong, a node's events tell all that it did" (
+  mishaps: Mishaps,
+  switches: Switches,
+  seed: u64,
+) {
+  play([without_restarts(mishaps, switches).script()], seed).expect_complete_events()
 }
 
 test "a node that's removed again and again is reported each time" {
@@ -475,30 +451,19 @@ test "each loss takes its own share of the packets" {
   expect (lost([50, 50]) - 7500).abs() <= 180
 }
 
-// The mishaps that are in force, worked out afresh for each moment.
-fn in_force(mishaps: Mishaps, now: Duration) -> List<Mishap> {
-  mishaps.filter_map(((start, mishap)) => {
-    is_over = match mishap {
-      :crash(_) => false
-      :stall(_, length) | :slow(_, _, length) | :lose(_, _, _, length) =>
-        now >= 1s * (start + length)
-    }
-
-    if now >= 1s * start and not is_over { mishap } else { none }
-  })
-}
-
 test "each packet meets just the lags and losses that are in force as it's sent" (
   mishaps: Mishaps,
+  switches: Switches,
   from: Name,
   to: Name,
   seed: u64,
 ) {
-  var cluster = quiet_cluster(script_lines(mishaps), seed)
+  plan = Rehearsal { mishaps, switches }
+  var cluster = quiet_cluster(plan.script(), seed)
   for second in 0..=121 {
     for now in [1s * second - 1us, 1s * second] {
       var lag = 0s, worst_loss = 0
-      for mishap in in_force(mishaps, now) {
+      for mishap in plan.in_force(now) {
         if mishap is :slow(name, seconds, _) {
           lag += 1s * seconds * [from, to].count(end => end == name)
         }
@@ -519,16 +484,20 @@ test "each packet meets just the lags and losses that are in force as it's sent"
   }
 }
 
-test "a node's condition is the worst that it's really going through" (mishaps: Mishaps) {
-  var cluster = quiet_cluster(script_lines(mishaps), 1)
+test "a node's condition is the worst that it's really going through" (
+  mishaps: Mishaps,
+  switches: Switches,
+) {
+  plan = without_restarts(mishaps, switches)
+  var cluster = quiet_cluster(plan.script(), 1)
   for second in 0..=121 {
-    troubles = in_force(mishaps, 1s * second)
     for name in Name.all {
-      trip = cluster.trip(name, name, 1s * second)
-      condition = cluster.timeline.condition(NodeId(Int(name)))
-      if troubles.has(:crash(name)) {
+      (id, now) = (NodeId(Int(name)), 1s * second)
+      trip = cluster.trip(name, name, now)
+      condition = cluster.timeline.condition(id)
+      if not plan.is_up(id, now) {
         expect condition is :crashed(_)
-      } else if troubles.any(mishap => mishap is :stall(stalled, _) and stalled == name) {
+      } else if plan.is_stalled(id, now) {
         expect condition is :stalled(_)
       } else if trip is some(time) {
         expect condition == if time > 10ms { :slow } else { :running }
@@ -539,13 +508,12 @@ test "a node's condition is the worst that it's really going through" (mishaps: 
 
 test "whatever goes wrong, no node acts while it's crashed or stalled" (
   mishaps: Mishaps,
+  switches: Switches,
   seed: u64,
 ) {
-  for entry in play_mishaps(mishaps, seed).entries {
-    expect not in_force(mishaps, entry.at).any(mishap => match mishap {
-      :crash(name) | :stall(name, _) => Int(name) == Int(entry.node)
-      :slow(_, _, _) | :lose(_, _, _, _) => false
-    })
+  plan = without_restarts(mishaps, switches)
+  for entry in play([plan.script()], seed).entries {
+    expect plan.is_up(entry.node, entry.at) and not plan.is_stalled(entry.node, entry.at)
   }
 }
 
@@ -557,9 +525,9 @@ type Peers = everyone | just(List<u8>)
 
 type Strain =
   | stall
-  | slow(seconds: Tenths, Millis)
-  | lose_sent(Tenths, to: Peers)
-  | lose_received(Tenths, from: Peers)
+  | slow(seconds: LagSeconds, Millis)
+  | lose_sent(LossTenths, to: Peers)
+  | lose_received(LossTenths, from: Peers)
 
 // A strain that comes once, or comes back after each gap until the overload is over.
 data Spell { strain: Strain, start: Second, length: (Second, Millis), gap: Second? }
@@ -703,12 +671,13 @@ test "a node starts again though the whole cluster was down" (seed: u64) {
     == [(0, 1), (0, 2), (0, 3), (0, 4)]
 }
 
-// These are in the order that they act at any one moment.
+// These are in the order that they act at any one moment. The plain model has its own, so that it
+// doesn't take the order from the code that it checks.
 type Verb = crash | leave | start
 
 // A script's line, for one node or for all. With `back_after`, a start follows it.
 data Switch { at: Second, verb: Verb, name: Name?, back_after: Second? }
-type Switches = List<Switch> where it.size <= 10
+type Switches = List<Switch> where it.size <= 18
 
 // Faults among the nodes a to e, which also leave and start. All of it is over by 2m.
 data Rehearsal { mishaps: Mishaps, switches: Switches }
@@ -723,21 +692,38 @@ fn Rehearsal.switch_lines(self) -> List<(Duration, Verb, Name?)> {
   lines
 }
 
-fn Rehearsal.script(self, length: Duration) -> Text {
-  lines = @switch_lines().map(((at, verb, name)) => "\nat {at} {verb.name} {group(name)}")
-  script_lines(@mishaps, length) + lines.join("")
+fn Rehearsal.script(self, length: Duration = 4m) -> Text {
+  var text = "run {length}"
+  for (at, mishap) in @mishaps {
+    text += "\nat {at}s "
+    text += match mishap {
+      :stall(name, seconds) => "stall {name.name} for {seconds}s"
+      :slow(name, lag, seconds) => "slow {name.name} by {lag}s for {seconds}s"
+      :lose(tenths, from, to, seconds) => {
+        "lose {tenths * 10}% from {group(from)} to {group(to)} for {seconds}s"
+      }
+    }
+  }
+
+  for (at, verb, name) in @switch_lines() { text += "\nat {at} {verb.name} {group(name)}" }
+  text
+}
+
+// Keeps just the crashes of single nodes, other than `spared`, so that nobody leaves or starts. A
+// test draws the two lists as parameters of its own, since inside a Rehearsal they come out
+// shorter.
+fn without_restarts(mishaps: Mishaps, switches: Switches, spared: Name? = none) -> Rehearsal {
+  crashes =
+    switches.filter(each => each.verb is :crash and each.name is not none and each.name != spared)
+  Rehearsal { mishaps, switches: crashes.map(each => Switch { ..each, back_after: none }) }
 }
 
 data Span { from: Duration, end: Condition? = none }
 
 // A plain model of a node's lives up to this time.
 fn Rehearsal.lives(self, id: NodeId, now: Duration) -> List<Span> {
-  var lines = @switch_lines(), lives: List<Span> = [Span { from: 0s }]
-  for (start, mishap) in @mishaps {
-    if mishap is :crash(name) { lines.push((1s * start, :crash, name)) }
-  }
-
-  for (at, verb, name) in lines.sorted_by(line => (line.0, Int(line.1))) {
+  var lives: List<Span> = [Span { from: 0s }]
+  for (at, verb, name) in @switch_lines().sorted_by(line => (line.0, Int(line.1))) {
     if at > now or (name is some(one) and Int(one) != Int(id)) { continue }
     last = lives.size - 1
     is_up = lives[last].end is none
@@ -755,10 +741,43 @@ fn Rehearsal.is_up(self, id: NodeId, now: Duration) -> Bool {
   @lives(id, now).any(life => life.end is none)
 }
 
+// The nodes that are down when it's all over.
+fn Rehearsal.down(self) -> Set<NodeId> { Set.of(five_ids.filter(id => not @is_up(id, 2m))) }
+
+// The mishaps that are in force, worked out afresh for each moment.
+fn Rehearsal.in_force(self, now: Duration) -> List<Mishap> {
+  @mishaps.filter_map(((at, mishap)) => {
+    length = match mishap {
+      :stall(_, seconds) | :slow(_, _, seconds) | :lose(_, _, _, seconds) => seconds
+    }
+
+    if 1s * at <= now < 1s * (at + length) { mishap } else { none }
+  })
+}
+
+fn Rehearsal.is_stalled(self, id: NodeId, now: Duration) -> Bool {
+  @in_force(now).any(mishap => mishap is :stall(name, _) and Int(name) == Int(id))
+}
+
+// Links that lose everything for an hour. None of them is to or from the helper.
+data BrokenLinks { is_broken: [[Bool; 5]; 5], helper: Name }
+
+fn BrokenLinks.lines(self) -> Text {
+  var text = ""
+  others = Name.all.filter(name => name != @helper)
+  for from in others {
+    for to in others.filter(name => @is_broken[Int(from)][Int(name)]) {
+      text += "at 0s lose 100% from {from.name} to {to.name} for 1h\n"
+    }
+  }
+
+  text
+}
+
 const five_ids = List.filled_by(5, index => NodeId(index))
 
 test "in any order of lines, each life begins and ends as in the plain model" (plan: Rehearsal) {
-  var timeline = quiet_cluster(plan.script(4m), 1).timeline
+  var timeline = quiet_cluster(plan.script(), 1).timeline
   for second in 0..=121 {
     timeline.advance(1s * second)
     for id in five_ids {
@@ -778,7 +797,7 @@ test "through any restarts, no node goes back to an earlier life, or drops one t
 ) {
   // The latest life of each peer that each life of a node has heard of.
   var latest = Map<(NodeId, Int, NodeId), Int>()
-  for Entry { at, node, event } in play([plan.script(4m)], seed).entries {
+  for Entry { at, node, event } in play([plan.script()], seed).entries {
     expect plan.is_up(node, at)
     (subject, life) = match event {
       :suspected(id, rank, _) | :removed(id, rank, _) => (id, rank.life)
@@ -791,9 +810,7 @@ test "through any restarts, no node goes back to an earlier life, or drops one t
     expect (latest.get(key) else 1) <= life <= lives.size
     latest[key] = life
     if event is :dropped(_, _) {
-      expect lives[life - 1].end is some(:left(left_at))
-        and not in_force(plan.mishaps, left_at)
-          .any(mishap => mishap is :stall(name, _) and Int(name) == Int(subject))
+      expect lives[life - 1].end is some(:left(left_at)) and not plan.is_stalled(subject, left_at)
     }
   }
 }
@@ -855,7 +872,7 @@ test "leaves and starts at one moment act in the nodes' order, however they're w
 
 test "at any size, and despite an overloaded machine, a rolling deploy costs no healthy node" (
   overload: Overload,
-  downtime: Tenths,
+  downtime: LagSeconds,
   seed: u64,
 ) {
   var faults = overload.faults()
@@ -911,7 +928,7 @@ test "with any timeouts and restarts, those that are up trust each other, and re
 }
 
 // Twice over, each node in turn leaves, `pace` after the one before, and is back `downtime` later.
-data Deploy { pace: Tenths, downtime: Tenths }
+data Deploy { pace: LagSeconds, downtime: LagSeconds }
 
 fn Deploy.faults(self, size: Size) -> List<Fault> {
   var faults = List<Fault>()
@@ -975,21 +992,14 @@ test "whichever links stay broken, one helper that reaches everyone brings resta
   plan: Rehearsal,
   stopped: Name,
   cut_off: Name,
-  is_broken: [[Bool; 5]; 5],
-  helper: Name,
+  links: BrokenLinks,
   seed: u64,
 ) {
   // Everyone is up at 2m, and one node misses all the gossip about that.
   var text = "at 90s {each("leave", "crash")} {stopped.name}\nat 2m start *"
   text += "\nat 2m lose 100% from * to {cut_off.name} for 30s"
-  others = Name.all.filter(name => name != helper)
-  for from in others {
-    for to in others.filter(name => is_broken[Int(from)][Int(name)]) {
-      text += "\nat 0s lose 100% from {from.name} to {to.name} for 1h"
-    }
-  }
 
-  for ending in play([plan.script(13m), text], seed).endings {
+  for ending in play([plan.script(13m), text, links.lines()], seed).endings {
     expect five_ids.all(id => not ending.node.roster.peer(id).is_gone())
   }
 }
