@@ -9,13 +9,16 @@ import ./timeouts { no_choices, usual_timeouts }
 
 data Run { entries: List<Entry>, endings: List<Ending> }
 
-// Runs the nodes a to e, which have the ids 0 to 4.
-fn play(lines: [Str], seed: u64) -> Run {
+fn play_script(script: Script, seed: u64) -> Run {
   var entries = List<Entry>()
-  text = "nodes a b c d e\n" + lines.join("\n")
-  endings = run(parse(text), seed, (entry, _) => entries.push(entry))
+  endings = run(script, seed, (entry, _) => entries.push(entry))
   Run { entries, endings }
 }
+
+// A script of the nodes a to e, which have the ids 0 to 4.
+fn five_nodes(lines: [Str]) -> Script { parse("nodes a b c d e\n" + lines.join("\n")) }
+
+fn play(lines: [Str], seed: u64) -> Run { play_script(five_nodes(lines), seed) }
 
 // Who removed whom, sorted.
 fn Run.removals(self) -> List<(Int, Int)> {
@@ -84,11 +87,11 @@ fn Run.is_whole(self) -> Bool {
 }
 
 test "two sides that removed each other come back together when the network heals" (seed: u64) {
-  (left, right) = each(("a,b", "c,d,e"), ("a", "b,c,d,e"))
+  (one, other) = each(("a,b", "c,d,e"), ("a", "b,c,d,e"))
   outcome = play(
     [
-      "at 0s lose 100% from {left} to {right} for 6m",
-      "at 0s lose 100% from {right} to {left} for 6m",
+      "at 0s lose 100% from {one} to {other} for 6m",
+      "at 0s lose 100% from {other} to {one} for 6m",
       "run 7m",
     ],
     seed,
@@ -397,7 +400,7 @@ test "the smallest and the longest runs end" {
 
 // The nodes a to e, with nothing queued, so that the only packets are the ones that a test sends.
 fn quiet_cluster(lines: Str, seed: u64) -> Cluster {
-  var cluster = Cluster(parse("nodes a b c d e\n{lines}"), seed)
+  var cluster = Cluster(five_nodes([lines]), seed)
   cluster.queue.clear()
   cluster
 }
@@ -530,11 +533,11 @@ type Strain =
   | lose_received(LossTenths, from: Peers)
 
 // A strain that comes once, or comes back after each gap until the overload is over.
-data Spell { strain: Strain, start: Second, length: (Second, Millis), gap: Second? }
+data Bout { strain: Strain, start: Second, length: (Second, Millis), gap: Second? }
 
 // All that's wrong with one machine.
-data Overload { size: ClusterSize, position: u8, spells: Spells }
-type Spells = List<Spell> where 1 <= it.size <= 6
+data Overload { size: ClusterSize, position: u8, bouts: Bouts }
+type Bouts = List<Bout> where 1 <= it.size <= 6
 
 // This is longer than one accuser's wait in the largest of these clusters, which is 384s at the
 // worst health. So the overloaded machine can get as far as removing its peers.
@@ -550,7 +553,7 @@ fn Overload.group(self, peers: Peers) -> Group {
 }
 
 fn Overload.trouble(self, strain: Strain) -> Trouble {
-  machine = Group.only(Set.of([@machine()]))
+  machine = just(@machine())
   match strain {
     :stall => :stall(machine)
     :slow(seconds, millis) => :slow(machine, 1s * seconds + 1ms * millis)
@@ -561,31 +564,32 @@ fn Overload.trouble(self, strain: Strain) -> Trouble {
 
 fn Overload.faults(self) -> List<Fault> {
   var faults = List<Fault>()
-  for spell in @spells {
-    length = max(1s * spell.length.0 + 1ms * spell.length.1, 250ms)
-    var start = 1s * spell.start
+  for bout in @bouts {
+    length = max(1s * bout.length.0 + 1ms * bout.length.1, 250ms)
+    var start = 1s * bout.start
     while start < overload_length {
       until = min(start + length, overload_length)
-      faults.push(Fault { at: start, effect: :spell(@trouble(spell.strain), until) })
-      start = until + 1s * (spell.gap else break)
+      faults.push(Fault { at: start, effect: :spell(@trouble(bout.strain), until) })
+      start = until + 1s * (bout.gap else break)
     }
   }
 
   faults
 }
 
-fn play_faults(
-  size: Size,
-  faults: [Fault],
-  length: Duration,
-  seed: u64,
+// A script with this overload and the other faults. By default it ends two minutes after the
+// overload.
+fn Overload.script(
+  self,
+  others: [Fault] = [],
+  length: Duration = overload_length + 2m,
   timeouts: Timeouts = usual_timeouts,
-) -> Run {
-  var entries = List<Entry>()
-  plan = Script { names: List.filled_by(size, index => "n{index}"), length, faults, timeouts }
-  endings = run(plan, seed, (entry, _) => entries.push(entry))
-  Run { entries, endings }
+) -> Script {
+  names = List.filled_by(@size, index => "n{index}")
+  Script { names, length, faults: @faults() + others, timeouts }
 }
+
+fn just(id: NodeId) -> Group { :only(Set.of([id])) }
 
 // The accusers behind every suspicion that a healthy node had of another.
 fn Run.accusers_of_the_healthy(self, overloaded: NodeId) -> Set<NodeId> {
@@ -604,11 +608,12 @@ fn Run.removals_among_the_healthy(self, overloaded: NodeId) -> List<(Int, Int)> 
     .filter(((remover, subject)) => Int(overloaded) != remover and Int(overloaded) != subject)
 }
 
-test "however one machine is overloaded, the healthy ones don't remove each other" (
+test "with any overload and any timeouts, the healthy ones don't remove each other" (
   overload: Overload,
+  tuning: Tuning,
   seed: u64,
 ) {
-  outcome = play_faults(overload.size, overload.faults(), overload_length + 2m, seed)
+  outcome = play_script(overload.script(timeouts: each(usual_timeouts, tuning.timeouts())), seed)
   expect outcome.removals_among_the_healthy(overload.machine()).is_empty()
   expect outcome.accusers_of_the_healthy(overload.machine()).all(id => id == overload.machine())
   expect outcome.is_whole()
@@ -616,13 +621,13 @@ test "however one machine is overloaded, the healthy ones don't remove each othe
 
 // The test above would pass if the accusations never got out, so this one makes sure that they do.
 test "the healthy ones believe an overloaded machine's accusations, until they're refuted" {
-  spells: Spells = [
-    Spell { strain: :lose_received(each(7, 10), :everyone), start: 0, length: (60, 0), gap: 0 },
-    Spell { strain: :slow(each(1, 9), 0), start: 0, length: (20, 0), gap: 5 },
-    Spell { strain: :stall, start: 10, length: (4, 0), gap: 15 },
+  bouts: Bouts = [
+    Bout { strain: :lose_received(each(7, 10), :everyone), start: 0, length: (60, 0), gap: 0 },
+    Bout { strain: :slow(each(1, 9), 0), start: 0, length: (20, 0), gap: 5 },
+    Bout { strain: :stall, start: 10, length: (4, 0), gap: 15 },
   ]
-  overload = Overload { size: each(3, 4, 8, 17, 33), position: 1, spells }
-  outcome = play_faults(overload.size, overload.faults(), overload_length + 2m, 1)
+  overload = Overload { size: each(3, 4, 8, 17, 33), position: 1, bouts }
+  outcome = play_script(overload.script(), 1)
   expect outcome.accusers_of_the_healthy(NodeId(1)) == Set.of([NodeId(1)])
   expect outcome.removals_among_the_healthy(NodeId(1)).is_empty() and outcome.is_whole()
 }
@@ -632,16 +637,16 @@ test "at any size, and despite an overloaded machine, every survivor removes jus
   crashes: List<(Second, u8)>,
   seed: u64,
 ) {
-  var faults = overload.faults(), crashed = Set<NodeId>()
+  var faults = List<Fault>(), crashed = Set<NodeId>()
   for (start, position) in crashes {
     victim = NodeId(Int(position) % overload.size)
-    faults.push(Fault { at: 2s * start, effect: :moment(:crash, :only(Set.of([victim]))) })
+    faults.push(Fault { at: 2s * start, effect: :moment(:crash, just(victim)) })
     crashed.add(victim)
   }
 
   // A lone survivor at health 0 takes 8.1s to accuse each peer, and may be partway through a lap.
   length = overload_length + 2m + 17s * overload.size
-  expect_just_removed(crashed, length, time => play_faults(overload.size, faults, time, seed))
+  expect_just_removed(crashed, length, time => play_script(overload.script(faults, time), seed))
 }
 
 test "a node that lags by 30s for 90s removes none of its healthy peers" (seed: u64) {
@@ -872,17 +877,11 @@ test "leaves and starts at one moment act in the nodes' order, however they're w
 
 test "at any size, and despite an overloaded machine, a rolling deploy costs no healthy node" (
   overload: Overload,
-  downtime: LagSeconds,
+  downtime: DeploySeconds,
   seed: u64,
 ) {
-  var faults = overload.faults()
-  for index in 0..overload.size {
-    (start, one) = (12s * index, Group.only(Set.of([NodeId(index)])))
-    faults.push(Fault { at: start, effect: :moment(:leave, one) })
-    faults.push(Fault { at: start + 1s * downtime, effect: :moment(:start, one) })
-  }
-
-  outcome = play_faults(overload.size, faults, overload_length + 2m, seed)
+  deploy = Deploy { pace: 12, downtime }.faults(overload.size, from: 0s, rounds: 1)
+  outcome = play_script(overload.script(deploy), seed)
   expect outcome.removals_among_the_healthy(overload.machine()).is_empty() and outcome.is_whole()
 }
 
@@ -907,18 +906,6 @@ fn Tuning.lines(self) -> Text {
   List.filled_by(9, health => "timeout {timeouts.at(u8(health))} at health {health}").join("\n")
 }
 
-test "with any timeouts, an overloaded machine doesn't make the healthy ones remove each other" (
-  tuning: Tuning,
-  overload: Overload,
-  seed: u64,
-) {
-  outcome =
-    play_faults(overload.size, overload.faults(), overload_length + 2m, seed, tuning.timeouts())
-  expect outcome.removals_among_the_healthy(overload.machine()).is_empty()
-  expect outcome.accusers_of_the_healthy(overload.machine()).all(id => id == overload.machine())
-  expect outcome.is_whole()
-}
-
 test "with any timeouts and restarts, those that are up trust each other, and remove or drop the rest" (
   tuning: Tuning,
   plan: Rehearsal,
@@ -927,15 +914,17 @@ test "with any timeouts and restarts, those that are up trust each other, and re
   plan.expect_to_settle(length => play([plan.script(length), tuning.lines()], seed))
 }
 
-// Twice over, each node in turn leaves, `pace` after the one before, and is back `downtime` later.
-data Deploy { pace: LagSeconds, downtime: LagSeconds }
+type DeploySeconds = Int where 0 <= it <= 20
 
-fn Deploy.faults(self, size: Size) -> List<Fault> {
+// Each node in turn leaves, `pace` after the one before, and is back `downtime` later.
+data Deploy { pace: DeploySeconds, downtime: DeploySeconds }
+
+fn Deploy.faults(self, size: Size, from: Duration, rounds: Size) -> List<Fault> {
   var faults = List<Fault>()
-  for turn in 0..2 * size {
-    (start, one) = (10s + 2s * @pace * turn, Group.only(Set.of([NodeId(turn % size)])))
-    faults.push(Fault { at: start, effect: :moment(:leave, one) })
-    faults.push(Fault { at: start + 2s * @downtime, effect: :moment(:start, one) })
+  for turn in 0..rounds * size {
+    (at, node) = (from + 1s * @pace * turn, just(NodeId(turn % size)))
+    faults.push(Fault { at, effect: :moment(:leave, node) })
+    faults.push(Fault { at: at + 1s * @downtime, effect: :moment(:start, node) })
   }
 
   faults
@@ -957,17 +946,9 @@ test "however one machine is overloaded, no healthy node drops a healthy one tha
   seed: u64,
 ) {
   // A long lag keeps goodbyes going round after their leavers are back.
-  lagging = Fault {
-    at: 0s,
-    effect: :spell(:slow(:only(Set.of([overload.machine()])), 1s * lag), 1h),
-  }
-
-  plan = Script {
-    names: List.filled_by(overload.size, index => "n{index}"),
-    length: overload_length + 1m,
-    faults: overload.faults() + [lagging] + deploy.faults(overload.size),
-    timeouts: tuning?.timeouts() else usual_timeouts,
-  }
+  lagging = Fault { at: 0s, effect: :spell(:slow(just(overload.machine()), 1s * lag), 1h) }
+  faults = [lagging] + deploy.faults(overload.size, from: 10s, rounds: 2)
+  plan = overload.script(faults, overload_length + 1m, tuning?.timeouts() else usual_timeouts)
 
   // For each life of a hearer and of a leaver, whether the goodbye was stale when it first arrived.
   var was_stale = Map<(NodeId, Int, NodeId, Int), Bool>(), cluster = Cluster(plan, seed)
@@ -1019,7 +1000,7 @@ test "through any restarts, a removal is judged by the peer's life when the susp
   seed: u64,
 ) {
   // A node that hears nothing suspects lives that it has never heard of.
-  script = parse("nodes a b c d e\nat 0s lose 100% from * to {deaf.name} for 1h\n{plan.script(6m)}")
+  script = five_nodes(["at 0s lose 100% from * to {deaf.name} for 1h", plan.script(6m)])
   var report = Report(script.names, is_tracing: false), counts = [0; 3]
   _ = run(script, seed, (entry, timeline) => {
     printed = report.record(entry, timeline)
