@@ -1,11 +1,18 @@
-import ./faults { Fault, Group, Trouble }
+import ./drawn/deploy { Deploy, DeploySeconds }
+import ./drawn/overload { Bout, Bouts, Overload, just, overload_length }
+import ./drawn/ranges { Second }
+import ./drawn/rehearsal {
+  BrokenLinks, Mishaps, Name, Rehearsal, Switches, five_ids, without_restarts,
+}
+import ./drawn/tuning { Tuning }
+import ./faults { Fault }
 import ./packet { Message }
 import ./probe { ProbeId }
 import ./report { Report }
 import ./roster { Roster }
 import ./rumor { Rank, Rumor }
 import ./script { parse }
-import ./timeouts { no_choices, usual_timeouts }
+import ./timeouts { usual_timeouts }
 
 data Run { entries: List<Entry>, endings: List<Ending> }
 
@@ -164,22 +171,6 @@ test "a refutation that arrives just at the deadline prevents the removal" {
   }
 
   expect cluster.run_through(deadline) == [:cleared(b, 1)]
-}
-
-type Name = a | b | c | d | e
-type Second = Int where 0 <= it <= 60
-type LagSeconds = Int where 0 <= it <= 10
-type LossTenths = Int where 0 <= it <= 10
-
-type Mishap =
-  | stall(Name, length: Second)
-  | slow(Name, lag: LagSeconds, length: Second)
-  | lose(LossTenths, from: Name?, to: Name?, length: Second)
-
-type Mishaps = List<(Second, Mishap)> where it.size <= 8
-
-fn group(name: Name?) -> Text {
-  if name is some(one) { one.name } else { "*" }
 }
 
 // Whether this node's own probe of the subject had failed by then.
@@ -520,77 +511,6 @@ test "whatever goes wrong, no node acts while it's crashed or stalled" (
   }
 }
 
-type ClusterSize = Int where 3 <= it <= 33
-type Millis = Int where 0 <= it <= 999
-
-// The nodes at the other end of a loss. A position past the cluster's end wraps around.
-type Peers = everyone | just(List<u8>)
-
-type Strain =
-  | stall
-  | slow(seconds: LagSeconds, Millis)
-  | lose_sent(LossTenths, to: Peers)
-  | lose_received(LossTenths, from: Peers)
-
-// A strain that comes once, or comes back after each gap until the overload is over.
-data Bout { strain: Strain, start: Second, length: (Second, Millis), gap: Second? }
-
-// All that's wrong with one machine.
-data Overload { size: ClusterSize, position: u8, bouts: Bouts }
-type Bouts = List<Bout> where 1 <= it.size <= 6
-
-// This is longer than one accuser's wait in the largest of these clusters, which is 384s at the
-// worst health. So the overloaded machine can get as far as removing its peers.
-const overload_length = 440s
-
-fn Overload.machine(self) -> NodeId { NodeId(Int(@position) % @size) }
-
-fn Overload.group(self, peers: Peers) -> Group {
-  match peers {
-    :everyone => :everyone
-    :just(positions) => :only(Set.of(positions.map(position => NodeId(Int(position) % @size))))
-  }
-}
-
-fn Overload.trouble(self, strain: Strain) -> Trouble {
-  machine = just(@machine())
-  match strain {
-    :stall => :stall(machine)
-    :slow(seconds, millis) => :slow(machine, 1s * seconds + 1ms * millis)
-    :lose_sent(tenths, to) => :lose(tenths * 10, machine, @group(to))
-    :lose_received(tenths, from) => :lose(tenths * 10, @group(from), machine)
-  }
-}
-
-fn Overload.faults(self) -> List<Fault> {
-  var faults = List<Fault>()
-  for bout in @bouts {
-    length = max(1s * bout.length.0 + 1ms * bout.length.1, 250ms)
-    var start = 1s * bout.start
-    while start < overload_length {
-      until = min(start + length, overload_length)
-      faults.push(Fault { at: start, effect: :spell(@trouble(bout.strain), until) })
-      start = until + 1s * (bout.gap else break)
-    }
-  }
-
-  faults
-}
-
-// A script with this overload and the other faults. By default it ends two minutes after the
-// overload.
-fn Overload.script(
-  self,
-  others: [Fault] = [],
-  length: Duration = overload_length + 2m,
-  timeouts: Timeouts = usual_timeouts,
-) -> Script {
-  names = List.filled_by(@size, index => "n{index}")
-  Script { names, length, faults: @faults() + others, timeouts }
-}
-
-fn just(id: NodeId) -> Group { :only(Set.of([id])) }
-
 // The accusers behind every suspicion that a healthy node had of another.
 fn Run.accusers_of_the_healthy(self, overloaded: NodeId) -> Set<NodeId> {
   var accusers = Set<NodeId>()
@@ -675,111 +595,6 @@ test "a node starts again though the whole cluster was down" (seed: u64) {
   expect play(["at 1s crash *", "at 1m start a", "run 6m"], seed).removals()
     == [(0, 1), (0, 2), (0, 3), (0, 4)]
 }
-
-// These are in the order that they act at any one moment. The plain model has its own, so that it
-// doesn't take the order from the code that it checks.
-type Verb = crash | leave | start
-
-// A script's line, for one node or for all. With `back_after`, a start follows it.
-data Switch { at: Second, verb: Verb, name: Name?, back_after: Second? }
-type Switches = List<Switch> where it.size <= 18
-
-// Faults among the nodes a to e, which also leave and start. All of it is over by 2m.
-data Rehearsal { mishaps: Mishaps, switches: Switches }
-
-fn Rehearsal.switch_lines(self) -> List<(Duration, Verb, Name?)> {
-  var lines = List<(Duration, Verb, Name?)>()
-  for Switch { at, verb, name, back_after } in @switches {
-    if back_after is some(gap) { lines.push((1s * (at + gap), :start, name)) }
-    lines.push((1s * at, verb, name))
-  }
-
-  lines
-}
-
-fn Rehearsal.script(self, length: Duration = 4m) -> Text {
-  var text = "run {length}"
-  for (at, mishap) in @mishaps {
-    text += "\nat {at}s "
-    text += match mishap {
-      :stall(name, seconds) => "stall {name.name} for {seconds}s"
-      :slow(name, lag, seconds) => "slow {name.name} by {lag}s for {seconds}s"
-      :lose(tenths, from, to, seconds) => {
-        "lose {tenths * 10}% from {group(from)} to {group(to)} for {seconds}s"
-      }
-    }
-  }
-
-  for (at, verb, name) in @switch_lines() { text += "\nat {at} {verb.name} {group(name)}" }
-  text
-}
-
-// Keeps just the crashes of single nodes, other than `spared`, so that nobody leaves or starts. A
-// test draws the two lists as parameters of its own, since inside a Rehearsal they come out
-// shorter.
-fn without_restarts(mishaps: Mishaps, switches: Switches, spared: Name? = none) -> Rehearsal {
-  crashes =
-    switches.filter(each => each.verb is :crash and each.name is not none and each.name != spared)
-  Rehearsal { mishaps, switches: crashes.map(each => Switch { ..each, back_after: none }) }
-}
-
-data Span { from: Duration, end: Condition? = none }
-
-// A plain model of a node's lives up to this time.
-fn Rehearsal.lives(self, id: NodeId, now: Duration) -> List<Span> {
-  var lives: List<Span> = [Span { from: 0s }]
-  for (at, verb, name) in @switch_lines().sorted_by(line => (line.0, Int(line.1))) {
-    if at > now or (name is some(one) and Int(one) != Int(id)) { continue }
-    last = lives.size - 1
-    is_up = lives[last].end is none
-    match verb {
-      :crash => if is_up { lives[last].end = :crashed(at) }
-      :leave => if is_up { lives[last].end = :left(at) }
-      :start => if not is_up { lives.push(Span { from: at }) }
-    }
-  }
-
-  lives
-}
-
-fn Rehearsal.is_up(self, id: NodeId, now: Duration) -> Bool {
-  @lives(id, now).any(life => life.end is none)
-}
-
-// The nodes that are down when it's all over.
-fn Rehearsal.down(self) -> Set<NodeId> { Set.of(five_ids.filter(id => not @is_up(id, 2m))) }
-
-// The mishaps that are in force, worked out afresh for each moment.
-fn Rehearsal.in_force(self, now: Duration) -> List<Mishap> {
-  @mishaps.filter_map(((at, mishap)) => {
-    length = match mishap {
-      :stall(_, seconds) | :slow(_, _, seconds) | :lose(_, _, _, seconds) => seconds
-    }
-
-    if 1s * at <= now < 1s * (at + length) { mishap } else { none }
-  })
-}
-
-fn Rehearsal.is_stalled(self, id: NodeId, now: Duration) -> Bool {
-  @in_force(now).any(mishap => mishap is :stall(name, _) and Int(name) == Int(id))
-}
-
-// Links that lose everything for an hour. None of them is to or from the helper.
-data BrokenLinks { is_broken: [[Bool; 5]; 5], helper: Name }
-
-fn BrokenLinks.lines(self) -> Text {
-  var text = ""
-  others = Name.all.filter(name => name != @helper)
-  for from in others {
-    for to in others.filter(name => @is_broken[Int(from)][Int(name)]) {
-      text += "at 0s lose 100% from {from.name} to {to.name} for 1h\n"
-    }
-  }
-
-  text
-}
-
-const five_ids = List.filled_by(5, index => NodeId(index))
 
 test "in any order of lines, each life begins and ends as in the plain model" (plan: Rehearsal) {
   var timeline = quiet_cluster(plan.script(), 1).timeline
@@ -885,49 +700,12 @@ test "at any size, and despite an overloaded machine, a rolling deploy costs no 
   expect outcome.removals_among_the_healthy(overload.machine()).is_empty() and outcome.is_whole()
 }
 
-type TimeoutMillis = Int where 100 <= it <= 3000
-
-// Timeouts that a script may set: one for every health, or nine, with the longest at the worst.
-type Tuning = fixed(TimeoutMillis) | graded([TimeoutMillis; 9])
-
-fn Tuning.timeouts(self) -> Timeouts {
-  best_first = match self {
-    :fixed(millis) => List.filled(9, millis)
-    :graded(all) => all.sorted()
-  }
-
-  var choices = no_choices
-  for lost, millis in best_first { choices[8 - lost] = 1ms * millis }
-  Timeouts(choices)
-}
-
-fn Tuning.lines(self) -> Text {
-  timeouts = @timeouts()
-  List.filled_by(9, health => "timeout {timeouts.at(u8(health))} at health {health}").join("\n")
-}
-
 test "with any timeouts and restarts, those that are up trust each other, and remove or drop the rest" (
   tuning: Tuning,
   plan: Rehearsal,
   seed: u64,
 ) {
   plan.expect_to_settle(length => play([plan.script(length), tuning.lines()], seed))
-}
-
-type DeploySeconds = Int where 0 <= it <= 20
-
-// Each node in turn leaves, `pace` after the one before, and is back `downtime` later.
-data Deploy { pace: DeploySeconds, downtime: DeploySeconds }
-
-fn Deploy.faults(self, size: Size, from: Duration, rounds: Size) -> List<Fault> {
-  var faults = List<Fault>()
-  for turn in 0..rounds * size {
-    (at, node) = (from + 1s * @pace * turn, just(NodeId(turn % size)))
-    faults.push(Fault { at, effect: :moment(:leave, node) })
-    faults.push(Fault { at: at + 1s * @downtime, effect: :moment(:start, node) })
-  }
-
-  faults
 }
 
 // Whether the goodbye's subject is back. One that's still within its usual latency doesn't count,
