@@ -1,5 +1,8 @@
+import ./cluster { run }
+import ./drawn/rehearsal { Name, Rehearsal }
 import ./event { Event }
 import ./rumor { Accuser, Rank }
+import ./runs/play { five_nodes }
 import ./script
 
 const names: List<Text> = ["a", "b", "c", "d", "e"]
@@ -111,4 +114,37 @@ test "a welcome is shown if the peer was gone, and otherwise only in a trace" {
 test "a drop is always shown" {
   expect printed(:dropped(NodeId(4), 3), is_tracing: each(false, true))
     == "20.000s a drops e, which said goodbye\n"
+}
+
+// How a report's parentheses start for a node in this condition, and its place in the summary.
+table verdict(condition: Condition) -> (Str, Int) {
+  :crashed(_) => ("crashed", 0)
+  :left(_)    => ("left", 0)
+  :stalled(_) => ("stalled", 1)
+  :slow       => ("slow", 1)
+  :running    => ("running", 2)
+}
+
+test "through any restarts, a removal is judged by the peer's life when the suspicion began" (
+  plan: Rehearsal,
+  deaf: Name,
+  seed: u64,
+) {
+  // A node that hears nothing suspects lives that it has never heard of.
+  deafened = five_nodes(["at 0s lose 100% from * to {deaf.name} for 1h", plan.script(6m)])
+  var report = Report(deafened.names, is_tracing: false), counts = [0; 3]
+  _ = run(deafened, seed, (entry, timeline) => {
+    printed = report.record(entry, timeline)
+    :removed(id, _, suspicion) = entry.event else return
+    life = plan.lives(id, entry.at)[plan.lives(id, suspicion.since()).size - 1]
+    condition = life.end else timeline.machine_condition(id)
+    (word, place) = verdict(condition)
+    when = if condition is :crashed(at) | :left(at) { " at {at.seconds()}.000s" } else { "" }
+    expect printed.contains(" removes {deafened.names[Int(id)]} ({word}{when})\n")
+    counts[place] += 1
+  })
+
+  expect report.summary(6m, []).ends_with(
+    ": {counts[0]} of crashed nodes, {counts[1]} of stalled or slow ones, {counts[2]} of running ones\n"
+  )
 }
