@@ -4,14 +4,18 @@ import server/scenarios { CommandResult, run_command, start_command }
 const crash_script: [u8] = embed "../examples/crash.txt"
 const deploy_script: [u8] = embed "../examples/deploy.txt"
 
-fn with_tool(scene: fn()) {
-  scenarios.run(main, autostart: false, () => {
-    scenarios.write_file("crash.txt", crash_script)
-    scene()
+with scenarios
+
+fn with_tool(scene: fn()) { scenarios.run(main, autostart: false, scene) }
+
+// The tool prints just this for the script, and succeeds.
+pub fn expect_report(script: Str, expected: Str, options: Str = "") {
+  with_tool(() => {
+    expect run_command(options, input: script) == CommandResult { stdout: expected }
   })
 }
 
-test "a crash is reported by each survivor, with the evidence" with scenarios {
+test "a crash is reported by each survivor, with the evidence" {
   expected = """
     28.171s b removes c (crashed at 10.000s)
       counter 0 unrefuted since 12.171s, with 16s allowed for 2 accusers
@@ -28,13 +32,14 @@ test "a crash is reported by each survivor, with the evidence" with scenarios {
 
     """
   with_tool(() => {
+    scenarios.write_file("crash.txt", crash_script)
     expect run_command("crash.txt") == CommandResult { stdout: expected }
     expect run_command("crash.txt --seed 1").stdout == expected
     expect run_command("crash.txt --seed 2").stdout != expected
   })
 }
 
-test "the report says what was really so of a removed node" with scenarios {
+test "the report says what was really so of a removed node" {
   (fault, condition, tally) = each(
     ("stall b", "stalled", "0 of crashed nodes, 1 of stalled or slow ones, 0 of running ones"),
     ("slow b by 1h", "slow", "0 of crashed nodes, 1 of stalled or slow ones, 1 of running ones"),
@@ -50,7 +55,7 @@ test "the report says what was really so of a removed node" with scenarios {
   })
 }
 
-test "a node that's slowed by nothing is reported as running" with scenarios {
+test "a node that's slowed by nothing is reported as running" {
   with_tool(() => {
     script = "nodes a b\nat 0s lose 100% from * to * for 1m\nrun 1m\n"
     expect run_command("", input: script + "at 0s slow * by 0s for 1m")
@@ -58,14 +63,14 @@ test "a node that's slowed by nothing is reported as running" with scenarios {
   })
 }
 
-test "a run can end with a suspicion still open" with scenarios {
+test "a run can end with a suspicion still open" {
   with_tool(() => {
     printed = run_command("", input: "nodes a b\nat 0s crash b\nrun 2s").stdout
     expect printed.contains("  a: running, health 7/8, counter 0, suspects b\n")
   })
 }
 
-test "a bad script exits with 1, and a bad command line or file with 2" with scenarios {
+test "a bad script exits with 1, and a bad command line or file with 2" {
   with_tool(() => {
     expect run_command("", input: "nodes a\nat 1s crash b")
       == CommandResult { exit_code: 1, stderr: "doubt: line 2: no `nodes` line above names `b`\n" }
@@ -76,33 +81,35 @@ test "a bad script exits with 1, and a bad command line or file with 2" with sce
       == CommandResult { exit_code: 1, stderr: "doubt: the script isn't UTF-8\n" }
     expect run_command("x")
       == CommandResult { exit_code: 2, stderr: "doubt: \"x\": no such file or folder\n" }
+    scenarios.write_file("crash.txt", crash_script)
     expect run_command("crash.txt --seed soon").exit_code == 2
   })
 }
 
-test "a reader that goes away ends the tool with 141" with scenarios {
+test "a reader that goes away ends the tool with 141" {
   with_tool(() => {
+    scenarios.write_file("crash.txt", crash_script)
     process = start_command("crash.txt")
     process.close_output()
     expect process.wait_for_exit(1m) == 141
   })
 }
 
-test "a node that comes back is reported" with scenarios {
+test "a node that comes back is reported" {
   with_tool(() => {
     printed = run_command("", input: "nodes a b\nat 0s stall b for 30s\nrun 1m").stdout
     expect printed.contains(" a restores b at counter 1\n") and not printed.contains("has removed")
   })
 }
 
-test "the evidence shows time that was added for the remover's own stall" with scenarios {
+test "the evidence shows time that was added for the remover's own stall" {
   with_tool(() => {
     script = "nodes a b\nat 0s crash b\nat 5s stall a for 1m\nrun 2m"
     expect run_command("", input: script).stdout.contains("s, as a itself was stalled\n")
   })
 }
 
-test "--trace shows a refutation that prevented a removal" with scenarios {
+test "--trace shows a refutation that prevented a removal" {
   expected = """
     1.602s a goes from health 8 to 7
     1.602s a suspects b at counter 0 until 17.602s, accused by a
@@ -116,14 +123,10 @@ test "--trace shows a refutation that prevented a removal" with scenarios {
       b: running, health 8/8, counter 1
 
     """
-  with_tool(() => {
-    expect run_command("--trace", input: "nodes a b\nat 0s stall b for 3s\nrun 10s")
-      == CommandResult { stdout: expected }
-  })
+  expect_report("nodes a b\nat 0s stall b for 3s\nrun 10s", expected, "--trace")
 }
 
-test "a lone survivor's poor health stretches its deadlines, in the trace and the evidence"
-    with scenarios {
+test "a lone survivor's poor health stretches its deadlines, in the trace and the evidence" {
   script = """
     nodes a b c d e
     at 10s crash b,c,d,e
@@ -161,12 +164,10 @@ test "a lone survivor's poor health stretches its deadlines, in the trace and th
       e: crashed at 10.000s
 
     """
-  with_tool(() => {
-    expect run_command("--trace", input: script) == CommandResult { stdout: expected }
-  })
+  expect_report(script, expected, "--trace")
 }
 
-test "a node that lags by 30s removes nobody" with scenarios {
+test "a node that lags by 30s removes nobody" {
   script = """
     nodes a b c d e
     at 10s slow e by 30s for 90s
@@ -241,12 +242,10 @@ test "a node that lags by 30s removes nobody" with scenarios {
       e: running, health 8/8, counter 2
 
     """
-  with_tool(() => {
-    expect run_command("", input: script) == CommandResult { stdout: expected }
-  })
+  expect_report(script, expected)
 }
 
-test "a node that lags by 3s is removed once by each peer" with scenarios {
+test "a node that lags by 3s is removed once by each peer" {
   script = """
     nodes a b c d e
     at 10s slow e by 3s for 10m
@@ -289,12 +288,10 @@ test "a node that lags by 3s is removed once by each peer" with scenarios {
       e: running, health 8/8, counter 69
 
     """
-  with_tool(() => {
-    expect run_command("", input: script) == CommandResult { stdout: expected }
-  })
+  expect_report(script, expected)
 }
 
-test "each restore doubles the next wait, up to 8 times" with scenarios {
+test "each restore doubles the next wait, up to 8 times" {
   script = """
     nodes a b
     at 10s stall b for 20s
@@ -333,12 +330,10 @@ test "each restore doubles the next wait, up to 8 times" with scenarios {
       b: crashed at 340.000s
 
     """
-  with_tool(() => {
-    expect run_command("", input: script) == CommandResult { stdout: expected }
-  })
+  expect_report(script, expected)
 }
 
-test "a suspicion that was cleared doesn't stretch the next" with scenarios {
+test "a suspicion that was cleared doesn't stretch the next" {
   script = """
     nodes a b
     at 10s stall b for 5s
@@ -354,12 +349,10 @@ test "a suspicion that was cleared doesn't stretch the next" with scenarios {
       b: crashed at 40.000s
 
     """
-  with_tool(() => {
-    expect run_command("", input: script) == CommandResult { stdout: expected }
-  })
+  expect_report(script, expected)
 }
 
-test "a restore that's exactly ten minutes old doesn't count" with scenarios {
+test "a restore that's exactly ten minutes old doesn't count" {
   script = """
     nodes a b
     at 10s stall b for 20601ms
@@ -379,12 +372,10 @@ test "a restore that's exactly ten minutes old doesn't count" with scenarios {
       b: crashed at 629.000s
 
     """
-  with_tool(() => {
-    expect run_command("", input: script) == CommandResult { stdout: expected }
-  })
+  expect_report(script, expected)
 }
 
-test "a restore that's a millisecond younger does" with scenarios {
+test "a restore that's a millisecond short of ten minutes old still counts" {
   script = """
     nodes a b
     at 10s stall b for 20602ms
@@ -405,12 +396,10 @@ test "a restore that's a millisecond younger does" with scenarios {
       b: crashed at 629.000s
 
     """
-  with_tool(() => {
-    expect run_command("", input: script) == CommandResult { stdout: expected }
-  })
+  expect_report(script, expected)
 }
 
-test "the two factors multiply, and a stall is added afterwards" with scenarios {
+test "the two factors multiply, and a stall is added afterwards" {
   script = """
     nodes a b c
     at 10s stall c for 30s
@@ -446,12 +435,10 @@ test "the two factors multiply, and a stall is added afterwards" with scenarios 
       c: crashed at 60.000s
 
     """
-  with_tool(() => {
-    expect run_command("", input: script) == CommandResult { stdout: expected }
-  })
+  expect_report(script, expected)
 }
 
-test "a late reply to an earlier life doesn't save a crashed peer" with scenarios {
+test "a late reply to an earlier life doesn't save a crashed peer" {
   script = """
     nodes a b
     at 0s slow a by 1s for 1.9s
@@ -479,12 +466,10 @@ test "a late reply to an earlier life doesn't save a crashed peer" with scenario
       b: crashed at 2.000s
 
     """
-  with_tool(() => {
-    expect run_command("--trace", input: script) == CommandResult { stdout: expected }
-  })
+  expect_report(script, expected, "--trace")
 }
 
-test "a rolling deploy removes nobody" with scenarios {
+test "a rolling deploy removes nobody" {
   expected = """
     10.006s c drops a, which said goodbye
     10.008s b drops a, which said goodbye
@@ -510,7 +495,7 @@ test "a rolling deploy removes nobody" with scenarios {
   })
 }
 
-test "a welcome isn't a restore, and an earlier restore still counts" with scenarios {
+test "a welcome isn't a restore, and an earlier restore still counts" {
   script = """
     nodes a b
     at 10s stall b for 25s
@@ -539,12 +524,10 @@ test "a welcome isn't a restore, and an earlier restore still counts" with scena
       b: crashed at 120.000s
 
     """
-  with_tool(() => {
-    expect run_command("", input: script) == CommandResult { stdout: expected }
-  })
+  expect_report(script, expected)
 }
 
-test "a crash acts before a leave and a start at the same moment" with scenarios {
+test "a crash acts before a leave and a start at the same moment" {
   script = """
     nodes a b c
     at 10s crash c
@@ -579,12 +562,10 @@ test "a crash acts before a leave and a start at the same moment" with scenarios
       c: running, life 3, health 8/8, counter 0
 
     """
-  with_tool(() => {
-    expect run_command("--trace", input: script) == CommandResult { stdout: expected }
-  })
+  expect_report(script, expected, "--trace")
 }
 
-test "a goodbye that reaches one node is retold to the rest" with scenarios {
+test "a goodbye that reaches one node is retold to the rest" {
   script = """
     nodes a b c d e
     at 10s lose 100% from c to a,b,d for 1s
@@ -604,12 +585,10 @@ test "a goodbye that reaches one node is retold to the rest" with scenarios {
       e: running, health 8/8, counter 0, has dropped c
 
     """
-  with_tool(() => {
-    expect run_command("", input: script) == CommandResult { stdout: expected }
-  })
+  expect_report(script, expected)
 }
 
-test "a restarted node learns afresh who is down" with scenarios {
+test "a restarted node learns afresh who is down" {
   script = """
     nodes a b c d e
     at 10s leave c
@@ -650,12 +629,10 @@ test "a restarted node learns afresh who is down" with scenarios {
       e: running, health 8/8, counter 0, has removed d, has dropped c
 
     """
-  with_tool(() => {
-    expect run_command("", input: script) == CommandResult { stdout: expected }
-  })
+  expect_report(script, expected)
 }
 
-test "a stalled node leaves without a goodbye, and its stall outlasts the restart" with scenarios {
+test "a stalled node leaves without a goodbye, and its stall outlasts the restart" {
   script = """
     nodes a b c
     at 9s stall c for 40s
@@ -680,12 +657,10 @@ test "a stalled node leaves without a goodbye, and its stall outlasts the restar
       c: running, life 2, health 8/8, counter 0
 
     """
-  with_tool(() => {
-    expect run_command("", input: script) == CommandResult { stdout: expected }
-  })
+  expect_report(script, expected)
 }
 
-test "a goodbye that's overtaken by the next life drops nobody" with scenarios {
+test "a goodbye that's overtaken by the next life drops nobody" {
   script = """
     nodes a b c
     at 10s slow c by 5s for 1ms
@@ -702,12 +677,10 @@ test "a goodbye that's overtaken by the next life drops nobody" with scenarios {
       c: running, life 2, health 8/8, counter 0
 
     """
-  with_tool(() => {
-    expect run_command("--trace", input: script) == CommandResult { stdout: expected }
-  })
+  expect_report(script, expected, "--trace")
 }
 
-test "a closing line gives the life first, and dropped peers last" with scenarios {
+test "a closing line gives the life first, and dropped peers last" {
   script = """
     nodes a b c d
     at 0s crash a,b
@@ -723,7 +696,7 @@ test "a closing line gives the life first, and dropped peers last" with scenario
   })
 }
 
-test "a longer timeout keeps a slow cluster healthy, so a crash is removed in 8s" with scenarios {
+test "a longer timeout keeps a slow cluster healthy, so a crash is removed in 8s" {
   script = """
     nodes a b c d e
     timeout 600ms at health 8
@@ -764,12 +737,10 @@ test "a longer timeout keeps a slow cluster healthy, so a crash is removed in 8s
       e: slow, health 8/8, counter 0, has removed c
 
     """
-  with_tool(() => {
-    expect run_command("", input: script) == CommandResult { stdout: expected }
-  })
+  expect_report(script, expected)
 }
 
-test "one timeout for every health" with scenarios {
+test "a timeout for `*` is the same at every health" {
   script = """
     nodes a b
     timeout 300ms at health *
@@ -794,12 +765,10 @@ test "one timeout for every health" with scenarios {
       b: crashed at 10.000s
 
     """
-  with_tool(() => {
-    expect run_command("--trace", input: script) == CommandResult { stdout: expected }
-  })
+  expect_report(script, expected, "--trace")
 }
 
-test "a health that no line names keeps its usual timeout" with scenarios {
+test "a health that no line names keeps its usual timeout" {
   script = """
     nodes a b
     timeout 100ms at health 8
@@ -824,12 +793,10 @@ test "a health that no line names keeps its usual timeout" with scenarios {
       b: crashed at 10.000s
 
     """
-  with_tool(() => {
-    expect run_command("--trace", input: script) == CommandResult { stdout: expected }
-  })
+  expect_report(script, expected, "--trace")
 }
 
-test "timeout lines come anywhere, the last wins, and they outlast a restart" with scenarios {
+test "timeout lines come anywhere, the last wins, and they outlast a restart" {
   script = """
     timeout 2s at health *
     nodes a b
@@ -852,12 +819,10 @@ test "timeout lines come anywhere, the last wins, and they outlast a restart" wi
       b: crashed at 5.000s
 
     """
-  with_tool(() => {
-    expect run_command("--trace", input: script) == CommandResult { stdout: expected }
-  })
+  expect_report(script, expected, "--trace")
 }
 
-test "helpers get twice the chosen timeout" with scenarios {
+test "helpers get twice the chosen timeout" {
   script = """
     nodes a b c
     timeout 1s at health 6,7,8
@@ -907,12 +872,10 @@ test "helpers get twice the chosen timeout" with scenarios {
       c: running, health 8/8, counter 1
 
     """
-  with_tool(() => {
-    expect run_command("--trace", input: script) == CommandResult { stdout: expected }
-  })
+  expect_report(script, expected, "--trace")
 }
 
-test "a bad timeout line is reported with its number, and nothing runs" with scenarios {
+test "a bad timeout line is reported with its number, and nothing runs" {
   (script, message) = each(
     (
       "nodes a b\ntimeout 99ms at health 8\nrun 10s\n",
@@ -938,8 +901,7 @@ test "a bad timeout line is reported with its number, and nothing runs" with sce
   })
 }
 
-test "an overloaded machine's old goodbye doesn't make a restarted node drop a peer"
-    with scenarios {
+test "an overloaded machine's old goodbye doesn't make a restarted node drop a peer" {
   script = """
     nodes a b c
     at 0s slow a by 20s for 440s
@@ -988,12 +950,10 @@ test "an overloaded machine's old goodbye doesn't make a restarted node drop a p
       c: running, life 2, health 8/8, counter 0, has removed a
 
     """
-  with_tool(() => {
-    expect run_command("", input: script) == CommandResult { stdout: expected }
-  })
+  expect_report(script, expected)
 }
 
-test "only a restarted node holds a goodbye back, and only a second-hand one" with scenarios {
+test "only a restarted node holds a goodbye back, and only a second-hand one" {
   script = """
     nodes a b c d
     timeout 1s at health *
@@ -1017,13 +977,10 @@ test "only a restarted node holds a goodbye back, and only a second-hand one" wi
       d: left at 30.000s
 
     """
-  with_tool(() => {
-    expect run_command("", input: script) == CommandResult { stdout: expected }
-  })
+  expect_report(script, expected)
 }
 
-test "a restarted server is welcomed back, though its link to one node stays broken"
-    with scenarios {
+test "a restarted server is welcomed back, though its link to one node stays broken" {
   script = """
     nodes a b c d e
     at 10s leave b
@@ -1049,12 +1006,10 @@ test "a restarted server is welcomed back, though its link to one node stays bro
       e: running, health 8/8, counter 0
 
     """
-  with_tool(() => {
-    expect run_command("", input: script) == CommandResult { stdout: expected }
-  })
+  expect_report(script, expected)
 }
 
-test "a helper answers for a held goodbye's leaver, over a broken link" with scenarios {
+test "a helper answers for a held goodbye's leaver, over a broken link" {
   script = """
     nodes a b c d
     at 10s leave b
@@ -1102,12 +1057,10 @@ test "a helper answers for a held goodbye's leaver, over a broken link" with sce
       d: running, health 8/8, counter 1, suspects a
 
     """
-  with_tool(() => {
-    expect run_command("", input: script) == CommandResult { stdout: expected }
-  })
+  expect_report(script, expected)
 }
 
-test "a restarted node's removal of a running server is counted as that" with scenarios {
+test "a restarted node's removal of a running server is counted as that" {
   script = """
     nodes a b c
     at 10s leave b
@@ -1148,12 +1101,10 @@ test "a restarted node's removal of a running server is counted as that" with sc
       c: running, health 8/8, counter 1, has removed a
 
     """
-  with_tool(() => {
-    expect run_command("", input: script) == CommandResult { stdout: expected }
-  })
+  expect_report(script, expected)
 }
 
-test "a removal is judged by a life that began just as the suspicion did" with scenarios {
+test "a removal is judged by a life that began just as the suspicion did" {
   script = """
     nodes a b
     at 10s crash b
@@ -1171,12 +1122,10 @@ test "a removal is judged by a life that began just as the suspicion did" with s
       b: left at 20.000s
 
     """
-  with_tool(() => {
-    expect run_command("", input: script) == CommandResult { stdout: expected }
-  })
+  expect_report(script, expected)
 }
 
-test "a removal isn't judged by a life that began a millisecond later" with scenarios {
+test "a removal isn't judged by a life that began a millisecond after the suspicion" {
   script = """
     nodes a b
     at 10s crash b
@@ -1194,7 +1143,5 @@ test "a removal isn't judged by a life that began a millisecond later" with scen
       b: left at 20.000s
 
     """
-  with_tool(() => {
-    expect run_command("", input: script) == CommandResult { stdout: expected }
-  })
+  expect_report(script, expected)
 }
