@@ -75,8 +75,8 @@ test "a bad script exits with 1, and a bad command line or file with 2" {
     scenarios.write_file("binary", [0xff])
     expect run_command("binary")
       == CommandResult { exit_code: 1, stderr: "doubt: the script isn't UTF-8\n" }
-    expect run_command("x")
-      == CommandResult { exit_code: 2, stderr: "doubt: \"x\": no such file or folder\n" }
+    expect run_command("missing.txt")
+      == CommandResult { exit_code: 2, stderr: "doubt: \"missing.txt\": no such file or folder\n" }
     scenarios.write_file("crash.txt", crash_script)
     expect run_command("crash.txt --seed soon").exit_code == 2
   })

@@ -133,3 +133,54 @@ test "a helper answers for a held goodbye's leaver, over a broken link" {
     """
   expect_report(script, expected)
 }
+
+test "a leaver that starts too late for a hold's pings is dropped, and then welcomed" {
+  script = """
+    nodes a b c d
+    at 5s crash a
+    at 5s start a
+    at 20s lose 100% from c to a for 1ms
+    at 20s leave c
+    at 20.3s start c
+    run 30s
+    """
+  expected = """
+    20.005s b drops c, which said goodbye
+    20.007s d drops c, which said goodbye
+    20.724s b welcomes c in life 2
+    20.879s a drops c, which said goodbye
+    21.262s d welcomes c in life 2
+    21.279s a welcomes c in life 2
+    30.000s end, after 0 removals: 0 of crashed nodes, 0 of stalled or slow ones, 0 of running ones
+      a: running, life 2, health 8/8, counter 0
+      b: running, health 8/8, counter 0
+      c: running, life 2, health 8/8, counter 0
+      d: running, health 8/8, counter 0
+
+    """
+  expect_report(script, expected)
+}
+
+test "a stall doesn't lengthen a hold" {
+  script = """
+    nodes a b c d
+    at 5s crash a
+    at 5s start a
+    at 20s lose 100% from c to a for 1ms
+    at 20s leave c
+    at 20.5s stall a for 2s
+    run 30s
+    """
+  expected = """
+    20.005s b drops c, which said goodbye
+    20.007s d drops c, which said goodbye
+    22.500s a drops c, which said goodbye
+    30.000s end, after 0 removals: 0 of crashed nodes, 0 of stalled or slow ones, 0 of running ones
+      a: running, life 2, health 8/8, counter 1, has dropped c
+      b: running, health 8/8, counter 0, has dropped c
+      c: left at 20.000s
+      d: running, health 8/8, counter 0, has dropped c
+
+    """
+  expect_report(script, expected)
+}

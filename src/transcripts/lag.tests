@@ -127,3 +127,27 @@ test "a node that lags by 3s is removed once by each peer" {
     """
   expect_report(script, expected)
 }
+
+test "overlapping lags add up" {
+  script = """
+    nodes a b
+    at 0s slow a by 100ms for 6s
+    at 3s slow a by 100ms for 6s
+    run 10s
+    """
+  expected = """
+    3.680s b goes from health 8 to 7
+    4.109s a goes from health 8 to 7
+    4.688s b goes from health 7 to 8
+    5.114s a goes from health 7 to 8
+    5.688s b goes from health 8 to 7
+    6.114s a goes from health 8 to 7
+    6.481s b goes from health 7 to 8
+    6.916s a goes from health 7 to 8
+    10.000s end, after 0 removals: 0 of crashed nodes, 0 of stalled or slow ones, 0 of running ones
+      a: running, health 8/8, counter 0
+      b: running, health 8/8, counter 0
+
+    """
+  expect_report(script, expected, "--trace")
+}

@@ -145,3 +145,45 @@ test "a restarted server is welcomed back, though its link to one node stays bro
     """
   expect_report(script, expected)
 }
+
+test "a machine that wakes from a stall can make others welcome a life that has long ended" {
+  script = """
+    nodes a b c
+    at 10s crash b
+    at 50s stall a for 10m
+    at 60s start b
+    at 61s crash b
+    run 20m
+    """
+  expected = """
+    27.636s c removes b (crashed at 10.000s)
+      counter 0 unrefuted since 11.636s, with 16s allowed for 2 accusers
+      accused by c (health 7/8): its own probe failed at 11.636s
+      accused by a (health 7/8): heard from a at 12.962s
+    27.737s a removes b (crashed at 10.000s)
+      counter 0 unrefuted since 11.737s, with 16s allowed for 2 accusers
+      accused by c (health 7/8): heard from c at 11.737s
+      accused by a (health 7/8): its own probe failed at 12.854s
+    83.036s c removes a (stalled)
+      counter 0 unrefuted since 51.036s, with 32s allowed for 1 accuser
+      accused by c (health 7/8): its own probe failed at 51.036s
+    650.000s a welcomes b in life 2
+    650.001s c restores a at counter 1
+    650.002s c welcomes b in life 2
+    666.900s a removes b (crashed at 61.000s)
+      counter 0 unrefuted since 650.900s, with 16s allowed for 2 accusers
+      accused by a (health 7/8): its own probe failed at 650.900s
+      accused by c (health 0/8): heard from c at 658.841s
+    715.009s c removes b (crashed at 61.000s)
+      counter 0 unrefuted since 651.009s, with 64s allowed for 2 accusers
+      stretched 4x, as c itself had health 0/8
+      accused by a (health 7/8): heard from a at 651.009s
+      accused by c (health 0/8): its own probe failed at 658.836s
+    1200.000s end, after 5 removals: 4 of crashed nodes, 1 of stalled or slow ones, 0 of running ones
+      a: running, health 8/8, counter 1, has removed b
+      b: crashed at 61.000s
+      c: running, health 8/8, counter 0, has removed b
+
+    """
+  expect_report(script, expected, "--seed 10")
+}

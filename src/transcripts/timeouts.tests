@@ -202,6 +202,11 @@ test "a bad timeout line is reported with its number, and nothing runs" {
       "line 2: worse health can't shorten the timeout"
         + ", but it would be 1s at health 8 and 600ms at health 7",
     ),
+    (
+      "nodes a b\ntimeout 1s at health *\ntimeout 2s at health 4\nrun 10s\n",
+      "line 3: worse health can't shorten the timeout"
+        + ", but it would be 2s at health 4 and 1s at health 3",
+    ),
   )
   with_tool(() => {
     expect run_command("", input: script)
