@@ -1,13 +1,24 @@
 import sim
 import ./timeouts { no_choices }
 
-fn node(id: Int) -> Node { Node(NodeId(id), 5, seed: 1) }
+fn node(
+  id: Int,
+  size: Size = 5,
+  health: Int = 8,
+  timeouts: Timeouts = usual_timeouts,
+  life: Life = 1,
+  now: Duration = 0s,
+) -> Node {
+  Node { ..Node(NodeId(id), size, seed: 1, timeouts, life, now), health: Health(health) }
+}
 
-fn Node.wake(edit self) -> ignorable Outbox {
+fn Node.run_at(edit self, now: Duration) -> ignorable Outbox {
   var out = Outbox {}
-  @tick(@wake_at, edit out)
+  @tick(now, edit out)
   out
 }
+
+fn Node.wake(edit self) -> ignorable Outbox { @run_at(@wake_at) }
 
 fn Node.get(edit self, packet: Packet, now: Duration) -> ignorable Outbox {
   var out = Outbox {}
@@ -20,6 +31,21 @@ fn Outbox.only_packet(self) -> Packet {
   packet
 }
 
+fn from_1(message: Message, rumors: [Rumor] = []) -> Packet {
+  Packet { from: NodeId(1), to: NodeId(0), message, rumors }
+}
+
+fn probe_of_1(number: Int) -> ProbeId { ProbeId { origin: NodeId(1), number } }
+
+// A ping from node 1, with these rumors.
+fn gossip_of(rumors: [Rumor]) -> Packet { from_1(:ping(probe_of_1(1)), rumors) }
+
+fn accusation(of: NodeId, by: Int, health: Int = 0) -> Rumor {
+  Rumor { subject: of, rank: Rank {}, accuser: Accuser { id: NodeId(by), health: Health(health) } }
+}
+
+fn goodbye_of(id: NodeId) -> Rumor { Rumor { subject: id, rank: Rank { is_goodbye: true } } }
+
 // What a fresh node sends when it receives this packet.
 fn reply_to(packet: Packet) -> Packet {
   var receiver = node(Int(packet.to))
@@ -28,10 +54,10 @@ fn reply_to(packet: Packet) -> Packet {
 
 // What a fresh helper sends when its target stays silent.
 fn nack_for(request: Packet) -> Packet {
-  var helper = node(Int(request.to)), out = Outbox {}
+  var helper = node(Int(request.to))
   helper.get(request, 0s)
-  helper.tick(300ms, edit out)
-  out.packets.first_where(packet => packet.message is :nack(_)) else panic("no nack was sent")
+  sent = helper.run_at(300ms).packets
+  sent.first_where(packet => packet.message is :nack(_)) else panic("no nack was sent")
 }
 
 test "a prompt answer ends the probe, and the next one starts a second after it began" {
@@ -152,14 +178,10 @@ test "a stall extends a deadline once, however many packets were waiting" {
 
   now = prober.wake_at + 1m
   for _ in 0..each(0, 1, 3) { prober.get(ack, now) }
-  var out = Outbox {}
-  prober.tick(now, edit out)
-  expect out.events.is_empty() and prober.roster.next_deadline() == deadline + 1m
+  expect prober.run_at(now).events.is_empty() and prober.roster.next_deadline() == deadline + 1m
 }
 
-fn shortest_wait(cluster_size: Size) -> Duration {
-  Node(NodeId(0), cluster_size, seed: 1).roster.shortest_wait
-}
+fn shortest_wait(cluster_size: Size) -> Duration { node(0, cluster_size).roster.shortest_wait }
 
 test shortest_wait {
   1    => 2s
@@ -198,7 +220,7 @@ fn Node.answered_probe(edit self) -> ignorable Packet {
 }
 
 test "a node probes every peer of a large cluster, one each second" {
-  var prober = Node(NodeId(299), 300, seed: 1)
+  var prober = node(299, size: 300)
   start = prober.wake_at
   targets = List.filled_by(299, _ => Int(prober.answered_probe().to))
   expect targets.sorted() == List.filled_by(299, index => index)
@@ -206,7 +228,7 @@ test "a node probes every peer of a large cluster, one each second" {
 }
 
 test "a node at its worst health still probes every second, while it gets answers" {
-  var prober = Node(NodeId(0), 300, seed: 1)
+  var prober = node(0, size: 300)
   for _ in 0..5 { prober.wake() }
   start = prober.wake_at
   prober.answered_probe()
@@ -215,17 +237,10 @@ test "a node at its worst health still probes every second, while it gets answer
   expect prober.health == 8 and prober.wake_at == start + 8s
 }
 
-fn from_1(message: Message, rumors: [Rumor] = []) -> Packet {
-  Packet { from: NodeId(1), to: NodeId(0), message, rumors }
-}
-
-fn probe_of_1(number: Int) -> ProbeId { ProbeId { origin: NodeId(1), number } }
-
 // The probes that a helper gives up on when it runs at this time.
 fn Node.nacks_at(edit self, now: Duration) -> List<Int> {
-  var out = Outbox {}
-  @tick(now, edit out)
-  out.packets.filter_map(packet => if packet.message is :nack(id) { id.number } else { none })
+  sent = @run_at(now).packets
+  sent.filter_map(packet => if packet.message is :nack(id) { id.number } else { none })
 }
 
 test "a helper gives each errand the time that was asked for, and nacks it once unless it's answered" {
@@ -241,16 +256,11 @@ test "a helper gives each errand the time that was asked for, and nacks it once 
 }
 
 test "every kind of packet carries the sender's counter and all of its open accusations" {
-  accusations = List.filled_by(4, index => Rumor {
-    subject: NodeId(9),
-    rank: Rank { counter: 0 },
-    accuser: Accuser { id: NodeId(index + 1), health: Health(index) },
-  })
+  accusations = List.filled_by(4, index => accusation(NodeId(9), by: index + 1, health: index))
+  against_me = accusation(NodeId(0), by: 1)
 
-  against_me = Rumor { ..accusations[0], subject: NodeId(0) }
-
-  var teller = Node(NodeId(0), 10, seed: 1)
-  var sent = teller.get(from_1(:ping(probe_of_1(1)), accusations + [against_me]), 0s).packets
+  var teller = node(0, size: 10)
+  var sent = teller.get(gossip_of(accusations + [against_me]), 0s).packets
   sent += teller.get(from_1(:retry(probe_of_1(2), NodeId(2), 1ms)), 0s).packets
   for _ in 0..3 { sent += teller.wake().packets }
 
@@ -264,7 +274,7 @@ test "every kind of packet carries the sender's counter and all of its open accu
 test "a node passes on a refutation, and more often in a larger cluster" {
   (size, retellings) = each((5, 9), (300, 27))
   refutation = Rumor { subject: NodeId(2), rank: Rank { counter: 1 } }
-  var teller = Node(NodeId(0), size, seed: 1)
+  var teller = node(0, size)
   replies = List.filled_by(50, number => {
     teller.get(from_1(:ping(probe_of_1(number)), [refutation]), 0s).only_packet()
   })
@@ -274,14 +284,10 @@ test "a node passes on a refutation, and more often in a larger cluster" {
 
 test "a revisit tells the removed peer and one helper of a single accuser, and costs no health" {
   gone = NodeId(4)
-  accusations = List.filled_by(4, index => Rumor {
-    subject: gone,
-    rank: Rank { counter: 0 },
-    accuser: Accuser { id: NodeId(index), health: 8 },
-  })
+  accusations = List.filled_by(4, by => accusation(gone, by, health: 8))
 
   var remover = node(0), out = Outbox {}
-  remover.get(from_1(:ping(probe_of_1(1)), accusations), 0s)
+  remover.get(gossip_of(accusations), 0s)
   remover.roster.remove_overdue(1m, edit out.events)
 
   [direct, request, ping] = remover.wake().packets else panic("expected a revisit and a probe")
@@ -304,28 +310,20 @@ test "a suspicion from a node's own probe goes by its health after that probe's 
   expect prober.wait_for(target) == wait
 }
 
-fn accusation_of_4(by: Int) -> Rumor {
-  Rumor {
-    subject: NodeId(4),
-    rank: Rank { counter: 0 },
-    accuser: Accuser { id: NodeId(by), health: 0 },
-  }
-}
-
 test "a suspicion from a packet goes by the health before that packet, for as long as it lasts" {
   (before, delay, after, wait) = each((6, 0s, 7, 96s), (7, 1s, 6, 48s), (4, 0s, 5, 192s))
-  var prober = Node { ..node(0), health: Health(before) }
+  var prober = node(0, health: before)
   now = prober.wake_at + delay
   ack = reply_to(prober.wake().only_packet())
-  prober.get(Packet { ..ack, rumors: [accusation_of_4(by: 1)] }, now)
+  prober.get(Packet { ..ack, rumors: [accusation(NodeId(4), by: 1)] }, now)
   expect prober.health == after and prober.wait_for(NodeId(4)) == wait
 
-  prober.get(Packet { ..ack, rumors: [accusation_of_4(by: 2)] }, now)
+  prober.get(Packet { ..ack, rumors: [accusation(NodeId(4), by: 2)] }, now)
   expect prober.wait_for(NodeId(4)) == wait / 2
 }
 
 test "a later life repeats the first one's choices, but takes none of its replies" {
-  var first = node(0), second = Node(NodeId(0), 5, seed: 1, life: 2, now: 1m)
+  var first = node(0), second = node(0, life: 2, now: 1m)
   expect second.wake_at == first.wake_at + 1m
   ping = first.wake().only_packet()
   requests = first.wake().packets
@@ -347,20 +345,18 @@ test "a probe of an earlier life doesn't accuse a later one" {
 }
 
 test "an accuser counts once, though it accuses in two lives" {
-  var prober = Node(NodeId(0), 5, seed: 1, life: 2)
+  var prober = node(0, life: 2)
   target = prober.wake().only_packet().to
-  earlier = Rumor { ..accusation_of_4(by: 0), subject: target }
-  prober.get(from_1(:ping(probe_of_1(1)), [earlier]), prober.wake_at)
+  earlier = accusation(target, by: 0)
+  prober.get(gossip_of([earlier]), prober.wake_at)
   prober.wake()
   expect prober.wake().events == [:health_changed(8, 4)] and prober.wait_for(target) == 48s
 }
 
-fn goodbye_of(id: NodeId) -> Rumor { Rumor { subject: id, rank: Rank { is_goodbye: true } } }
-
 test "a leaving node tells every other in order, with its usual rumors, and gets no reply" {
   var leaver = node(0), hearer = node(1), out = Outbox {}
-  heard: List<Rumor> = [goodbye_of(NodeId(2)), accusation_of_4(by: 3)]
-  leaver.get(from_1(:ping(probe_of_1(1)), heard), 0s)
+  heard: List<Rumor> = [goodbye_of(NodeId(2)), accusation(NodeId(4), by: 3)]
+  leaver.get(gossip_of(heard), 0s)
   leaver.leave(edit out)
   expect out.packets.map(packet => Int(packet.to)) == [1, 2, 3, 4]
   expect out.packets.all(packet => packet.rumors == [goodbye_of(NodeId(0))] + heard)
@@ -377,16 +373,16 @@ test "a probe whose target says goodbye runs its course and costs health, but ac
   expect prober.wake().events == [:health_changed(8, 4)]
 }
 
-// A node at this health, whose timeout is 100ms at health 8, and 350ms more for each point lost.
-fn tuned_node(health: Health) -> Node {
+// 100ms at health 8, and 350ms more for each point lost.
+fn tuned_timeouts() -> Timeouts {
   var choices = no_choices
   for lost in 0..=8 { choices[8 - lost] = 100ms + 350ms * lost }
-  Node { ..Node(NodeId(0), 5, seed: 1, timeouts: Timeouts(choices)), health }
+  Timeouts(choices)
 }
 
 test "a probe has the chosen timeout, each helper waits that, and the asker waits twice that" {
   (health, timeout) = each((8, 100ms), (5, 1150ms), (0, 2900ms))
-  var prober = tuned_node(Health(health))
+  var prober = node(0, health: health, timeouts: tuned_timeouts())
   start = prober.wake_at
   prober.wake()
   expect prober.wake_at == start + timeout
@@ -402,7 +398,7 @@ test "a probe has the chosen timeout, each helper waits that, and the asker wait
 
 test "a revisit gives its helper the chosen timeout" {
   (health, timeout) = each((8, 100ms), (5, 1150ms))
-  var asker = tuned_node(Health(health))
+  var asker = node(0, health: health, timeouts: tuned_timeouts())
   asker.get(from_1(:goodbye, [goodbye_of(NodeId(1))]), 0s)
   [_, request, _] = asker.wake().packets else panic("expected a revisit and a probe")
   expect request.message is :retry(_, target, wait) and (target, wait) == (NodeId(1), timeout)
@@ -411,22 +407,11 @@ test "a revisit gives its helper the chosen timeout" {
 const departed = NodeId(2)
 
 // A node in its second life, which won't start a probe in its first minute.
-fn restarted(health: Health = 8) -> Node {
-  Node { ..Node(NodeId(0), 5, seed: 1, life: 2, now: 1m), health }
-}
-
-fn Node.run_at(edit self, now: Duration) -> Outbox {
-  var out = Outbox {}
-  @tick(now, edit out)
-  out
-}
-
-// A ping from node 1, with these rumors.
-fn gossip_of(rumors: [Rumor]) -> Packet { from_1(:ping(probe_of_1(1)), rumors) }
+fn restarted(health: Int = 8) -> Node { node(0, health: health, life: 2, now: 1m) }
 
 test "a held goodbye's leaver is revisited after the packet's other rumors, and before the reply" {
   var holder = restarted()
-  accusations = [1, 4].map(id => Rumor { ..accusation_of_4(by: 3), subject: NodeId(id) })
+  accusations = [1, 4].map(id => accusation(NodeId(id), by: 3))
   sent = holder.get(gossip_of([goodbye_of(departed)] + accusations), 0s).packets
   expect sent.map(packet => Int(packet.to)) == [2, 3, 1]
   expect sent.map(packet => packet.message) is [:ping(_), :retry(_, target, 300ms), :ack(_)]
@@ -436,7 +421,7 @@ test "a held goodbye's leaver is revisited after the packet's other rumors, and 
 
 test "a goodbye is held for twice the timeout however often it's heard, and then taken and retold" {
   (health, hold) = each((8, 600ms), (5, 2400ms))
-  var holder = restarted(Health(health))
+  var holder = restarted(health)
   news = gossip_of([goodbye_of(departed)])
   expect holder.get(news, 0s).events.is_empty() and holder.wake_at == hold
 
@@ -487,7 +472,7 @@ test "the goodbye of each life has its own hold" {
 
 test "a suspect whose deadline comes with the end of a hold is dropped, and not removed" {
   var holder = restarted()
-  holder.get(gossip_of([Rumor { ..accusation_of_4(by: 3), subject: departed }]), 0s)
+  holder.get(gossip_of([accusation(departed, by: 3)]), 0s)
   holder.get(gossip_of([goodbye_of(departed)]), 48s - 600ms)
   expect holder.roster.next_deadline() == 48s
   expect holder.run_at(48s).events == [:dropped(departed, 1)]
@@ -524,10 +509,10 @@ type Mix = List<News> where 1 <= it.size <= 4
 test "whatever it hears, a node keeps 50 bytes for each peer, and more only for open evidence" (
   mix: Mix,
 ) {
-  var hearer = Node(NodeId(0), 1000, seed: 1), rumors = List<Rumor>()
+  var hearer = node(0, size: 1000), rumors = List<Rumor>()
   for index in 1..1000 {
     (subject, news) = (NodeId(index), mix[index % mix.size])
-    for by in 0..news.accusers { rumors.push(Rumor { ..accusation_of_4(by), subject }) }
+    for by in 0..news.accusers { rumors.push(accusation(subject, by)) }
     if news.then is some(rank) { rumors.push(Rumor { subject, rank }) }
   }
 

@@ -1,13 +1,24 @@
 import ./event { Event }
 import ./rumor { Accuser, Rank, Rumor }
 
+fn Roster.suspect(edit self, id: NodeId) {
+  var events = List<Event>()
+  accuser = Accuser { id: @me, health: 8 }
+  @hear(Rumor { subject: id, rank: Rank {}, accuser }, @me, 8, 1m, edit events)
+}
+
+// Any other suspect is removed too.
+fn Roster.remove(edit self, id: NodeId) {
+  var events = List<Event>()
+  @suspect(id)
+  @remove_overdue(2m, edit events)
+}
+
 // Node 0's roster, in which node 1 is removed and node 2 is suspected.
 fn troubled_roster() -> Roster {
-  var roster = Roster(NodeId(0), 1s), events = List<Event>()
-  accuser = Accuser { id: NodeId(0), health: 8 }
-  roster.hear(Rumor { subject: NodeId(1), rank: Rank {}, accuser }, accuser.id, 8, 0s, edit events)
-  roster.remove_overdue(1m, edit events)
-  roster.hear(Rumor { subject: NodeId(2), rank: Rank {}, accuser }, accuser.id, 8, 1m, edit events)
+  var roster = Roster(NodeId(0), 1s)
+  roster.remove(NodeId(1))
+  roster.suspect(NodeId(2))
   roster
 }
 
@@ -33,20 +44,13 @@ test "the helpers are up to three trusted peers, other than the target" (seed: u
   expect helpers.all(id => 4 <= Int(id) < size)
 }
 
-fn Roster.remove(edit self, id: NodeId) {
-  var events = List<Event>()
-  accuser = Accuser { id: @me, health: 8 }
-  @hear(Rumor { subject: id, rank: Rank {}, accuser }, @me, 8, 1m, edit events)
-  @remove_overdue(2m, edit events)
-}
-
 test "a peer that's removed during a lap isn't probed in it" (seed: u32) {
   var roster = Roster(NodeId(0), 1s), rotation = Rotation(4, random.new(seed))
   first = rotation.next_target(roster) else panic("peers are left")
-  [gone, left] =
+  [gone, last] =
     [NodeId(1), NodeId(2), NodeId(3)].filter(id => id != first) else panic("two are left")
   roster.remove(gone)
-  expect rotation.next_target(roster) == left
+  expect rotation.next_target(roster) == last
 }
 
 test "a removed peer is revisited only between laps, and each gets its turn" {
