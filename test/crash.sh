@@ -1,5 +1,6 @@
 #!/bin/sh
-# Runs the built program, $PROGRAM, on a large cluster. It starts in an empty folder.
+# Every survivor of a large, lossy cluster removes just the crashed nodes. The same script then checks
+# that standard input gives the same report, and the exit code for one that can't be written.
 set -eu
 
 expect_count() {
