@@ -290,11 +290,17 @@ runs of an hour, with up to 33 nodes and the usual timeouts.
   crashes at once. The lone survivor of five waits 192s.
 - **Loss** of 30% starts to cost running nodes, about once in several hours. With four nodes or
   fewer, that can start at 20% to 25%. At 50%, five nodes make some 20 removals an hour.
+- **Long timeouts make loss cost more.** With `timeout 3s at health *`, five nodes start to lose running
+  peers at 20% to 25% loss.
 - **Lag.** With five nodes or more, one that lags by a fifth to a third of the shortest wait starts
   to be removed and restored. That recurs as its restores grow old. Each peer removes it about once
   every ten minutes at half the shortest wait, twice at the whole of it, and three times at double.
   At four times the shortest wait, which is 24s for five nodes, the stretch no longer covers the lag,
   and it's removed again after each restore.
+- **A long split heals slowly in a large cluster.** After a ten-minute split of 300 nodes, removals can
+  stand for about four minutes more.
+- **Old news of a restart.** A machine that wakes from a stall can make others welcome a life that has
+  long ended, and remove it again.
 - **Restarts forget.** A restarted node has to find out again who is down, which can take a lap of
   its probes.
 - **An old goodbye** is only held for twice the probe timeout, which is usually 600ms. If no answer
