@@ -40,11 +40,13 @@ pub fn Holds.release(edit self, now: Duration) -> List<Rumor> {
   released
 }
 
-// The earlier of this time and the end of the next hold.
-pub fn Holds.next_end_or(self, time: Duration) -> Duration {
-  var earliest = time
-  for _, end in @ends { earliest = min(earliest, end) }
-  earliest
+pub fn Holds.next_end(self) -> Duration? {
+  claim every _, end in @ends { result is some(next) and next <= end }
+  claim if result is some(next) {
+    any _, end in @ends { next == end }
+  }
+
+  @ends.values().min()
 }
 
 // Whether the rumor is a goodbye that a node in this life can't take on the packet's word.

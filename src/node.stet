@@ -169,8 +169,14 @@ fn Node.set_alarm(edit self, now: Duration) {
   claim if @has_nothing_due(now) { @wake_at > now }
 
   var earliest = if @probe is some(probe) { probe.due() } else { @next_probe_at }
-  for errand in @errands { earliest = min(earliest, errand.due) }
-  earliest = @holds.next_end_or(earliest)
+  for index, errand in @errands {
+    // Without this, the proof takes a long search.
+    invariant every done in @errands[..index] { earliest <= done.due }
+
+    earliest = min(earliest, errand.due)
+  }
+
+  if @holds.next_end() is some(end) { earliest = min(earliest, end) }
   if @roster.next_deadline() is some(deadline) { earliest = min(earliest, deadline) }
 
   // A new accuser can move a deadline into the past.

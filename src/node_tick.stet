@@ -133,8 +133,17 @@ pub fn Node.tick(edit self, now: Duration, edit out: Outbox) {
   // So any probe that the claim calls new is started below. Without this, that takes a long search.
   prove if old @probe is none or has_failed(old @probe, now) { @probe is none }
 
+  // And any new removal is made on the next line.
+  prove every id: NodeId {
+    if @roster.has_removed(id) { (old @roster).has_removed(id) }
+  }
+
   @roster.remove_overdue(now, edit out.events)
   if @probe is none and @next_probe_at <= now { @start_probe(now, edit out) }
+
+  // This shortens the search too.
+  prove if now + 1us > now { @has_nothing_due(now) }
+
   @set_alarm(now)
 }
 
