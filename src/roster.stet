@@ -253,7 +253,6 @@ pub fn Roster.extend_deadlines(edit self, by: Wait) {
 
   positions = @suspects.list()
   for index, position in positions {
-    invariant @entries.size == old @entries.size
     invariant every at in 0..@entries.size {
       @entries[at]
         == if positions[..index].has(at) {
